@@ -1,9 +1,4 @@
-pub fn block(left: Int, bottom: Int, width: Int, height: Int) -> Shape {
-  (right, top) = (left + width, bottom + height)
-  Shape {
-    corners: [point(left, bottom), point(right, bottom), point(right, top), point(left, top)],
-  }
-}
+import ./samples { block }
 
 const ramp = Shape { corners: [point(0, 0), point(300, 0), point(0, 100)] }
 

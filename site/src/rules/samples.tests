@@ -1,0 +1,19 @@
+// Plain shapes for the tests to build with.
+import ./shape { Shape, point }
+import ./structure { Bearing }
+
+pub fn block(left: Int, bottom: Int, width: Int, height: Int) -> Shape {
+  (right, top) = (left + width, bottom + height)
+  Shape {
+    corners: [point(left, bottom), point(right, bottom), point(right, top), point(left, top)],
+  }
+}
+
+// A block that's held up at its two bottom corners.
+pub fn resting(left: Int, bottom: Int, width: Int, height: Int) -> Bearing {
+  Bearing {
+    shape: block(left, bottom, width, height),
+    left: point(left, bottom),
+    right: point(left + width, bottom),
+  }
+}
