@@ -1,0 +1,98 @@
+// Where every stone is. Other modules can't write these fields, so a stone moves only as it does
+// here, whatever the walkers or the viewer get up to.
+import ./seat { Seat }
+import ./shape { Shape }
+import ./structure { Structure }
+
+// A stone is known by its position in `Works.stones`.
+pub type StoneId = Size
+pub type Person = viewer | walker(Int)
+
+// `piece` is the stone's position among the structure's pieces, which include the wedges.
+pub data Laid { stone: StoneId, piece: Size }
+
+pub type Works {
+  pub readonly stones: List<Shape> = [],
+  pub readonly hands: Map<Person, StoneId> = Map(),
+  pub readonly heap: List<StoneId> = [],
+  pub readonly laid: List<Laid> = [],
+  pub readonly structure: Structure = Structure(),
+}
+  // Every stone that was brought is in exactly one place, and there are no others.
+  claim every id: StoneId {
+    @laid.count(entry => entry.stone == id)
+        + @heap.count(stone => stone == id)
+        + @hands.values().count(stone => stone == id)
+      == (if id < @stones.size { 1 } else { 0 })
+  }
+  claim @laid.size + @heap.size + @hands.size == @stones.size
+  // Each stone that's laid has a piece of the structure to itself.
+  claim every entry in @laid { entry.piece < @structure.pieces.size }
+  claim every k in 1..@laid.size { @laid[k - 1].piece < @laid[k].piece }
+
+pub fn Works.new() -> Works { Works {} }
+
+pub fn Works.held_by(self, person: Person) -> StoneId? { @hands.get(person) }
+
+pub fn Works.wedge_count(self) -> Int { @structure.pieces.size - @laid.size }
+
+// A new stone comes to the pass. Nobody can hold two, so nothing happens if their hands are full.
+pub fn Works.bring(edit self, person: Person, shape: Shape) {
+  claim if (old @hands).has(person) {
+    identical(self, old self)
+  } else {
+    @stones == old @stones + [shape] and @hands.get(person) == old @stones.size
+  }
+
+  if @hands.has(person) { return }
+  @hands[person] = @stones.size
+  @stones.push(shape)
+}
+
+pub fn Works.put_on_heap(edit self, person: Person) {
+  claim not @hands.has(person)
+  claim if (old @hands).get(person) is some(stone) { @heap == old @heap + [stone] }
+
+  stone = @hands.swap_remove(person) else return
+  @heap.push(stone)
+}
+
+pub fn Works.take_from_heap(edit self, person: Person, stone: StoneId) -> Bool {
+  claim result == ((old @heap).has(stone) and not (old @hands).has(person))
+  claim if result { @hands.get(person) == stone } else { identical(self, old self) }
+
+  if @hands.has(person) { return false }
+  position = @heap.find(stone) else return false
+  @hands[person] = @heap.remove(position)
+  true
+}
+
+// Sets the stone that a person holds in the best of the seats that were tried, and returns that
+// seat's position. If none is allowed, they keep the stone.
+pub fn Works.set(edit self, person: Person, tried: [Seat]) -> Size? {
+  spec before = old @structure.pieces
+  claim if result is none { identical(self, old self) }
+  claim match (old @hands).get(person) {
+    none => result is none
+    some(stone) => match result {
+      none => every other in tried { not other.is_allowed(@stones[stone], before) }
+      some(chosen) => chosen < tried.size
+        and tried[chosen].is_allowed(@stones[stone], before)
+        and @structure.pieces == before + tried[chosen].pieces()
+        and @laid == old @laid + [Laid { stone, piece: @structure.pieces.size - 1 }]
+        and every other in tried {
+          if other.is_allowed(@stones[stone], before) {
+            other.merit.score() <= tried[chosen].merit.score()
+          }
+        }
+    }
+  }
+
+  stone = try @held_by(person)
+  chosen = try seat.best(tried, @stones[stone], @structure.pieces)
+  if tried[chosen].wedge is some(wedge) { @structure.add(wedge) }
+  @structure.add(tried[chosen].stone)
+  @laid.push(Laid { stone, piece: @structure.pieces.size - 1 })
+  _ = @hands.swap_remove(person)
+  chosen
+}
