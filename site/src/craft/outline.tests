@@ -1,11 +1,5 @@
 import ../rules/samples { block }
-
-fn wall_with_a_door() -> Outline {
-  var wall = Outline()
-  wall.add(block(1000, -400, 3000, 1900).corners)
-  wall.cut(block(2000, -400, 600, 1400).corners)
-  wall
-}
+import ./sample_outlines { wall_with_a_door }
 
 test "a depth is the distance to the nearest edge" {
   wall = wall_with_a_door()

@@ -1,0 +1,84 @@
+// The top surface of the structure, in narrow columns. It's a rough guide for finding and scoring
+// seats, and has no say in which are allowed.
+import ../rules/shape { Shape }
+import ../rules/structure { Bearing }
+import ./outline { Outline }
+
+pub const column_width = 10
+pub const column_count = outline.plot_width / column_width
+
+// No stone is thin enough to go where there's less room than this.
+const least_room = 90
+
+// `owner` is the piece that's on top. The next stone should lie at `bed`, which is `top` unless
+// there's an opening to bridge, and the outline leaves it `room` above that.
+pub data Column { top: Int = 0, owner: Size? = none, bed: Int = 0, room: Int = 0 }
+
+pub fn Column.is_opening(self) -> Bool { @bed - @top > 150 }
+
+pub data Skyline { columns: List<Column> }
+
+pub fn Skyline.new(pieces: [Bearing], wanted: Outline) -> Skyline {
+  var columns = List.filled(column_count, Column {})
+  for owner, piece in pieces {
+    profile = Profile(piece.shape)
+    for k in max(-profile.first, 0)..min(profile.tops.size, column_count - profile.first) {
+      edit column = columns[profile.first + k]
+      if profile.tops[k] > column.top { column = Column { top: profile.tops[k], owner } }
+    }
+  }
+
+  for k, edit column in columns {
+    (column.bed, column.room) = room_above(k * column_width + column_width / 2, column.top, wanted)
+  }
+
+  Skyline { columns }
+}
+
+// The bottom and the height of the first stretch of the outline above `top` that could take a
+// stone.
+fn room_above(x: Int, top: Int, wanted: Outline) -> (Int, Int) {
+  step = 20
+  var bed = top
+  for y in top..=outline.plot_height + step by step {
+    if wanted.depth_at(x, y) >= -outline.leeway { continue }
+    if y - bed >= least_room { return (bed, y - bed) }
+    bed = y + step
+  }
+
+  (top, 0)
+}
+
+// The pieces that show from above, anywhere from one x to another.
+pub fn Skyline.exposed(self, pieces: [Bearing], left: Int, right: Int) -> List<Bearing> {
+  var owners = List<Size>()
+  for k in max(left / column_width, 0)..min(right / column_width + 1, column_count) {
+    if @columns[k].owner is some(owner) and not owners.has(owner) { owners.push(owner) }
+  }
+
+  owners.map(owner => pieces[owner])
+}
+
+// The lowest and highest that a shape reaches in each column, from column `first` on.
+pub data Profile { first: Int, bottoms: List<Int>, tops: List<Int> }
+
+pub fn Profile.new(shape: Shape) -> Profile {
+  bounds = shape.bounds()
+  first = bounds.left.floor_div(column_width)
+  count = bounds.right.floor_div(column_width) - first + 1
+  var bottoms = List.filled(count, bounds.top), tops = List.filled(count, bounds.bottom)
+  for k, corner in shape.corners {
+    next = shape.after(k)
+    (from, to) = if corner.x < next.x { (corner, next) } else { (next, corner) }
+    if from.x == to.x { continue }
+    for column in from.x.floor_div(column_width)..=to.x.floor_div(column_width) {
+      for x in [max(column * column_width, from.x), min((column + 1) * column_width, to.x)] {
+        y = from.y + (to.y - from.y) * (x - from.x) / (to.x - from.x)
+        bottoms[column - first] = min(bottoms[column - first], y)
+        tops[column - first] = max(tops[column - first], y)
+      }
+    }
+  }
+
+  Profile { first, bottoms, tops }
+}

@@ -1,0 +1,16 @@
+import ../rules/samples { resting }
+import ./sample_outlines { wall_with_a_door }
+
+test "each column knows what's on top, and how much room is left" {
+  pieces = [resting(1000, 0, 400, 200), resting(1200, 201, 300, 99)]
+  sky = Skyline(pieces, wall_with_a_door())
+  expect sky.columns[110] == Column { top: 200, owner: 0, bed: 200, room: 1340 }
+  expect sky.columns[130] == Column { top: 300, owner: 1, bed: 300, room: 1240 }
+  expect sky.columns[50].room == 0
+  expect sky.exposed(pieces, 1250, 2000) == [pieces[1]]
+}
+
+test "over a doorway, the next stone goes at the lintel" {
+  column = Skyline([], wall_with_a_door()).columns[230]
+  expect column.is_opening() and column.bed == 980
+}
