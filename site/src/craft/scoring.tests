@@ -11,7 +11,7 @@ test "a stone that covers a joint beats one that's stacked" {
   course = [resting(2600, 0, 695, 100), resting(3300, 0, 700, 100)]
   (across, stacked) =
     (judge(brick_seat(3200, 101, 0), course), judge(brick_seat(3310, 101, 0), course))
-  expect across.bond == 33 and stacked.bond == 0
+  expect across.bond == 50 and stacked.bond == 0
   expect across.score() > stacked.score()
 }
 
@@ -39,4 +39,10 @@ test "a low seat beats a perch" {
   pier = [resting(3100, 0, 400, 600)]
   expect judge(brick_seat(3600, 0, 0), pier).coursing
     > judge(brick_seat(3200, 601, 0), pier).coursing
+}
+
+test "the ledge beside a doorway is kept clear for the lintel" {
+  jambs = [resting(1000, 0, 1000, 1000), resting(2600, 0, 1400, 1000)]
+  expect judge(brick_seat(2620, 1001, 0), jambs).bond < -200
+  expect judge(brick_seat(3200, 1001, 0), jambs).bond == 0
 }

@@ -11,8 +11,15 @@ pub const column_count = outline.plot_width / column_width
 const least_room = 90
 
 // `owner` is the piece that's on top. The next stone should lie at `bed`, which is `top` unless
-// there's an opening to bridge, and the outline leaves it `room` above that.
-pub data Column { top: Int = 0, owner: Size? = none, bed: Int = 0, room: Int = 0 }
+// there's an opening to bridge, and the outline leaves it `room` above that. In and beside an
+// opening that one slab could span, `lintel` is the height at which it would lie.
+pub data Column {
+  top: Int = 0,
+  owner: Size? = none,
+  bed: Int = 0,
+  room: Int = 0,
+  lintel: Int? = none,
+}
 
 pub fn Column.is_opening(self) -> Bool { @bed - @top > 150 }
 
@@ -32,7 +39,27 @@ pub fn Skyline.new(pieces: [Bearing], wanted: Outline) -> Skyline {
     (column.bed, column.room) = room_above(k * column_width + column_width / 2, column.top, wanted)
   }
 
+  mark_lintels(edit columns)
   Skyline { columns }
+}
+
+// A lintel has to clear the top of its opening, and the higher of the two sides.
+fn mark_lintels(edit columns: [Column]) {
+  (widest, ledge) = (85, 24)
+  var start = 0
+  for end in 0..columns.size {
+    if columns[end].is_opening() { continue }
+    if 0 < end - start <= widest {
+      (from, to) = (max(start - ledge, 0), min(end + ledge, columns.size))
+      height = columns[from..to].map(column => column.bed).max() else panic("an empty opening")
+      has_two_sides = [from, to - 1].all(k => columns[k].bed + columns[k].room > height)
+      if has_two_sides {
+        for edit column in columns[from..to] { column.lintel = height }
+      }
+    }
+
+    start = end + 1
+  }
 }
 
 // The bottom and the height of the first stretch of the outline above `top` that could take a

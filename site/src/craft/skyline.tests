@@ -14,3 +14,9 @@ test "over a doorway, the next stone goes at the lintel" {
   column = Skyline([], wall_with_a_door()).columns[230]
   expect column.is_opening() and column.bed == 980
 }
+
+test "a lintel's place is above the higher side of its doorway" {
+  sky = Skyline([resting(1500, 0, 500, 900), resting(2600, 0, 500, 1100)], wall_with_a_door())
+  expect sky.columns[190].lintel == 1100 and sky.columns[270].lintel == 1100
+  expect sky.columns[300].lintel is none
+}

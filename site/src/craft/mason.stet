@@ -1,0 +1,121 @@
+// Tries a stone at many angles against the top of the structure. This only proposes seats, and
+// the rules then decide among them.
+import ../rules/pose { Pose, full_turn, nearest }
+import ../rules/seat { Seat }
+import ../rules/shape { Shape }
+import ../rules/structure { Bearing }
+import ./fitting
+import ./outline { Outline }
+import ./scoring { Lie }
+import ./skyline { Skyline, column_count, column_width }
+
+// Each face of a stone is tried downward at these tilts, in tenths of a degree.
+const tilts = [0, -35, 35, -70, 70, -120, 120]
+
+// Every angle is slid along the skyline, and then this many of the best are fitted exactly.
+const shortlist_size = 24
+
+// A stretch of the plot, in millimeters.
+pub data Span { left: Int, right: Int }
+
+pub const whole_plot = Span { left: 0, right: outline.plot_width }
+
+// All that a mason can see.
+pub data Site { pieces: [Bearing], wanted: read Outline, sky: read Skyline }
+
+data Prospect { pose: Pose, score: Int }
+
+// The seats that were found for a stone, within the outline and inside one of the spans.
+pub fn Site.seats_for(self, stone: Shape, spans: [Span]) -> List<Seat> {
+  stretches = spans.flat_map(span => @workable_parts(span))
+  var prospects = turns(stone).filter_map(turn => @best_place(stone, turn, stretches))
+  prospects.sort_by(prospect => -prospect.score)
+  prospects.truncate(shortlist_size)
+  prospects.flat_map(prospect => @fit(stone, prospect.pose))
+}
+
+// The ways to turn a stone so that a broad face is roughly downward.
+pub fn turns(stone: Shape) -> List<Pose> {
+  var poses = List<Pose>()
+  for k, corner in stone.corners {
+    (across, up) = (F64(stone.after(k).x - corner.x), F64(stone.after(k).y - corner.y))
+    if across.hypot(up) < 0.3 * F64(stone.bounds().width()) { continue }
+    slant = nearest(up.atan2(across) / pose.radians(1))
+    for tilt in tilts {
+      poses.push(Pose { angle: (tilt - slant).floor_mod(full_turn) })
+      poses.push(Pose { angle: (tilt + slant).floor_mod(full_turn), is_flipped: true })
+    }
+  }
+
+  poses
+}
+
+// The columns from `first` up to `end`.
+data Stretch { first: Int, end: Int }
+
+// The parts of a span that still have room, with a little more at each end for a stone to lap onto.
+fn Site.workable_parts(self, span: Span) -> List<Stretch> {
+  lap = 12
+  (first, end) = (max(span.left / column_width, 0), min(span.right / column_width, column_count))
+  var parts = List<Stretch>()
+  for k in first..end {
+    if @sky.columns[k].room == 0 { continue }
+    if parts.last() is some(last) and k - lap <= last.end {
+      parts[parts.size - 1].end = min(k + lap, end)
+    } else {
+      parts.push(Stretch { first: max(k - lap, first), end: min(k + lap, end) })
+    }
+  }
+
+  parts
+}
+
+// Slides a stone along the skyline at one angle, and returns where it looks best. A stone is
+// never stood on end.
+fn Site.best_place(self, stone: Shape, turn: Pose, stretches: [Stretch]) -> Prospect? {
+  turned = turn.applied_to(stone)
+  if turned.bounds().height() > turned.bounds().width() { return none }
+  lie = Lie(turned)
+  var best: Prospect? = none
+  for stretch in stretches {
+    for first in stretch.first..=stretch.end - lie.width() {
+      rise = @clearance(lie, first) else continue
+      score = scoring.rough_merit(lie, first, rise, @sky).score()
+      if best is some(leader) and score <= leader.score { continue }
+      x = (first - lie.profile.first) * column_width
+      if @wanted.holds(turned.moved(x, rise)) {
+        best = Prospect { pose: Pose { ..turn, x, y: rise }, score }
+      }
+    }
+  }
+
+  best
+}
+
+// How far a stone has to rise to clear the skyline, or none if one half of it would then hang too
+// high to rock down or to wedge.
+fn Site.clearance(self, lie: Lie, first: Int) -> Int? {
+  half = lie.width() / 2
+  left = @rise_over(lie, first, 0, half - 1)
+  right = @rise_over(lie, first, half + 1, lie.width())
+  if (left - right).abs() > 50 { return none }
+  max(max(left, right), @rise_over(lie, first, half - 1, half + 1))
+}
+
+fn Site.rise_over(self, lie: Lie, first: Int, from: Int, to: Int) -> Int {
+  var rise = -lie.top
+  for k in from..to {
+    rise = max(rise, @sky.columns[first + k].top - lie.profile.bottoms[k])
+  }
+
+  rise
+}
+
+fn Site.fit(self, stone: Shape, start: Pose) -> List<Seat> {
+  bounds = start.applied_to(stone).bounds()
+  bed = @sky.exposed(@pieces, bounds.left - 40, bounds.right + 40)
+  [fitting.rocked(stone, start, bed), fitting.wedged(stone, start, bed)]
+    .filter_map(found => found)
+    .filter(found => found.pieces().all(piece => @wanted.holds(piece.shape)))
+    .map(found => Seat { ..found, merit: scoring.merit(found, @sky) })
+}

@@ -1,0 +1,90 @@
+// The building site as a whole: the works, the outline, how choosy people are, and what's
+// remembered about each stone.
+import ../craft/mason { Site, Span }
+import ../craft/outline { Outline }
+import ../craft/skyline { Skyline }
+import ../rules/seat { Seat }
+import ../rules/shape { Point, Shape }
+import ../rules/works { Person, StoneId, Works }
+
+// The work counts as finished once this many stones in a row have found no seat.
+const misses_when_finished = 70
+
+// The seats that were tried for a stone, and the position of the best.
+pub data Attempt { stone: StoneId, tried: List<Seat>, chosen: Size }
+
+pub fn Attempt.seat(self) -> read Seat { @tried[@chosen] }
+
+// The story of a stone in the structure. `time` is when it was set, in seconds.
+pub data Setting { stone: StoneId, seat: Seat, seats_tried: Int, setter: Person, time: F64 }
+
+// `misses` counts the stones that have been turned down since one was last set.
+pub type Yard {
+  pub readonly works: Works = Works(),
+  pub readonly wanted: Outline,
+  pub readonly sky: Skyline,
+  pub readonly settings: List<Setting> = [],
+  misses: Int = 0,
+}
+
+pub fn Yard.new(wanted: Outline) -> Yard { Yard { wanted, sky: Skyline([], wanted) } }
+
+// Stones that are already set stay where they are.
+pub fn Yard.change_outline(edit self, wanted: Outline) {
+  @wanted = wanted
+  @survey()
+}
+
+fn Yard.survey(edit self) {
+  @sky = Skyline(@works.structure.pieces, @wanted)
+  @misses = 0
+}
+
+pub fn Yard.bring(edit self, person: Person, shape: Shape) { @works.bring(person, shape) }
+
+pub fn Yard.put_on_heap(edit self, person: Person) { @works.put_on_heap(person) }
+
+pub fn Yard.take_from_heap(edit self, person: Person, stone: StoneId) -> Bool {
+  @works.take_from_heap(person, stone)
+}
+
+// Tries a stone within the spans. There's no attempt if the rules allow none of its seats.
+pub fn Yard.try_stone(self, stone: StoneId, spans: [Span]) -> Attempt? {
+  site = Site { pieces: @works.structure.pieces, wanted: @wanted, sky: @sky }
+  tried = site.seats_for(@works.stones[stone], spans)
+  chosen = try seat.best(tried, @works.stones[stone], site.pieces)
+  Attempt { stone, tried, chosen }
+}
+
+// The least score that a walker will settle for. It falls as the heap grows, and as the work
+// stalls.
+pub fn Yard.standard(self) -> Int { max(45 - 3 * @works.heap.size - 6 * @misses, -150) }
+
+// The same as `try_stone`, but only if the best seat is up to the standard.
+pub fn Yard.find_good_seat(self, stone: StoneId, spans: [Span]) -> Attempt? {
+  attempt = try @try_stone(stone, spans)
+  if attempt.seat().merit.score() >= @standard() { attempt } else { none }
+}
+
+pub fn Yard.note_miss(edit self) { @misses += 1 }
+
+pub fn Yard.is_finished(self) -> Bool { @misses >= misses_when_finished }
+
+// Returns false, and leaves the stone in hand, if none of the seats is allowed any more.
+pub fn Yard.set(edit self, setter: Person, attempt: Attempt, time: F64) -> Bool {
+  chosen = @works.set(setter, attempt.tried) else return false
+  @settings.push(Setting {
+    stone: attempt.stone,
+    seat: attempt.tried[chosen],
+    seats_tried: attempt.tried.size,
+    setter,
+    time,
+  })
+
+  @survey()
+  true
+}
+
+pub fn Yard.setting_at(self, at: Point) -> Setting? {
+  @settings.first_where(setting => setting.seat.stone.shape.covers(at))
+}

@@ -1,0 +1,35 @@
+import random
+import ../craft/designs
+import ../craft/sample_outlines { wall_with_a_door }
+import ../rules/samples { block }
+import ./history
+
+test "a stone that's set is remembered, and can be found by pointing at it" {
+  var yard = Yard(wall_with_a_door())
+  yard.bring(:viewer, block(-150, -50, 300, 100))
+  attempt = yard.find_good_seat(0, [mason.whole_plot]) else panic("no seat")
+  expect yard.set(:viewer, attempt, 12.0)
+
+  x = attempt.seat().pose.x
+  found = yard.setting_at(shape.point(x, 50)) else panic("not found")
+  expect found.setter == :viewer and found.time == 12.0 and found.seat == attempt.seat()
+  expect yard.setting_at(shape.point(x, 150)) is none
+  expect yard.sky.columns[x / 10].owner == 0
+}
+
+test "standards fall as stones are turned down, until a new outline gives fresh hope" {
+  var yard = Yard(wall_with_a_door())
+  yard.note_miss()
+  expect yard.standard() == 39 and not yard.is_finished()
+  for _ in 1..misses_when_finished { yard.note_miss() }
+  expect yard.standard() == -150 and yard.is_finished()
+  yard.change_outline(designs.first_outline())
+  expect yard.standard() == 45 and not yard.is_finished()
+}
+
+test "the earlier walkers set most of their stones, and left the rest in the heap" {
+  var yard = Yard(designs.first_outline()), rng = random.new(1)
+  history.lay_first_courses(edit yard, edit rng)
+  expect yard.settings.size >= 40 and yard.works.heap.size > 0 and yard.works.hands.size == 0
+  expect yard.settings.all(setting => setting.time < 0.0)
+}
