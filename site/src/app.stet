@@ -1,6 +1,10 @@
 // The page: the picture of the pass, with the controls over it.
 import browser
+import site
 import ./session
+
+// As JavaScript, the search for one stone's seats would take several frames.
+const config = site.Config { wasm: ["site/src/craft/mason"] }
 
 view Page() {
   <main class="dark">

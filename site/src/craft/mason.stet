@@ -21,17 +21,24 @@ pub data Span { left: Int, right: Int }
 pub const whole_plot = Span { left: 0, right: outline.plot_width }
 
 // All that a mason can see.
-pub data Site { pieces: [Bearing], wanted: read Outline, sky: read Skyline }
+data Site { pieces: [Bearing], wanted: read Outline, sky: read Skyline }
 
 data Prospect { pose: Pose, score: Int }
 
 // The seats that were found for a stone, within the outline and inside one of the spans.
-pub fn Site.seats_for(self, stone: Shape, spans: [Span]) -> List<Seat> {
-  stretches = spans.flat_map(span => @workable_parts(span))
-  var prospects = turns(stone).filter_map(turn => @best_place(stone, turn, stretches))
+export fn seats_for(
+  stone: Shape,
+  spans: [Span],
+  pieces: [Bearing],
+  wanted: Outline,
+  sky: Skyline,
+) -> List<Seat> {
+  site = Site { pieces, wanted, sky }
+  stretches = spans.flat_map(span => site.workable_parts(span))
+  var prospects = turns(stone).filter_map(turn => site.best_place(stone, turn, stretches))
   prospects.sort_by(prospect => -prospect.score)
   prospects.truncate(shortlist_size)
-  prospects.flat_map(prospect => @fit(stone, prospect.pose))
+  prospects.flat_map(prospect => site.fit(stone, prospect.pose))
 }
 
 // The ways to turn a stone so that a broad face is roughly downward.
@@ -70,22 +77,34 @@ fn Site.workable_parts(self, span: Span) -> List<Stretch> {
   parts
 }
 
-// Slides a stone along the skyline at one angle, and returns where it looks best. A stone is
-// never stood on end.
+// Slides a stone along the skyline at one angle, in strides and then column by column, and returns
+// where it looks best. A stone is never stood on end.
 fn Site.best_place(self, stone: Shape, turn: Pose, stretches: [Stretch]) -> Prospect? {
   turned = turn.applied_to(stone)
   if turned.bounds().height() > turned.bounds().width() { return none }
-  lie = Lie(turned)
-  var best: Prospect? = none
+  (lie, stride) = (Lie(turned), 3)
+  rough = try @slide(turned, lie, stretches, stride)
+  nearby = stretches.map(stretch => Stretch {
+    first: max(stretch.first, rough.first - stride),
+    end: min(stretch.end, rough.first + lie.width() + stride),
+  })
+
+  fine = try @slide(turned, lie, nearby, 1)
+  Prospect { pose: Pose { ..turn, x: fine.x, y: fine.rise }, score: fine.score }
+}
+
+// A stone that's moved by `x` and `rise` has its left end in column `first`.
+data Stop { first: Int, x: Int, rise: Int, score: Int }
+
+fn Site.slide(self, turned: Shape, lie: Lie, stretches: [Stretch], stride: Int) -> Stop? {
+  var best: Stop? = none
   for stretch in stretches {
-    for first in stretch.first..=stretch.end - lie.width() {
+    for first in stretch.first..=stretch.end - lie.width() by stride {
       rise = @clearance(lie, first) else continue
       score = scoring.rough_merit(lie, first, rise, @sky).score()
       if best is some(leader) and score <= leader.score { continue }
       x = (first - lie.profile.first) * column_width
-      if @wanted.holds(turned.moved(x, rise)) {
-        best = Prospect { pose: Pose { ..turn, x, y: rise }, score }
-      }
+      if @wanted.holds(turned.moved(x, rise)) { best = Stop { first, x, rise, score } }
     }
   }
 

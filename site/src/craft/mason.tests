@@ -6,8 +6,7 @@ import ./sample_outlines { wall_with_a_door }
 
 fn seats_in_wall(stone: Shape, pieces: [Bearing], spans: [Span]) -> List<Seat> {
   wanted = wall_with_a_door()
-  sky = Skyline(pieces, wanted)
-  Site { pieces, wanted, sky }.seats_for(stone, spans)
+  seats_for(stone, spans, pieces, wanted, Skyline(pieces, wanted))
 }
 
 test "any stone is tried at many angles, and has a seat on open ground" (seed: u32) {

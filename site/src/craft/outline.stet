@@ -16,7 +16,7 @@ const far = 300.0
 // The line has some thickness, so a stone may reach this far past its middle.
 pub const leeway = 25.0
 
-pub type Outline { pub readonly depths: List<F64> } where depths.size == columns * rows
+pub data Outline { depths: List<F64> } where depths.size == columns * rows
 
 pub fn Outline.new() -> Outline { Outline { depths: List.filled(columns * rows, -far) } }
 

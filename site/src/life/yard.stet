@@ -1,6 +1,6 @@
 // The building site as a whole: the works, the outline, how choosy people are, and what's
 // remembered about each stone.
-import ../craft/mason { Site, Span }
+import ../craft/mason { Span }
 import ../craft/outline { Outline }
 import ../craft/skyline { Skyline }
 import ../rules/seat { Seat }
@@ -50,9 +50,9 @@ pub fn Yard.take_from_heap(edit self, person: Person, stone: StoneId) -> Bool {
 
 // Tries a stone within the spans. There's no attempt if the rules allow none of its seats.
 pub fn Yard.try_stone(self, stone: StoneId, spans: [Span]) -> Attempt? {
-  site = Site { pieces: @works.structure.pieces, wanted: @wanted, sky: @sky }
-  tried = site.seats_for(@works.stones[stone], spans)
-  chosen = try seat.best(tried, @works.stones[stone], site.pieces)
+  pieces = @works.structure.pieces
+  tried = mason.seats_for(@works.stones[stone], spans, pieces, @wanted, @sky)
+  chosen = try seat.best(tried, @works.stones[stone], pieces)
   Attempt { stone, tried, chosen }
 }
 
