@@ -1,9 +1,72 @@
-import test_tabs { css, open_blank_tab, open_tab, wait }
+// These open the page on a known pass, and work out what it should show from a world of their own
+// that has the same seed.
+import shading { Vec2, vec2 }
+import test_tabs { BrowserTab, TestColor, css, open_blank_tab, open_tab, wait }
+import ./life/placement { Placement }
+import ./life/world { World }
+import ./scene/stones
 
 with test_tabs
+
+const seed = 7
+
+// The window shows 11.2 by 7 meters, so a meter is 50 pixels.
+fn open_pass() -> BrowserTab {
+  tab = open_blank_tab()
+  tab.add_gpu()
+  tab.resize(560, 350)
+  tab.set_frame_rate(4)
+  tab.set_gpu_drawing(false)
+  tab.visit("/?pass={seed}")
+  tab
+}
+
+// The tests' GPU is slow, so it draws only when a test is about to look.
+fn develop(tab: BrowserTab) {
+  tab.set_gpu_drawing(true)
+  wait(500ms)
+  tab.set_gpu_drawing(false)
+}
+
+fn pixel(at: Vec2) -> (F64, F64) { (F64(at.x + 0.6) * 50.0, F64(4.85 - at.y) * 50.0) }
+
+fn color(tab: BrowserTab, at: Vec2) -> TestColor {
+  tab.color_at(css("canvas"), pixel(at).0, pixel(at).1)
+}
+
+fn is_green(seen: TestColor) -> Bool { seen.g > seen.r and seen.g > seen.b + 15 }
 
 test "without a GPU, the page says what it needs" {
   tab = open_tab("/")
   wait(100ms)
   expect tab.is_visible("This page needs WebGPU.")
+}
+
+test "there's sky above, and a path through the turf below" {
+  set_time_limit(120s)
+  tab = open_pass()
+  develop(tab)
+  (sky, path) = (color(tab, vec2(8, 4.6)), color(tab, vec2(6, -0.6)))
+  expect sky.b > sky.r and sky.b > 150
+  expect path.r > path.g > path.b
+  expect is_green(color(tab, vec2(9, -1.1)))
+}
+
+test "each stone is drawn in its seat in its own color, and only the older ones are mossy" {
+  set_time_limit(120s)
+  (tab, settings) = (open_pass(), World(seed).yard.settings)
+  develop(tab)
+  var mossy_tops = List<Int>()
+  for k, setting in settings {
+    middle = Placement.of_pose(setting.seat.pose).at
+    top = F32(setting.seat.stone.shape.bounds().top) / 1000 - 0.04
+    if is_green(color(tab, vec2(middle.x, top))) { mossy_tops.push(k) }
+    if k < settings.size - 25 { continue }
+    seen = color(tab, middle)
+    if stones.rock_of(setting.stone) == :slate { expect seen.b > seen.r and seen.b < 160 }
+    if stones.rock_of(setting.stone) == :sandstone { expect seen.r > seen.g + 10 }
+  }
+
+  expect mossy_tops.count(k => k < 15) >= 5
+  expect mossy_tops.all(k => k < settings.size - 5)
 }

@@ -22,8 +22,14 @@ task find_gpu {
   }
 }
 
+// An address that ends in ?pass=7 always opens on the same stones.
+fn first_seed() -> Int {
+  named = window.location.search.strip_prefix("?pass=") else ""
+  named.to_int() else Random.below(1_000_000)
+}
+
 pub fn play(canvas: HTMLCanvasElement) {
-  var world = World(Random.below(1_000_000))
+  var world = World(first_seed())
   var last_frame = await Window.next_frame()
   loop {
     now = await Window.next_frame()

@@ -4,8 +4,8 @@ import ../craft/mason
 import ../craft/quarry
 import ./yard { Yard }
 
-const earlier_walkers = 52
-const seconds_between = 30.0
+const earlier_walkers = 76
+const seconds_between = 20.0
 
 // These walkers have negative numbers, and came at negative times, so their stones have moss.
 pub fn lay_first_courses(edit yard: Yard, edit rng: Rng) {

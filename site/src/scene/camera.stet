@@ -1,20 +1,10 @@
 // Which part of the pass the window shows. The scene is drawn in meters, with y running up.
 import shading { Camera2d, Vec2, vec2 }
-import ../rules/shape { Point, point }
 
 // The whole view is at least this large, so that the plot and the heap always fit.
 const least_width: F32 = 11.2
 const least_height: F32 = 6.6
 const plot_middle: F32 = 5
-
-pub fn meters(at: Point) -> Vec2 { vec2(F32(at.x), F32(at.y)) / 1000 }
-
-pub fn millimeters(at: Vec2) -> Point {
-  point(
-    (at.x * 1000).round().to_int_clamped(-50_000, 50_000),
-    (at.y * 1000).round().to_int_clamped(-50_000, 50_000),
-  )
-}
 
 // The size of the window, in CSS pixels.
 pub data Camera { width: F64 = 960.0, height: F64 = 600.0 }
@@ -22,7 +12,7 @@ pub data Camera { width: F64 = 960.0, height: F64 = 600.0 }
 pub fn Camera.view(self) -> Camera2d {
   aspect = F32(@width / @height)
   height = max(least_height, least_width / aspect)
-  below_ground = 2.4 + (height - least_height) * 0.36
+  below_ground = 2.01 + (height - least_height) * 0.35
   Camera2d {
     top_left: vec2(plot_middle - height * aspect / 2, height - below_ground),
     size: vec2(height * aspect, -height),

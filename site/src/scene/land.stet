@@ -62,7 +62,7 @@ fn with_ridge(behind: Rgb, at: Vec2, layer: F32, air: Air) -> Rgb {
   grain = clouds(vec2(x, at.y) * 7)
   snow = smoothstep(0, 0.07, at.y * 0.45 + gullies + grain * 0.3 - 2.02 - layer * 0.16)
   rock = rgb(0.06, 0.1, 0.17).mix(rgb(0.045, 0.085, 0.06), layer / 3) * (0.7 + grain * 0.6)
-  lit = air.light(rock.mix(white * 0.9, snow), smoothstep(0.42, 0.58, gullies))
+  lit = air.light(rock.mix(white * 0.7, snow), smoothstep(0.5, 0.8, gullies + grain * 0.25) * 0.7)
   distance = 0.46 - layer * 0.115
   pooled = smoothstep(0, 1.5 + layer * 0.25, depth) * (0.6 + air.mist * 0.3)
     + air.wisps(at, layer + 1) * 0.55
@@ -84,16 +84,16 @@ fn turf(at: Vec2, air: Air) -> Rgb {
   patches = clouds(vec2(at.x * 0.8, at.y * 3))
   blades = noise(vec2(at.x * 60 + noise(at * 9) * 3, at.y * 22))
   tussocks = clouds(vec2(at.x * 4, at.y * 11))
-  grass = rgb(0.06, 0.105, 0.035).mix(rgb(0.21, 0.19, 0.065), smoothstep(0.3, 0.75, patches))
+  grass = rgb(0.06, 0.105, 0.035).mix(rgb(0.17, 0.175, 0.06), smoothstep(0.3, 0.75, patches))
   heather =
     smoothstep(0.58, 0.7, clouds(vec2(at.x * 0.9 + 40, at.y * 2.6)) + (tussocks - 0.5) * 0.4)
-  growth = grass.mix(rgb(0.12, 0.06, 0.085), heather * 0.8) * (0.55 + tussocks * 0.6 + blades * 0.3)
+  growth = grass.mix(rgb(0.09, 0.06, 0.06), heather * 0.55) * (0.55 + tussocks * 0.6 + blades * 0.3)
 
   from_path =
     abs(at.y + 0.58 + sin(at.x * 0.6) * 0.05) + (tussocks - 0.5) * 0.25 + (blades - 0.5) * 0.05
   grit = noise(vec2(at.x * 30, at.y * 55))
   gravel = rgb(0.25, 0.21, 0.16)
-    * (0.62 + patches * 0.45 + grit * 0.15 + smoothstep(0.78, 0.88, grit) * 0.3)
+    * (0.62 + patches * 0.45 + grit * 0.15 + smoothstep(0.78, 0.88, grit) * 0.15)
   ground = growth.mix(gravel, smoothstep(0.29, 0.21, from_path))
   lit = air.light(ground, mix(0.1, 0.8, smoothstep(-2.6, 0, at.y)))
   lit.mix(air.haze, smoothstep(-0.3, 0.9, at.y) * 0.25)
