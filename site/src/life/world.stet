@@ -1,17 +1,99 @@
 // Everything that happens on the pass. Nothing here draws, so it outlasts the loss of the GPU.
 import random { Rng }
 import ../craft/designs
+import ../craft/mason { Span }
+import ../craft/outline { Outline }
+import ../craft/quarry
+import ../rules/works { StoneId }
+import ./heap
 import ./history
+import ./placement { Placement }
+import ./walker { Walker }
 import ./yard { Yard }
 
-// `time` is in seconds since the viewer came.
-pub type World { pub readonly yard: Yard, pub readonly time: F64 = 0.0, rng: Rng }
+const longest_step = 0.05
+
+// Nobody new comes while this many have yet to finish with their stones.
+const most_busy_walkers = 5
+
+// `time` is in seconds since the viewer came. `loose` has the stones that are in sight but aren't
+// in the structure.
+pub type World {
+  pub readonly yard: Yard,
+  pub readonly walkers: List<Walker> = [],
+  pub readonly layout: heap.Layout = heap.Layout(),
+  pub readonly loose: Map<StoneId, Placement> = Map(),
+  pub readonly time: F64 = 0.0,
+  next_arrival: F64 = 1.0,
+  rng: Rng,
+}
+
+// A pass with nothing built or sketched.
+pub fn World.bare(seed: Int) -> World { World { yard: Yard(Outline()), rng: random.new(seed) } }
 
 // A pass on which a cairn, a wall and a shelter have been begun.
 pub fn World.new(seed: Int) -> World {
-  var world = World { yard: Yard(designs.first_outline()), rng: random.new(seed) }
+  var world = World.bare(seed)
+  world.change_outline(designs.first_outline())
   history.lay_first_courses(edit world.yard, edit world.rng)
+  world.welcome(1, 4.9)
+  world.welcome(-1, 4.9)
   world
 }
 
-pub fn World.step(edit self, seconds: F64) { @time += seconds }
+pub fn World.change_outline(edit self, wanted: Outline) {
+  @yard.change_outline(wanted)
+  for edit passer in @walkers { passer.think_again() }
+  @next_arrival = min(@next_arrival, @time + 1.0)
+}
+
+pub fn World.step(edit self, seconds: F64) {
+  steps = (seconds / longest_step).ceil().to_int_clamped()
+  for _ in 0..steps { @advance(seconds / F64(steps)) }
+}
+
+fn World.advance(edit self, seconds: F64) {
+  @time += seconds
+  @admit_walkers()
+  for k in 0..@walkers.size {
+    taken = @taken_spans()
+    @walkers[k].step(edit @yard, taken, @time, F32(seconds), edit @rng)
+  }
+
+  @walkers.retain(passer => not passer.is_gone())
+  @move_loose_stones(F32(seconds))
+}
+
+fn World.taken_spans(self) -> List<Span> { @walkers.filter_map(passer => passer.trial()?.span()) }
+
+// The path is quieter when there's nothing to build.
+fn World.admit_walkers(edit self) {
+  busy = @walkers.count(passer => passer.errand is not :leaving)
+  if @time < @next_arrival or busy >= most_busy_walkers { return }
+  heading: F32 = if @rng.chance(0.5) { 1 } else { -1 }
+  @welcome(heading, walker.farthest)
+  @next_arrival = @time + (if @yard.is_finished() { 8.0 } else { 1.5 }) + @rng.float() * 2.5
+}
+
+// A walker has the same number as the stone that they bring.
+fn World.welcome(edit self, heading: F32, distance: F32) {
+  newcomer = Walker(@yard.works.stones.size, heading, distance)
+  @yard.bring(newcomer.person(), quarry.any_stone(edit @rng))
+  @walkers.push(newcomer)
+}
+
+// Each stone glides to wherever the works say that it is.
+fn World.move_loose_stones(edit self, seconds: F32) {
+  @layout.arrange(@yard.works.heap)
+  var goals = Map<StoneId, Placement>()
+  for slot, occupant in @layout.slots {
+    if occupant is some(stone) { goals[stone] = heap.place(slot, stone) }
+  }
+
+  for passer in @walkers {
+    if @yard.works.held_by(passer.person()) is some(stone) { goals[stone] = passer.grip() }
+  }
+
+  @loose.retain((stone, _) => goals.has(stone))
+  for stone, goal in goals { @loose.get_or_insert(stone, goal).glide(goal, 11, seconds) }
+}

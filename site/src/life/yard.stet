@@ -6,6 +6,7 @@ import ../craft/skyline { Skyline }
 import ../rules/seat { Seat }
 import ../rules/shape { Point, Shape }
 import ../rules/works { Person, StoneId, Works }
+import ./heap
 
 // The work counts as finished once this many stones in a row have found no seat.
 const misses_when_finished = 70
@@ -48,6 +49,11 @@ pub fn Yard.take_from_heap(edit self, person: Person, stone: StoneId) -> Bool {
   @works.take_from_heap(person, stone)
 }
 
+// If the heap is too full, this person takes the stone that has waited longest, and keeps it.
+pub fn Yard.relieve_heap(edit self, person: Person) {
+  if @works.heap.size > heap.capacity { _ = @take_from_heap(person, @works.heap[0]) }
+}
+
 // Tries a stone within the spans. There's no attempt if the rules allow none of its seats.
 pub fn Yard.try_stone(self, stone: StoneId, spans: [Span]) -> Attempt? {
   pieces = @works.structure.pieces
@@ -66,9 +72,20 @@ pub fn Yard.find_good_seat(self, stone: StoneId, spans: [Span]) -> Attempt? {
   if attempt.seat().merit.score() >= @standard() { attempt } else { none }
 }
 
-pub fn Yard.note_miss(edit self) { @misses += 1 }
+// Whether others have their eye on much of the room that's left.
+pub fn Yard.is_crowded(self, taken: [Span]) -> Bool {
+  room = @sky.columns.count(column => column.room > 0) * skyline.column_width
+  taken.sum(span => span.right - span.left) * 3 > room
+}
 
-pub fn Yard.is_finished(self) -> Bool { @misses >= misses_when_finished }
+// A stone that was crowded out says nothing about the work, so it doesn't lower the standard.
+pub fn Yard.note_miss(edit self, taken: [Span]) {
+  if not @is_crowded(taken) { @misses += 1 }
+}
+
+pub fn Yard.is_finished(self) -> Bool {
+  @misses >= misses_when_finished or @sky.columns.all(column => column.room == 0)
+}
 
 // Returns false, and leaves the stone in hand, if none of the seats is allowed any more.
 pub fn Yard.set(edit self, setter: Person, attempt: Attempt, time: F64) -> Bool {

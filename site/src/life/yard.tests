@@ -19,17 +19,19 @@ test "a stone that's set is remembered, and can be found by pointing at it" {
 
 test "standards fall as stones are turned down, until a new outline gives fresh hope" {
   var yard = Yard(wall_with_a_door())
-  yard.note_miss()
+  yard.note_miss([])
   expect yard.standard() == 39 and not yard.is_finished()
-  for _ in 1..misses_when_finished { yard.note_miss() }
+  for _ in 1..misses_when_finished { yard.note_miss([]) }
   expect yard.standard() == -150 and yard.is_finished()
   yard.change_outline(designs.first_outline())
   expect yard.standard() == 45 and not yard.is_finished()
 }
 
-test "the earlier walkers set most of their stones, and left the rest in the heap" {
+test "the earlier walkers set most of their stones, filled the heap, and carried its oldest on" {
   var yard = Yard(designs.first_outline()), rng = random.new(1)
   history.lay_first_courses(edit yard, edit rng)
-  expect yard.settings.size >= 40 and yard.works.heap.size > 0 and yard.works.hands.size == 0
+  expect yard.settings.size >= 40 and yard.works.heap.size == heap.capacity
+  expect yard.works.hands.size == 4
+    and yard.works.hands.all((_, stone) => stone < yard.works.heap[0])
   expect yard.settings.all(setting => setting.time < 0.0)
 }

@@ -1,0 +1,196 @@
+// One passerby, from the moment that they come over the pass until they've gone down the far side.
+import random { Rng }
+import shading { Vec2, exp, mix, sign, vec2 }
+import ../craft/mason { Span, whole_plot }
+import ../rules/works { Person }
+import ./heap
+import ./placement { Placement }
+import ./trial { Trial, free_parts }
+import ./yard { Yard }
+
+// Walkers come out of the mist this many meters from the middle of the plot.
+pub const middle: F32 = 5
+pub const farthest: F32 = 7.2
+
+pub type Errand =
+  | arriving
+  | looking(waits_left: Int)
+  | going_to_seat(Trial)
+  | seating(Trial)
+  | admiring
+  | going_to_heap
+  | rummaging(tries_left: Int)
+  | leaving
+
+// `at` is on the ground, and `climb` is how far they are up a ladder. `heading` is 1 for someone
+// who's crossing to the right, and otherwise -1. `clock` is the time spent on the errand.
+pub type Walker {
+  pub readonly number: Int,
+  pub readonly at: Vec2,
+  pub readonly errand: Errand = :arriving,
+  pub readonly facing: F32,
+  pub readonly climb: F32 = 0,
+  pub readonly walked: F32 = 0,
+  pub readonly pace: F32 = 1,
+  pub readonly stoop: F32 = 0,
+  heading: F32,
+  clock: F32 = 0,
+}
+
+pub fn Walker.new(number: Int, heading: F32, distance: F32) -> Walker {
+  Walker { number, at: vec2(middle - heading * distance, lane(number)), facing: heading, heading }
+}
+
+// A number from 0 to 1 that's always the same for one walker and one question.
+pub fn quirk(number: Int, question: Int) -> F32 { shading.random(number * 32 + question) }
+
+fn lane(number: Int) -> F32 { -0.42 - quirk(number, 0) * 0.3 }
+
+pub fn Walker.person(self) -> Person { :walker(@number) }
+
+pub fn Walker.trial(self) -> read Trial? {
+  match @errand {
+    :going_to_seat(plan) | :seating(plan) => plan
+    else => none
+  }
+}
+
+pub fn Walker.is_gone(self) -> Bool { @errand is :leaving and (@at.x - middle).abs() >= farthest }
+
+// The outline has changed, so the seat that they had in mind may be outside it.
+pub fn Walker.think_again(edit self) {
+  if @trial() is not none { @begin(:looking(3)) }
+}
+
+// Where they hold their stone, if they have one.
+pub fn Walker.grip(self) -> Placement {
+  if @errand is :seating(plan) { return plan.placement(@clock) }
+  Placement {
+    at: @at + vec2(@facing * (0.27 + @pace * 0.08), @climb + 0.86),
+    angle: @facing * 0.15,
+  }
+}
+
+// `taken` has the spans that walkers have their eye on.
+pub fn Walker.step(
+  edit self,
+  edit yard: Yard,
+  taken: [Span],
+  time: F64,
+  seconds: F32,
+  edit rng: Rng,
+) {
+  if not @move(seconds) { return }
+  @clock += seconds
+  match @errand {
+    :arriving => @begin(:looking(3))
+    :looking(waits_left) if @clock > 0.3 => @look(edit yard, taken, waits_left)
+    :going_to_seat(plan) => @begin(:seating(plan))
+    :seating(plan) if @clock > plan.seconds() => {
+      @begin(if yard.set(@person(), plan.attempt, time) { :admiring } else { :looking(3) })
+    }
+    :admiring if @clock > 0.6 => {
+      is_on_the_way = (heap.foot.x - @at.x) * @heading > -1
+      @begin(if is_on_the_way and yard.works.heap.size > 3 { :going_to_heap } else { :leaving })
+    }
+    :going_to_heap => {
+      yard.put_on_heap(@person())
+      @begin(:rummaging(3))
+    }
+    :rummaging(tries_left) if @clock > 0.35 => @rummage(edit yard, taken, tries_left, edit rng)
+    else => {}
+  }
+}
+
+fn Walker.begin(edit self, take errand: Errand) { (@errand, @clock) = (errand, 0) }
+
+// ## Deciding
+
+fn Walker.look(edit self, edit yard: Yard, taken: [Span], waits_left: Int) {
+  stone = yard.works.held_by(@person()) else panic("a walker came to the work with no stone")
+  if yard.find_good_seat(stone, free_parts(whole_plot, taken)) is some(attempt) {
+    @begin(:going_to_seat(Trial(attempt)))
+  } else if waits_left > 0 and yard.is_crowded(taken) {
+    @begin(:looking(waits_left - 1))
+    @clock = -2
+  } else {
+    yard.note_miss(taken)
+    @begin(:going_to_heap)
+  }
+}
+
+// A stone that had no seat when it came may have one by now.
+fn Walker.rummage(edit self, edit yard: Yard, taken: [Span], tries_left: Int, edit rng: Rng) {
+  if tries_left == 0 {
+    yard.relieve_heap(@person())
+    return @begin(:leaving)
+  }
+
+  stone = rng.choice(yard.works.heap) else return @begin(:leaving)
+  if yard.find_good_seat(stone, free_parts(whole_plot, taken)) is some(attempt)
+      and yard.take_from_heap(@person(), stone) {
+    @begin(:going_to_seat(Trial(attempt)))
+  } else {
+    yard.note_miss(taken)
+    @begin(:rummaging(tries_left - 1))
+  }
+}
+
+// ## Moving
+
+// Where to be for an errand, which way to face there, and how low to bend, from 0 to 1.
+data Stance { at: Vec2, facing: F32, climb: F32 = 0, stoop: F32 = 0 }
+
+fn Walker.stance(self) -> Stance {
+  match @errand {
+    :arriving => Stance {
+      at: vec2(middle - @heading * (3 + quirk(@number, 1) * 1.8), lane(@number)),
+      facing: @heading,
+    }
+    :looking(_) | :admiring => Stance { at: @at, facing: sign(@facing) }
+    :going_to_seat(plan) | :seating(plan) => {
+      seat = plan.goal().at
+      Stance {
+        at: vec2(seat.x - @heading * 0.52, -0.14 - quirk(@number, 0) * 0.06),
+        facing: @heading,
+        climb: if seat.y > 1.25 { seat.y - 0.8 } else { 0 },
+        stoop: shading.smoothstep(0.8, 0, seat.y),
+      }
+    }
+    :going_to_heap | :rummaging(_) => Stance {
+      at: vec2(
+        heap.foot.x - @heading * (0.5 + quirk(@number, 2) * 0.9),
+        -0.95 - quirk(@number, 2) * 0.3,
+      ),
+      facing: @heading,
+      stoop: 0.9,
+    }
+    :leaving => Stance {
+      at: vec2(middle + @heading * (farthest + 1), lane(@number)),
+      facing: @heading,
+    }
+  }
+}
+
+// Returns true once they're in place. They come down a ladder before they walk anywhere.
+fn Walker.move(edit self, seconds: F32) -> Bool {
+  goal = @stance()
+  (way, stride) = (goal.at - @at, (1.05 + quirk(@number, 3) * 0.35) * seconds)
+  is_there = way.length() < 0.001
+  is_walking = not is_there and @climb < 0.001
+  rise = ((if is_there { goal.climb } else { 0 }) - @climb).clamp(-stride, stride)
+  if is_walking {
+    @at += vec2(way.x.clamp(-stride, stride), way.y.clamp(-stride * 0.4, stride * 0.4))
+  }
+
+  @climb += rise
+
+  is_moving = not is_there or rise.abs() > 0.0001
+  if is_moving { @walked += stride }
+  ease = 1 - exp(-9 * seconds)
+  @pace = mix(@pace, if is_moving { 1 } else { 0 }, ease)
+  @stoop = mix(@stoop, if is_moving { 0 } else { goal.stoop }, ease * 0.6)
+  @facing =
+    mix(@facing, if is_walking and way.x.abs() > 0.01 { sign(way.x) } else { goal.facing }, ease)
+  not is_moving
+}
