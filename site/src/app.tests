@@ -1,9 +1,11 @@
 // These open the page on a known pass, and work out what it should show from a world of their own
 // that has the same seed.
-import shading { Vec2, vec2 }
+import shading { Rgb, Vec2, vec2 }
 import test_tabs { BrowserTab, TestColor, css, open_blank_tab, open_tab, wait }
 import ./life/placement { Placement }
 import ./life/world { World }
+import ./scene/air { Air }
+import ./scene/figures { Figure }
 import ./scene/stones
 
 with test_tabs
@@ -35,6 +37,19 @@ fn color(tab: BrowserTab, at: Vec2) -> TestColor {
 }
 
 fn is_green(seen: TestColor) -> Bool { seen.g > seen.r and seen.g > seen.b + 15 }
+
+// Whether a pixel is that color, give or take the mist and the shading.
+fn looks_like(seen: TestColor, expected: Rgb) -> Bool {
+  shown = expected.to_srgb() * 255
+  shading.vec3(F32(seen.r) - shown.r, F32(seen.g) - shown.g, F32(seen.b) - shown.b).length() < 45
+}
+
+// The world as the page has it after a wait. Its first frame only starts the clock.
+fn world_after(time: Duration) -> World {
+  var world = World(seed)
+  for _ in 1..time.ms() / 250 { world.step(0.25) }
+  world
+}
 
 test "without a GPU, the page says what it needs" {
   tab = open_tab("/")
@@ -69,4 +84,28 @@ test "each stone is drawn in its seat in its own color, and only the older ones 
 
   expect mossy_tops.count(k => k < 15) >= 5
   expect mossy_tops.all(k => k < settings.size - 5)
+}
+
+test "the walkers, the stones in their hands and the heap are drawn where they are" {
+  set_time_limit(120s)
+  tab = open_pass()
+  wait(7500ms)
+  develop(tab)
+  world = world_after(8s)
+  works = world.yard.works
+  coats = world.walkers.count(passer => {
+    figure = Figure(passer, Air(0.0, 1))
+    looks_like(color(tab, figure.hip.mix(figure.neck, 0.7)), figures.coat_of(passer.number) * 0.7)
+  })
+
+  expect coats >= 2
+
+  in_sight = world.loose.keys().filter(stone => {
+    place = world.loose.get(stone) else panic("not loose")
+    0 < place.at.x < 10
+      and looks_like(color(tab, place.at + vec2(0, 0.03)), stones.rock_of(stone).color * 0.8)
+  })
+
+  expect works.heap.count(stone => in_sight.has(stone)) * 2 > works.heap.size
+  expect works.hands.values().any(stone => in_sight.has(stone))
 }

@@ -1,34 +1,26 @@
 // Draws the world, from far to near.
 import browser
 import gpu
-import graphics { Frame, RenderPass }
-import shading { black, transparent }
+import graphics { Frame, RenderPass, Texture }
+import shading { Camera2d, black, transparent }
+import ../life/walker { Walker }
 import ../life/world { World }
+import ../rules/works { StoneId }
 import ./air { Air }
 import ./camera { Camera }
+import ./figures { Figure }
 import ./land
+import ./scree
 import ./shadows
-import ./stones
+import ./stones { Sprite }
+import ./strokes { Stroke }
 
 pub fn draw(world: World, camera: Camera, canvas: HTMLCanvasElement) {
   var frame = Frame.new(canvas)
   air = Air(world.time, camera.view().size.x / F32(frame.width))
   tops = shadows.heights(world.yard.sky)
   laid = gpu.Buffer.of(stones.laid(world.yard, world.time))
-  shade = frame.render_to_texture(
-    frame.width / 2 + 1,
-    frame.height / 2 + 1,
-    transparent,
-    (edit pass) => {
-      pass.camera = camera.view()
-      pass.draw_quads(
-        laid,
-        :sum,
-        stone => stone.quad,
-        (pixel, stone) => stone.shade_at(pixel.position_2d()),
-      )
-    },
-  )
+  shade = add_up_shade(edit frame, laid, camera.view())
 
   frame.render_to_screen(black, (edit pass) => {
     pass.camera = camera.view()
@@ -38,15 +30,69 @@ pub fn draw(world: World, camera: Camera, canvas: HTMLCanvasElement) {
       pixel => shadows.color_at(pixel.position_2d(), pixel.sample(shade, pixel.uv), tops, air),
     )
     draw_stones(edit pass, laid, air)
+    for passer in world.walkers.sorted_by(passer => (passer.at.y * -1000).to_int_clamped()) {
+      draw_walker(edit pass, passer, world, air)
+    }
+
+    draw_heap(edit pass, world, air)
     pass.fill_with_alpha(:alpha, pixel => land.veil(pixel.position_2d(), air))
   })
 }
 
-fn draw_stones(edit pass: RenderPass, sprites: gpu.Buffer<stones.Sprite>, air: Air) {
+fn add_up_shade(edit frame: Frame, laid: gpu.Buffer<Sprite>, view: Camera2d) -> Texture {
+  frame.render_to_texture(frame.width / 2 + 1, frame.height / 2 + 1, transparent, (edit pass) => {
+    pass.camera = view
+    pass.draw_quads(
+      laid,
+      :sum,
+      stone => stone.quad,
+      (pixel, stone) => stone.shade_at(pixel.position_2d()),
+    )
+  })
+}
+
+fn draw_walker(edit pass: RenderPass, passer: Walker, world: World, air: Air) {
+  figure = Figure(passer, air)
+  held = loose_sprite(world, world.yard.works.held_by(passer.person()))
+  draw_strokes(edit pass, figures.footing(passer, air) + figure.body(held?.place.at), air)
+  if held is some(sprite) { draw_stones(edit pass, gpu.Buffer.of([sprite]), air) }
+  draw_strokes(edit pass, figure.near_arm(held?.place.at), air)
+}
+
+// The lower stones are nearer, so they're drawn last.
+fn draw_heap(edit pass: RenderPass, world: World, air: Air) {
+  pass.fill_with_alpha(:alpha, pixel => scree.color_at(pixel.position_2d(), air))
+  sprites = world.yard.works.heap.filter_map(stone => loose_sprite(world, stone))
+  draw_stones(
+    edit pass,
+    gpu.Buffer.of(sprites.sorted_by(sprite => (sprite.place.at.y * -20).to_int_clamped())),
+    air,
+  )
+}
+
+fn loose_sprite(world: World, stone: StoneId?) -> Sprite? {
+  id = try stone
+  place = try world.loose.get(id)
+  Sprite {
+    ..Sprite(id, world.yard.works.stones[id], place, 0),
+    opacity: figures.presence(place.at.x),
+  }
+}
+
+fn draw_stones(edit pass: RenderPass, sprites: gpu.Buffer<Sprite>, air: Air) {
   pass.draw_quads(
     sprites,
     :alpha,
     stone => stone.quad,
     (pixel, stone) => stone.color_at(pixel.position_2d(), air),
+  )
+}
+
+fn draw_strokes(edit pass: RenderPass, parts: [Stroke], air: Air) {
+  pass.draw_quads(
+    gpu.Buffer.of(parts),
+    :alpha,
+    part => part.quad(air),
+    (pixel, part) => part.color_at(pixel.position_2d(), air),
   )
 }

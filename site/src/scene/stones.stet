@@ -32,6 +32,7 @@ pub data Sprite {
   color: Rgb,
   seed: F32,
   moss: F32,
+  opacity: F32 = 1,
 }
 
 // A quad has this much room around its stone, for the shade that the stone casts.
@@ -115,7 +116,7 @@ pub fn Sprite.color_at(self, at: Vec2, air: Air) -> Rgba? {
   exposure = 0.42 + relief.lean.dot(toward_light) * 0.8
   rim = 1 - smoothstep(-0.006 - air.pixel * 0.6, 0, relief.distance) * 0.5
   lit = air.light(@overgrown(bare, at, relief), exposure)
-  (lit * rim).with_alpha(air.coverage(relief.distance))
+  (lit * rim).with_alpha(air.coverage(relief.distance) * @opacity)
 }
 
 // Lichen comes first, in spots. Moss then spreads from the joints, and from one stone to the next.
