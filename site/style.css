@@ -4,3 +4,17 @@
 html, body { margin: 0; height: 100%; overflow: hidden; background: #56626b; }
 canvas { position: fixed; inset: 0; width: 100%; height: 100%; touch-action: none; }
 .no-gpu { position: fixed; top: 45%; left: 50%; translate: -50%; }
+
+.panel { color: #f1eee6; background: rgb(20 27 30 / 0.74); border-radius: 12px; }
+
+.toolbar {
+  position: fixed; inset: auto 12px 12px; display: flex; flex-wrap: wrap; gap: 6px;
+  justify-content: end; pointer-events: none;
+}
+.toolbar .panel { display: flex; gap: 2px; padding: 4px; pointer-events: auto; }
+.toolbar button {
+  flex-direction: column; gap: 3px; width: 52px; height: 48px; padding: 0;
+  font-size: 11px; color: inherit; border-radius: 8px;
+}
+.toolbar button svg { width: 18px; height: 18px; margin: 0; }
+.toolbar button[aria-pressed="true"] { color: #1b2226; background: #ecd9a4; }

@@ -1,6 +1,8 @@
 // The page: the picture of the pass, with the controls over it.
 import browser
 import site
+import widgets/tooltips
+import ./controls
 import ./session
 
 // As JavaScript, the search for one stone's seats would take several frames.
@@ -12,7 +14,14 @@ view Page() {
       role="img"
       aria-label="A misty mountain pass, where walkers each add a stone to the dry stonework."
       on.mount={await session.play(element)}
+      on.pointerdown={session.press(event)}
+      on.pointermove={session.point(event)}
+      on.pointerup={session.send(:release)}
+      on.pointerleave={session.send(:leave)}
+      on.pointercancel={session.send(:leave)}
     ></canvas>
+    <controls.Toolbar/>
+    <tooltips.Tooltips/>
     if session.has_gpu == false { <p class="alert no-gpu">"This page needs WebGPU."</p> }
   </main>
 }

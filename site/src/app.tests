@@ -5,6 +5,7 @@ import test_tabs { BrowserTab, TestColor, css, open_blank_tab, open_tab, wait }
 import ./life/placement { Placement }
 import ./life/world { World }
 import ./scene/air { Air }
+import ./scene/chalk { chalk_color }
 import ./scene/figures { Figure }
 import ./scene/stones
 
@@ -35,6 +36,8 @@ fn pixel(at: Vec2) -> (F64, F64) { (F64(at.x + 0.6) * 50.0, F64(4.85 - at.y) * 5
 fn color(tab: BrowserTab, at: Vec2) -> TestColor {
   tab.color_at(css("canvas"), pixel(at).0, pixel(at).1)
 }
+
+fn point_at(tab: BrowserTab, at: Vec2) { tab.point_at(css("canvas"), pixel(at).0, pixel(at).1) }
 
 fn is_green(seen: TestColor) -> Bool { seen.g > seen.r and seen.g > seen.b + 15 }
 
@@ -108,4 +111,23 @@ test "the walkers, the stones in their hands and the heap are drawn where they a
 
   expect works.heap.count(stone => in_sight.has(stone)) * 2 > works.heap.size
   expect works.hands.values().any(stone => in_sight.has(stone))
+}
+
+test "a sketch shows while it's drawn, joins the outline, and can be undone" {
+  set_time_limit(120s)
+  (tab, on_line) = (open_pass(), vec2(4.2, 2))
+  point_at(tab, vec2(3, 2))
+  tab.pointer_down()
+  point_at(tab, vec2(5.4, 2))
+  develop(tab)
+  expect looks_like(color(tab, on_line), chalk_color)
+
+  tab.pointer_up()
+  develop(tab)
+  expect looks_like(color(tab, on_line), chalk_color)
+
+  tab.click("Undo")
+  develop(tab)
+  expect not looks_like(color(tab, on_line), chalk_color)
+  expect looks_like(color(tab, vec2(8, 2.58)), chalk_color)
 }

@@ -6,7 +6,7 @@ import ./sketch { underground }
 pub type Design = cairn | wall | shelter
 
 // What to build, and what to leave open in it.
-pub data Plan { solid: List<Point>, opening: List<Point> = [] }
+pub data Plan { solid: List<Point> = [], opening: List<Point> = [] }
 
 pub fn Design.plan(self, center: Int) -> Plan {
   match self {
@@ -21,7 +21,7 @@ pub fn Design.plan(self, center: Int) -> Plan {
 
 pub fn Plan.add_to(self, edit wanted: Outline) {
   wanted.add(@solid)
-  if not @opening.is_empty() { wanted.cut(@opening) }
+  wanted.cut(@opening)
 }
 
 // A polygon that stands on the ground, from its half widths at rising heights.

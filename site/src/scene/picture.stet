@@ -3,11 +3,13 @@ import browser
 import gpu
 import graphics { Frame, RenderPass, Texture }
 import shading { Camera2d, black, transparent }
+import ../life/viewer { Viewer }
 import ../life/walker { Walker }
 import ../life/world { World }
 import ../rules/works { StoneId }
 import ./air { Air }
 import ./camera { Camera }
+import ./chalk
 import ./figures { Figure }
 import ./land
 import ./scree
@@ -15,9 +17,10 @@ import ./shadows
 import ./stones { Sprite }
 import ./strokes { Stroke }
 
-pub fn draw(world: World, camera: Camera, canvas: HTMLCanvasElement) {
+pub fn draw(world: World, you: Viewer, camera: Camera, canvas: HTMLCanvasElement) {
   var frame = Frame.new(canvas)
   air = Air(world.time, camera.view().size.x / F32(frame.width))
+  depths = chalk.depths(world.yard.wanted)
   tops = shadows.heights(world.yard.sky)
   laid = gpu.Buffer.of(stones.laid(world.yard, world.time))
   shade = add_up_shade(edit frame, laid, camera.view())
@@ -25,6 +28,10 @@ pub fn draw(world: World, camera: Camera, canvas: HTMLCanvasElement) {
   frame.render_to_screen(black, (edit pass) => {
     pass.camera = camera.view()
     pass.fill(pixel => land.color_at(pixel.position_2d(), air))
+    pass.fill_with_alpha(
+      :premultiplied,
+      pixel => chalk.outline_at(pixel.position_2d(), depths, air),
+    )
     pass.fill_with_alpha(
       :alpha,
       pixel => shadows.color_at(pixel.position_2d(), pixel.sample(shade, pixel.uv), tops, air),
@@ -36,6 +43,7 @@ pub fn draw(world: World, camera: Camera, canvas: HTMLCanvasElement) {
 
     draw_heap(edit pass, world, air)
     pass.fill_with_alpha(:alpha, pixel => land.veil(pixel.position_2d(), air))
+    draw_strokes(edit pass, chalk.draft(you.draft(), air), air)
   })
 }
 

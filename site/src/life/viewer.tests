@@ -1,0 +1,43 @@
+import ../rules/shape { point }
+
+fn Viewer.drag(edit self, tool: Tool, places: [(Int, Int)], edit world: World) {
+  @tool = tool
+  for k, (x, y) in places {
+    @act(:point(point(x, y)), edit world)
+    if k == 0 { @act(:press, edit world) }
+  }
+
+  @act(:release, edit world)
+}
+
+fn is_wanted(world: World, x: Int, y: Int) -> Bool { world.yard.wanted.depth_at(x, y) > 0.0 }
+
+test "a sketch, a doorway and a wipe are undone one at a time, and a stray click isn't a step" {
+  var world = World.bare(1), you = Viewer()
+  you.drag(:sketch, [(2000, 1500), (5000, 1500)], edit world)
+  you.drag(:opening, [(3000, 1000), (3600, 1000)], edit world)
+  you.drag(:sketch, [(8000, 500)], edit world)
+  you.act(:wipe, edit world)
+  expect world.yard.wanted.is_empty()
+  you.act(:undo, edit world)
+  expect is_wanted(world, 3300, 1200) and not is_wanted(world, 3300, 500)
+  you.act(:undo, edit world)
+  expect is_wanted(world, 3300, 500)
+}
+
+test "a design stands on the ground below the click" {
+  var world = World.bare(1), you = Viewer()
+  you.drag(:stamp(:cairn), [(7000, 3000)], edit world)
+  expect is_wanted(world, 7000, 100) and not is_wanted(world, 7000, 3000)
+}
+
+test "a stroke that's interrupted changes nothing" {
+  var world = World.bare(1), you = Viewer()
+  for gesture in [
+    Gesture.point(point(0, 900)), :press, :point(point(3000, 900)), :leave, :release,
+  ] {
+    you.act(gesture, edit world)
+  }
+
+  expect world.yard.wanted.is_empty()
+}

@@ -1,0 +1,42 @@
+// The marks that are drawn on the air: the outline, and the sketch that's under way.
+import gpu
+import graphics { Grid }
+import shading { Rgb, Rgba, Vec2, abs, exp, fract, mix, noise, rgb, smoothstep, transparent, vec2 }
+import ../craft/designs { Plan }
+import ../craft/outline { Outline, columns, rows, spacing }
+import ../life/placement { meters }
+import ../rules/shape { Point }
+import ./air { Air }
+import ./strokes { Stroke, line }
+
+pub const chalk_color = rgb(1, 0.9, 0.62)
+pub const cut_color = rgb(1, 0.3, 0.15)
+
+// The outline's depths, in meters.
+pub fn depths(wanted: Outline) -> Grid<F32> {
+  var grid = Grid.filled(columns, rows, F32(0))
+  grid.cells = gpu.Buffer.of(wanted.depths.map(depth => F32(depth / 1000.0)))
+  grid
+}
+
+// The outline is a bright line with hatching inside. A dark fringe lets it show against the mist.
+pub fn outline_at(at: Vec2, grid: Grid<F32>, air: Air) -> Rgba {
+  if at.y < 0 { return transparent }
+  depth = grid.sample((at * 1000 / spacing + 0.5) / vec2(columns, rows), mix)
+  edge = air.coverage(abs(depth) - max(0.007 + noise(at * 9) * 0.006, air.pixel * 0.9))
+  hatching = air.coverage(abs(fract((at.x + at.y) * 7) - 0.5) * 0.1 - 0.004)
+  chalk = max(edge * 0.95, air.coverage(-depth) * (0.06 + hatching * 0.14) * (1 - air.night * 0.7))
+  fringe = smoothstep(0.045, 0, abs(depth)) * 0.3
+  (chalk_color * (chalk * (1 - air.night * 0.7))).with_alpha(max(chalk, fringe))
+}
+
+pub fn draft(plan: Plan, air: Air) -> List<Stroke> {
+  traced(plan.solid, air.pixel * 1.5, chalk_color)
+    + traced(plan.opening, air.pixel * 1.5, cut_color)
+}
+
+// The edges of a polygon, as far down as the ground.
+pub fn traced(corners: [Point], radius: F32, color: Rgb) -> List<Stroke> {
+  places = corners.map(corner => meters(Point { ..corner, y: max(corner.y, 0) }))
+  List.filled_by(places.size, k => line(places[k], places[(k + 1) % places.size], radius, color))
+}
