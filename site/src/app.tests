@@ -131,3 +131,21 @@ test "a sketch shows while it's drawn, joins the outline, and can be undone" {
   expect not looks_like(color(tab, on_line), chalk_color)
   expect looks_like(color(tab, vec2(8, 2.58)), chalk_color)
 }
+
+test "a stone in the viewer's hand shows, and so do the supports of its seat" {
+  set_time_limit(120s)
+  (tab, on_turf, aloft) = (open_pass(), vec2(8, -1), vec2(4.2, 4))
+  tab.click("Stone")
+  point_at(tab, on_turf)
+  tab.pointer_down()
+  point_at(tab, aloft)
+  develop(tab)
+
+  var world = World(seed)
+  world.pick_up(on_turf)
+  attempt = world.try_near(4200) else panic("no seat")
+  expect looks_like(color(tab, aloft), stones.rock_of(attempt.stone).color * 0.8)
+  for support in [attempt.seat().stone.left, attempt.seat().stone.right] {
+    expect looks_like(color(tab, placement.meters(support)), chalk.support_color)
+  }
+}

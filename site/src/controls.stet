@@ -11,6 +11,7 @@ pub view Toolbar() {
       <ToolButton tool={:stamp(:cairn)} label="Cairn" icon={icons.triangle}/>
       <ToolButton tool={:stamp(:wall)} label="Wall" icon={icons.brick_wall}/>
       <ToolButton tool={:stamp(:shelter)} label="Shelter" icon={icons.house}/>
+      <ToolButton tool={:hand} label="Stone" icon={icons.hand}/>
     </div>
     <div class="panel" role="group" aria-label="Changes">
       <button class="ghost" on.click={session.send(:undo)}>

@@ -52,6 +52,7 @@ pub fn play(canvas: HTMLCanvasElement) {
     now = await Window.next_frame()
     you.tool = @tool
     for gesture in replace(edit @pending, []) { you.act(gesture, edit world) }
+    you.carry(edit world)
 
     // A hidden tab gets no frames, so the gap is limited.
     world.step(min(now - last_frame, 250.0) / 1000.0)

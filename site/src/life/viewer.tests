@@ -41,3 +41,48 @@ test "a stroke that's interrupted changes nothing" {
 
   expect world.yard.wanted.is_empty()
 }
+
+test "a stone that's dragged from the turf is set near where it's let go" {
+  var world = World.bare(1), you = Viewer()
+  you.drag(:stamp(:wall), [(5000, 0)], edit world)
+  you.drag(:hand, [(8000, -1200), (5200, 600)], edit world)
+  [setting] = world.yard.settings else panic("not set")
+  expect setting.setter == :viewer and (setting.seat.pose.x - 5200).abs() < 300
+}
+
+test "a stone can't be set outside the outline, and can be put on the heap and taken again" {
+  var world = World.bare(1), you = Viewer()
+  you.drag(:hand, [(8000, -1200)], edit world)
+  you.drag(:hand, [(8000, 200)], edit world)
+  expect world.yard.works.held_by(:viewer) == 0
+  you.drag(:hand, [(8000, -1200)], edit world)
+  expect world.yard.works.heap == [0]
+  you.drag(:hand, [(3300, -1500)], edit world)
+  expect world.yard.works.held_by(:viewer) == 0
+
+  you.tool = :sketch
+  you.carry(edit world)
+  expect world.yard.works.heap == [0]
+}
+
+test "the viewer can build among the walkers without taking their seats or flooding the heap" {
+  var world = World.bare(2), you = Viewer()
+  you.drag(:stamp(:wall), [(5000, 0)], edit world)
+  for turn in 0..80 {
+    you.drag(:hand, [(8000, -1200), (3600 + turn * 370 % 2800, 600)], edit world)
+    world.put_back()
+    works = world.yard.works
+    for passer in world.walkers {
+      plan = passer.trial() else continue
+      expect plan.attempt.seat()
+        .is_allowed(works.stones[plan.attempt.stone], works.structure.pieces)
+    }
+
+    expect works.heap.size <= 22
+    world.step(1.0)
+  }
+
+  expect 5
+    < world.yard.settings.count(setting => setting.setter == :viewer)
+    < world.yard.settings.size - 5
+}

@@ -1,5 +1,6 @@
 // Everything that happens on the pass. Nothing here draws, so it outlasts the loss of the GPU.
 import random { Rng }
+import shading { Vec2 }
 import ../craft/designs
 import ../craft/mason { Span }
 import ../craft/outline { Outline }
@@ -8,8 +9,9 @@ import ../rules/works { StoneId }
 import ./heap
 import ./history
 import ./placement { Placement }
+import ./trial { free_parts }
 import ./walker { Walker }
-import ./yard { Yard }
+import ./yard { Attempt, Yard }
 
 const longest_step = 0.05
 
@@ -24,6 +26,7 @@ pub type World {
   pub readonly layout: heap.Layout = heap.Layout(),
   pub readonly loose: Map<StoneId, Placement> = Map(),
   pub readonly time: F64 = 0.0,
+  viewer_grip: Placement = Placement { at: heap.foot },
   next_arrival: F64 = 1.0,
   rng: Rng,
 }
@@ -46,6 +49,39 @@ pub fn World.change_outline(edit self, wanted: Outline) {
   for edit passer in @walkers { passer.think_again() }
   @next_arrival = min(@next_arrival, @time + 1.0)
 }
+
+// ## The viewer's own hands
+
+// Takes the nearest stone from the heap, or pries a new one out of the turf. The viewer is no
+// different from a walker, and gets the heap's oldest stone if it's too full.
+pub fn World.pick_up(edit self, at: Vec2) {
+  nearest = @yard.works.heap.min_by(stone => {
+    lying_at = @loose.get(stone)?.at else heap.foot
+    ((lying_at - at).length() * 1000).to_int_clamped()
+  })
+
+  if heap.contains(at) and nearest is some(stone) {
+    _ = @yard.take_from_heap(:viewer, stone)
+  } else {
+    @yard.relieve_heap(:viewer)
+    @yard.bring(:viewer, quarry.any_stone(edit @rng))
+  }
+}
+
+pub fn World.hold_at(edit self, grip: Placement) { @viewer_grip = grip }
+
+pub fn World.put_back(edit self) { @yard.put_on_heap(:viewer) }
+
+// Tries the viewer's stone near x, though not where a walker is at work.
+pub fn World.try_near(self, x: Int) -> Attempt? {
+  stone = try @yard.works.held_by(:viewer)
+  reach = @yard.works.stones[stone].bounds().width() / 2 + 220
+  @yard.try_stone(stone, free_parts(Span { left: x - reach, right: x + reach }, @taken_spans()))
+}
+
+pub fn World.set_by_hand(edit self, attempt: Attempt) { _ = @yard.set(:viewer, attempt, @time) }
+
+// ## The passing of time
 
 pub fn World.step(edit self, seconds: F64) {
   steps = (seconds / longest_step).ceil().to_int_clamped()
@@ -94,6 +130,7 @@ fn World.move_loose_stones(edit self, seconds: F32) {
     if @yard.works.held_by(passer.person()) is some(stone) { goals[stone] = passer.grip() }
   }
 
+  if @yard.works.held_by(:viewer) is some(stone) { goals[stone] = @viewer_grip }
   @loose.retain((stone, _) => goals.has(stone))
   for stone, goal in goals { @loose.get_or_insert(stone, goal).glide(goal, 11, seconds) }
 }

@@ -1,16 +1,19 @@
-// The marks that are drawn on the air: the outline, and the sketch that's under way.
+// The marks that are drawn on the air: the outline, the sketch that's under way, and the workings
+// of a seat.
 import gpu
 import graphics { Grid }
 import shading { Rgb, Rgba, Vec2, abs, exp, fract, mix, noise, rgb, smoothstep, transparent, vec2 }
 import ../craft/designs { Plan }
 import ../craft/outline { Outline, columns, rows, spacing }
 import ../life/placement { meters }
-import ../rules/shape { Point }
+import ../rules/seat { Seat }
+import ../rules/shape { Point, point }
 import ./air { Air }
-import ./strokes { Stroke, line }
+import ./strokes { Stroke, dot, line, taper }
 
 pub const chalk_color = rgb(1, 0.9, 0.62)
 pub const cut_color = rgb(1, 0.3, 0.15)
+pub const support_color = rgb(0.1, 0.95, 0.85)
 
 // The outline's depths, in meters.
 pub fn depths(wanted: Outline) -> Grid<F32> {
@@ -39,4 +42,17 @@ pub fn draft(plan: Plan, air: Air) -> List<Stroke> {
 pub fn traced(corners: [Point], radius: F32, color: Rgb) -> List<Stroke> {
   places = corners.map(corner => meters(Point { ..corner, y: max(corner.y, 0) }))
   List.filled_by(places.size, k => line(places[k], places[(k + 1) % places.size], radius, color))
+}
+
+// Shows a seat's two supports, and a plumb line that falls between them from the center of weight.
+pub fn workings(seat: Seat, air: Air) -> List<Stroke> {
+  (left, right) = (meters(seat.stone.left), meters(seat.stone.right))
+  center = meters(point(seat.stone.shape.center_x(), seat.pose.y))
+  foot = left.mix(right, (center.x - left.x) / (right.x - left.x))
+  size = max(air.pixel * 3.5, 0.018)
+  seat.pieces().flat_map(piece => traced(piece.shape.corners, air.pixel, chalk_color)) + [
+    dot(left, size, support_color),
+    dot(right, size, support_color),
+    taper(center, foot, size, air.pixel * 0.5, cut_color),
+  ]
 }

@@ -43,7 +43,7 @@ pub fn draw(world: World, you: Viewer, camera: Camera, canvas: HTMLCanvasElement
 
     draw_heap(edit pass, world, air)
     pass.fill_with_alpha(:alpha, pixel => land.veil(pixel.position_2d(), air))
-    draw_strokes(edit pass, chalk.draft(you.draft(), air), air)
+    draw_viewer(edit pass, you, world, air)
   })
 }
 
@@ -76,6 +76,17 @@ fn draw_heap(edit pass: RenderPass, world: World, air: Air) {
     gpu.Buffer.of(sprites.sorted_by(sprite => (sprite.place.at.y * -20).to_int_clamped())),
     air,
   )
+}
+
+fn draw_viewer(edit pass: RenderPass, you: Viewer, world: World, air: Air) {
+  if loose_sprite(world, world.yard.works.held_by(:viewer)) is some(held) {
+    draw_stones(edit pass, gpu.Buffer.of([held]), air)
+  }
+
+  draw_strokes(edit pass, chalk.draft(you.draft(), air), air)
+  if you.offer is some(attempt) {
+    draw_strokes(edit pass, chalk.workings(attempt.seat(), air), air)
+  }
 }
 
 fn loose_sprite(world: World, stone: StoneId?) -> Sprite? {
