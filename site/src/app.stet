@@ -3,6 +3,7 @@ import browser
 import site
 import widgets/tooltips
 import ./controls
+import ./notices
 import ./session
 
 // As JavaScript, the search for one stone's seats would take several frames.
@@ -20,6 +21,8 @@ view Page() {
       on.pointerleave={session.send(:leave)}
       on.pointercancel={session.send(:leave)}
     ></canvas>
+    <notices.Heading tally={session.latest.tally} advice={session.latest.advice}/>
+    if session.latest.story is some(story) { <notices.StoryCard story={story}/> }
     <controls.Toolbar/>
     <tooltips.Tooltips/>
     if session.has_gpu == false { <p class="alert no-gpu">"This page needs WebGPU."</p> }

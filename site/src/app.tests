@@ -134,7 +134,7 @@ test "a sketch shows while it's drawn, joins the outline, and can be undone" {
 
 test "a stone in the viewer's hand shows, and so do the supports of its seat" {
   set_time_limit(120s)
-  (tab, on_turf, aloft) = (open_pass(), vec2(8, -1), vec2(4.2, 4))
+  (tab, on_turf, aloft) = (open_pass(), vec2(8, -0.6), vec2(4.2, 4))
   tab.click("Stone")
   point_at(tab, on_turf)
   tab.pointer_down()
@@ -148,4 +148,36 @@ test "a stone in the viewer's hand shows, and so do the supports of its seat" {
   for support in [attempt.seat().stone.left, attempt.seat().stone.right] {
     expect looks_like(color(tab, placement.meters(support)), chalk.support_color)
   }
+}
+
+test "the tally says where the stones are, and the advice follows the tool" {
+  set_time_limit(120s)
+  tab = open_pass()
+  wait(20s)
+  works = world_after(20s).yard.works
+  counts = [works.stones.size, works.laid.size, works.heap.size, works.hands.size]
+  expect tab.texts(css(".heading dt")) == ["brought", "set", "in the heap", "in hands"]
+  expect tab.texts(css(".heading dd")) == counts.map(count => "{count}")
+  expect tab.is_visible("Draw a line in the air, and the walkers will build up to it.")
+
+  tab.click("Wipe")
+  wait(250ms)
+  expect tab.is_visible("Draw the shape that you'd like to see built.")
+  tab.click("Shelter")
+  wait(250ms)
+  expect tab.is_visible("Click where the shelter should stand.")
+}
+
+test "pointing at a stone tells its story, and marks its center of weight" {
+  set_time_limit(120s)
+  (tab, first) = (open_pass(), World(seed).yard.settings[0])
+  center = vec2(F32(first.seat.stone.shape.center_x()), F32(first.seat.pose.y)) / 1000
+  point_at(tab, center)
+  develop(tab)
+  merit = first.seat.merit
+  points = [merit.score(), merit.firmness, merit.closeness, merit.bond, merit.coursing]
+  expect tab.is_visible("Set by Eilidh, 4 days ago")
+  expect tab.texts(css(".story dt")) == ["score", "contacts", "gaps", "joint", "level"]
+  expect tab.texts(css(".story dd")) == points.map(count => "{count}")
+  expect looks_like(color(tab, center), chalk.cut_color)
 }

@@ -3,6 +3,7 @@ import browser
 import gpu
 import graphics
 import ./life/placement { millimeters }
+import ./life/report { Report }
 import ./life/viewer { Gesture, Tool, Viewer }
 import ./life/world { World }
 import ./scene/camera { Camera }
@@ -10,6 +11,7 @@ import ./scene/picture
 
 pub var has_gpu: Bool? = none
 pub var tool: Tool = :sketch
+pub var latest = Report {}
 var lens = Camera {}
 
 // What the viewer has done since the last frame.
@@ -57,6 +59,7 @@ pub fn play(canvas: HTMLCanvasElement) {
     // A hidden tab gets no frames, so the gap is limited.
     world.step(min(now - last_frame, 250.0) / 1000.0)
     last_frame = now
+    @latest = Report.of_world(world, you)
     @lens.width = max(F64(canvas.client_width), 1.0)
     @lens.height = max(F64(canvas.client_height), 1.0)
     if @has_gpu == true {

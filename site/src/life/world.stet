@@ -13,6 +13,7 @@ import ./trial { free_parts }
 import ./walker { Walker }
 import ./yard { Attempt, Yard }
 
+pub const day_seconds = 300.0
 const longest_step = 0.05
 
 // Nobody new comes while this many have yet to finish with their stones.

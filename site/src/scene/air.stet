@@ -2,8 +2,7 @@
 // place.
 import math { tau }
 import shading { Rgb, Vec2, cos, exp, noise, rgb, sin, smoothstep, vec2 }
-
-pub const day_seconds = 300.0
+import ../life/world { day_seconds }
 
 // `sun` is a place in the sky, and `pixel` is the size of one pixel in meters. `night` and `mist`
 // run from 0 to 1.

@@ -86,6 +86,8 @@ fn draw_viewer(edit pass: RenderPass, you: Viewer, world: World, air: Air) {
   draw_strokes(edit pass, chalk.draft(you.draft(), air), air)
   if you.offer is some(attempt) {
     draw_strokes(edit pass, chalk.workings(attempt.seat(), air), air)
+  } else if you.pointer is some(at) and world.yard.setting_at(at) is some(setting) {
+    draw_strokes(edit pass, chalk.workings(setting.seat, air), air)
   }
 }
 

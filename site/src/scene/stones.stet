@@ -5,6 +5,7 @@ import shading {
 }
 import ../craft/quarry { most_corners }
 import ../life/placement { Placement, meters }
+import ../life/world { day_seconds }
 import ../life/yard { Yard }
 import ../rules/shape { Shape }
 import ../rules/works { StoneId }
@@ -22,7 +23,7 @@ pub table Rock | color: Rgb {
 pub fn rock_of(stone: StoneId) -> Rock { Rock.all[(random(stone) * 6).to_int_clamped(0, 5)] }
 
 // How far the moss has got, from 0 to 1, on a stone that was set that many seconds ago.
-pub fn moss_after(seconds: F64) -> F32 { 1 - exp(F32(-seconds / (air.day_seconds * 3.0))) }
+pub fn moss_after(seconds: F64) -> F32 { 1 - exp(F32(-seconds / (day_seconds * 3.0))) }
 
 // The corners are in meters, and a shape that has fewer repeats its last. `seed` is from 0 to 1.
 pub data Sprite {

@@ -1,0 +1,93 @@
+// What the page says about the world, in words and numbers.
+import ../rules/seat { Merit }
+import ../rules/works { Person }
+import ./viewer { Viewer }
+import ./world { World, day_seconds }
+import ./yard { Setting, Yard }
+
+// The stones that were carried on down the valley are still in someone's hands.
+pub data Tally { brought: Int = 0, set: Int = 0, in_heap: Int = 0, in_hands: Int = 0 }
+
+// What there is to know about one stone's seat.
+pub data Story { title: Text, detail: Text, merit: Merit }
+
+pub data Report { tally: Tally = Tally {}, advice: Text = "", story: Story? = none }
+
+pub fn Report.of_world(world: World, you: Viewer) -> Report {
+  ledger = world.yard.works
+  Report {
+    tally: Tally {
+      brought: ledger.stones.size,
+      set: ledger.laid.size,
+      in_heap: ledger.heap.size,
+      in_hands: ledger.hands.size,
+    },
+    advice: advice(world.yard, you),
+    story: story(world, you),
+  }
+}
+
+fn advice(site: Yard, you: Viewer) -> Text {
+  is_holding = site.works.held_by(:viewer) is not none
+  match you.tool {
+    :sketch if site.wanted.is_empty() => "Draw the shape that you'd like to see built."
+    :sketch if site.is_finished() =>
+      "Little more will fit. Sketch something higher, or something new."
+    :sketch => "Draw a line in the air, and the walkers will build up to it."
+    :opening => "Draw an arch for a doorway, or a loop for a window, where no stone is set yet."
+    :stamp(design) => "Click where the {design.name} should stand."
+    :hand if you.offer is not none => "This seat will hold. Click or let go to set the stone."
+    :hand if is_holding =>
+      "Find it a seat within the outline, or click the turf to put it on the heap."
+    :hand => "Take a stone from the heap, or pry a new one out of the turf."
+  }
+}
+
+fn story(world: World, you: Viewer) -> Story? {
+  if you.offer is some(attempt) {
+    return Story {
+      title: "Your stone",
+      detail: choice(attempt.tried.size, attempt.seat().wedge is not none),
+      merit: attempt.seat().merit,
+    }
+  }
+
+  story_of(try world.yard.setting_at(try you.pointer), world.time)
+}
+
+fn story_of(setting: Setting, now: F64) -> Story {
+  has_waited = setting.setter is :walker(number) and number != setting.stone
+  origin = if has_waited { "It had waited in the heap. " } else { "" }
+  Story {
+    title: "Set by {name_of(setting.setter)}, {age(now - setting.time)}",
+    detail: "{origin}{choice(setting.seats_tried, setting.seat.wedge is not none)}",
+    merit: setting.seat.merit,
+  }
+}
+
+fn choice(seats_tried: Int, is_wedged: Bool) -> Text {
+  ending = if is_wedged { ", with a wedge." } else { "." }
+  if seats_tried == 1 {
+    "The only seat found{ending}"
+  } else {
+    "The best of {seats_tried} seats{ending}"
+  }
+}
+
+fn age(seconds: F64) -> Text {
+  days = (seconds / day_seconds).floor().to_int_clamped()
+  if days == 0 { "not a day ago" } else { "{days.with_noun("day", "days")} ago" }
+}
+
+const names: List<Text> = [
+  "Ailsa", "Bram", "Carys", "Dmitri", "Eilidh", "Farid", "Greta", "Hamish", "Ines", "Jun", "Kofi",
+  "Lena", "Mateo", "Nima", "Oona", "Pavel", "Rhona", "Sanjay", "Tove", "Umar", "Vera", "Wen",
+  "Yara",
+]
+
+fn name_of(person: Person) -> Text {
+  match person {
+    :viewer => "you"
+    :walker(number) => names[number % names.size]
+  }
+}

@@ -1,0 +1,29 @@
+import ../rules/samples { brick_seat, resting }
+import ../rules/seat { Seat }
+
+test "a stone's story says who set it, when, and how it came by its seat" {
+  plain = Setting {
+    stone: 24,
+    seat: brick_seat(0, 0, 5),
+    seats_tried: 12,
+    setter: :walker(24),
+    time: 100.0,
+  }
+
+  expect story_of(plain, 750.0) == Story {
+    title: "Set by Bram, 2 days ago",
+    detail: "The best of 12 seats.",
+    merit: Merit { firmness: 5 },
+  }
+
+  wedged = Setting {
+    ..plain,
+    stone: 3,
+    seat: Seat { ..plain.seat, wedge: resting(0, 0, 9, 9) },
+    seats_tried: 1,
+  }
+
+  expect story_of(wedged, 399.0).title == "Set by Bram, not a day ago"
+  expect story_of(wedged, 399.0).detail
+    == "It had waited in the heap. The only seat found, with a wedge."
+}
