@@ -2,7 +2,8 @@
 @palette { color: #d9b25f; gray: cool }
 
 html, body { margin: 0; height: 100%; overflow: hidden; background: #56626b; }
-canvas { position: fixed; inset: 0; width: 100%; height: 100%; touch-action: none; }
+canvas { position: fixed; inset: 0; width: 100%; height: 100%; touch-action: none; cursor: crosshair; }
+canvas.grabs { cursor: grab; }
 .no-gpu { position: fixed; top: 45%; left: 50%; translate: -50%; }
 
 .panel { color: #f1eee6; background: rgb(20 27 30 / 0.74); border-radius: 12px; }
@@ -36,4 +37,16 @@ canvas { position: fixed; inset: 0; width: 100%; height: 100%; touch-action: non
   .heading, .story { left: 12px; right: 12px; width: auto; }
   .story { top: 150px; }
   .toolbar { justify-content: center; }
+}
+
+/* A phone on its side has little height, and the stonework needs it. */
+@media (max-height: 480px) {
+  .heading, .story { top: 6px; width: 240px; padding: 4px 10px; }
+  .story { left: auto; }
+  .panel h1, .panel h2, .figures dd { font-size: 14px; }
+  .panel p { font-size: 11px; }
+  .figures { margin: 0; }
+  .toolbar { bottom: 6px; }
+  .toolbar button { width: 46px; height: 30px; min-height: 0; }
+  .toolbar button svg { display: none; }
 }

@@ -181,3 +181,37 @@ test "pointing at a stone tells its story, and marks its center of weight" {
   expect tab.texts(css(".story dd")) == points.map(count => "{count}")
   expect looks_like(color(tab, center), chalk.cut_color)
 }
+
+test "on a new pass, a cairn that's placed gets built, and outlasts the loss of the GPU" {
+  set_time_limit(120s)
+  (tab, in_cairn) = (open_pass(), vec2(6, 0.45))
+  tab.click("New")
+  tab.click("Walk on")
+  tab.press("3")
+  point_at(tab, in_cairn)
+  tab.pointer_down()
+  tab.pointer_up()
+  wait(250ms)
+  expect tab.texts(css(".heading dd")) == ["0", "0", "0", "0"]
+
+  tab.click("1×")
+  tab.click("3×")
+  wait(5s)
+  tab.lose_gpu(missing_for: 1s)
+  wait(5s)
+  develop(tab)
+  expect (tab.texts(css(".heading dd"))[1].to_int() else panic("not a count")) >= 8
+  expect is_green(color(tab, vec2(9, -1.1)))
+}
+
+test "the wheel zooms in, and back out" {
+  set_time_limit(120s)
+  tab = open_pass()
+  wait(250ms)
+  tab.scroll_by(css("canvas"), 0.0, -300.0)
+  develop(tab)
+  expect not looks_like(color(tab, vec2(8, 2.58)), chalk_color)
+  tab.scroll_by(css("canvas"), 0.0, 3000.0)
+  develop(tab)
+  expect looks_like(color(tab, vec2(8, 2.58)), chalk_color)
+}

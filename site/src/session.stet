@@ -2,6 +2,7 @@
 import browser
 import gpu
 import graphics
+import extra/gestures
 import ./life/placement { millimeters }
 import ./life/report { Report }
 import ./life/viewer { Gesture, Tool, Viewer }
@@ -12,7 +13,11 @@ import ./scene/picture
 pub var has_gpu: Bool? = none
 pub var tool: Tool = :sketch
 pub var latest = Report {}
+pub var speed = 1
+var wants_new_pass = false
 var lens = Camera {}
+var pointers = gestures.Pointers.new()
+var is_panning = false
 
 // What the viewer has done since the last frame.
 var pending: List<Gesture> = []
@@ -21,12 +26,42 @@ pub fn choose(chosen: Tool) { @tool = chosen }
 
 pub fn send(gesture: Gesture) { @pending.push(gesture) }
 
-pub fn point(event: PointerEvent) { send(:point(millimeters(@lens.place_at(event.x, event.y)))) }
+pub fn start_afresh() { @wants_new_pass = true }
+
+pub fn change_speed() {
+  @speed = if @speed >= 10 { 1 } else if @speed == 1 { 3 } else { 10 }
+}
+
+// ## The pointer
+// One finger or the main button uses the tool. Two fingers, the wheel or another button move the
+// view.
+
+fn point(event: PointerEvent) { send(:point(millimeters(@lens.place_at(event.x, event.y)))) }
 
 pub fn press(event: PointerEvent) {
+  @pointers.press(event)
+  @is_panning = event.button != 0 or @pointers.count() > 1
   point(event)
-  if event.button == 0 { send(:press) }
+  send(if @is_panning { :leave } else { :press })
 }
+
+pub fn move(event: PointerEvent) {
+  if @pointers.move(event) is some(motion) and @is_panning { @lens.follow(motion) }
+  if not @is_panning { point(event) }
+}
+
+pub fn lift(event: PointerEvent, ending: Gesture) {
+  @pointers.lift(event)
+  if @pointers.count() == 0 { @is_panning = false }
+  send(ending)
+}
+
+pub fn turn_wheel(event: PointerEvent) {
+  @lens.follow(gestures.wheel(event, always_zooms: true))
+  point(event)
+}
+
+// ## Frames
 
 // A browser may take its GPU away, as after a long sleep, and then have none for a while.
 task find_gpu {
@@ -52,16 +87,19 @@ pub fn play(canvas: HTMLCanvasElement) {
   var last_frame = await Window.next_frame()
   loop {
     now = await Window.next_frame()
+    if replace(edit @wants_new_pass, false) {
+      (world, you) = (World.bare(Random.below(1_000_000)), Viewer())
+    }
+
     you.tool = @tool
     for gesture in replace(edit @pending, []) { you.act(gesture, edit world) }
     you.carry(edit world)
 
     // A hidden tab gets no frames, so the gap is limited.
-    world.step(min(now - last_frame, 250.0) / 1000.0)
+    world.step(min(now - last_frame, 250.0) / 1000.0 * F64(@speed))
     last_frame = now
     @latest = Report.of_world(world, you)
-    @lens.width = max(F64(canvas.client_width), 1.0)
-    @lens.height = max(F64(canvas.client_height), 1.0)
+    @lens.resize(F64(canvas.client_width), F64(canvas.client_height))
     if @has_gpu == true {
       graphics.resize_to_display(canvas, most_pixels: 3_000_000)
       picture.draw(world, you, @lens, canvas)

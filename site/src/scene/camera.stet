@@ -1,15 +1,40 @@
 // Which part of the pass the window shows. The scene is drawn in meters, with y running up.
 import shading { Camera2d, Vec2, vec2 }
+import extra/gestures { Motion, Placement }
 
 // The whole view is at least this large, so that the plot and the heap always fit.
 const least_width: F32 = 11.2
 const least_height: F32 = 6.6
 const plot_middle: F32 = 5
 
-// The size of the window, in CSS pixels.
-pub data Camera { width: F64 = 960.0, height: F64 = 600.0 }
+// The size of the window, in CSS pixels, and how the viewer has zoomed in on it.
+pub data Camera { width: F64 = 960.0, height: F64 = 600.0, zoom: Placement = Placement {} }
+
+pub fn Camera.resize(edit self, width: F64, height: F64) {
+  (@width, @height) = (max(width, 1.0), max(height, 1.0))
+  @stay_in_bounds()
+}
+
+pub fn Camera.follow(edit self, motion: Motion) {
+  @zoom.follow(motion, min_scale: 1.0, max_scale: 6.0)
+  @stay_in_bounds()
+}
+
+fn Camera.stay_in_bounds(edit self) {
+  @zoom.x = @zoom.x.clamp(@width * (1.0 - @zoom.scale), 0.0)
+  @zoom.y = @zoom.y.clamp(@height * (1.0 - @zoom.scale), 0.0)
+}
 
 pub fn Camera.view(self) -> Camera2d {
+  whole = @whole_view()
+  (left, top) = @zoom.point_under(0.0, 0.0)
+  Camera2d {
+    top_left: whole.top_left + vec2(F32(left / @width), F32(top / @height)) * whole.size,
+    size: whole.size / F32(@zoom.scale),
+  }
+}
+
+fn Camera.whole_view(self) -> Camera2d {
   aspect = F32(@width / @height)
   height = max(least_height, least_width / aspect)
   below_ground = 2.01 + (height - least_height) * 0.35

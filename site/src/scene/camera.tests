@@ -6,3 +6,13 @@ test "the whole plot is in view, unstretched, in a window of any shape" {
   diagonal = camera.place_at(100.0, 100.0) - top_left
   expect (diagonal.x + diagonal.y).abs() < 0.001
 }
+
+test "zooming keeps the place under the pointer, and zooming out ends at the whole view" {
+  var camera = Camera {}
+  before = camera.place_at(700.0, 400.0)
+  camera.follow(Motion { x: 700.0, y: 400.0, scale: 2.0 })
+  expect (camera.place_at(700.0, 400.0) - before).length() < 0.001
+  expect camera.view().size * 2 == Camera {}.view().size
+  camera.follow(Motion { x: 0.0, y: 0.0, dx: -5000.0, scale: 0.1 })
+  expect camera.view() == Camera {}.view()
+}
