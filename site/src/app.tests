@@ -7,6 +7,7 @@ import ./life/world { World }
 import ./scene/air { Air }
 import ./scene/chalk { chalk_color }
 import ./scene/figures { Figure }
+import ./scene/flames
 import ./scene/stones
 
 with test_tabs
@@ -47,10 +48,10 @@ fn looks_like(seen: TestColor, expected: Rgb) -> Bool {
   shading.vec3(F32(seen.r) - shown.r, F32(seen.g) - shown.g, F32(seen.b) - shown.b).length() < 45
 }
 
-// The world as the page has it after a wait. Its first frame only starts the clock.
-fn world_after(time: Duration) -> World {
+// The world as the page has it after a wait.
+fn world_after(time: Duration, speed: F64 = 1.0) -> World {
   var world = World(seed)
-  for _ in 1..time.ms() / 250 { world.step(0.25) }
+  for _ in 0..time.ms() / 250 { world.step(0.25 * speed) }
   world
 }
 
@@ -214,4 +215,19 @@ test "the wheel zooms in, and back out" {
   tab.scroll_by(css("canvas"), 0.0, 3000.0)
   develop(tab)
   expect looks_like(color(tab, vec2(8, 2.58)), chalk_color)
+}
+
+test "on the second night the sky is dark, lanterns are lit, and a fire burns in the shelter" {
+  set_time_limit(240s)
+  tab = open_pass()
+  tab.press("f")
+  tab.press("f")
+  wait(51500ms)
+  develop(tab)
+  world = world_after(52s, speed: 10.0)
+  [hearth] = world.yard.hearths else panic("the shelter has no roof")
+  expect color(tab, vec2(8, 4.6)).b < 110
+  expect looks_like(color(tab, vec2(F32(hearth) / 1000, 0.13)), flames.flame_color)
+  lanterns = world.walkers.map(passer => flames.lantern_place(passer, Air(0.0, 1)))
+  expect lanterns.any(at => 0 < at.x < 10 and looks_like(color(tab, at), flames.flame_color))
 }

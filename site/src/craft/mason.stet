@@ -8,17 +8,13 @@ import ./fitting
 import ./outline { Outline }
 import ./scoring { Lie }
 import ./skyline { Skyline, column_count, column_width }
+import ./spans { Span }
 
 // Each face of a stone is tried downward at these tilts, in tenths of a degree.
 const tilts = [0, -35, 35, -70, 70, -120, 120]
 
 // Every angle is slid along the skyline, and then this many of the best are fitted exactly.
 const shortlist_size = 24
-
-// A stretch of the plot, in millimeters.
-pub data Span { left: Int, right: Int }
-
-pub const whole_plot = Span { left: 0, right: outline.plot_width }
 
 // All that a mason can see.
 data Site { pieces: [Bearing], wanted: read Outline, sky: read Skyline }

@@ -3,6 +3,7 @@ import ../rules/samples { block, resting }
 import ./designs
 import ./quarry
 import ./sample_outlines { wall_with_a_door }
+import ./spans { whole_plot }
 
 fn seats_in_wall(stone: Shape, pieces: [Bearing], spans: [Span]) -> List<Seat> {
   wanted = wall_with_a_door()

@@ -1,7 +1,7 @@
 // What was built before the viewer came.
 import random { Rng }
-import ../craft/mason
 import ../craft/quarry
+import ../craft/spans { whole_plot }
 import ./yard { Yard }
 
 const earlier_walkers = 76
@@ -11,7 +11,7 @@ const seconds_between = 20.0
 pub fn lay_first_courses(edit yard: Yard, edit rng: Rng) {
   for number in 0..earlier_walkers {
     yard.bring(:walker(number), quarry.any_stone(edit rng))
-    if yard.find_good_seat(number, [mason.whole_plot]) is some(attempt) {
+    if yard.find_good_seat(number, [whole_plot]) is some(attempt) {
       _ = yard.set(:walker(number), attempt, F64(number - earlier_walkers) * seconds_between)
     }
 

@@ -2,7 +2,7 @@
 // that were tried, and then lowered into the best.
 import math { tau }
 import shading { smoothstep, vec2 }
-import ../craft/mason { Span }
+import ../craft/spans { Span }
 import ../rules/seat { Seat }
 import ./placement { Placement }
 import ./yard { Attempt }
@@ -56,16 +56,4 @@ pub fn Trial.placement(self, seconds: F32) -> Placement {
     ..offered,
     at: offered.at + vec2(0, smoothstep(0.5, 0.3, progress - F32(turn)) * 0.3),
   }
-}
-
-// What's left of a span when the taken ones are cut out of it.
-pub fn free_parts(whole: Span, taken: [Span]) -> List<Span> {
-  var parts = List<Span>(), left = whole.left
-  for span in taken.sorted_by(span => span.left) {
-    parts.push(Span { left, right: min(span.left, whole.right) })
-    left = max(left, span.right)
-  }
-
-  parts.push(Span { left, right: whole.right })
-  parts.filter(part => part.left < part.right)
 }

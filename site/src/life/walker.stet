@@ -1,11 +1,11 @@
 // One passerby, from the moment that they come over the pass until they've gone down the far side.
 import random { Rng }
 import shading { Vec2, exp, mix, sign, vec2 }
-import ../craft/mason { Span, whole_plot }
+import ../craft/spans { Span, free_parts, whole_plot }
 import ../rules/works { Person }
 import ./heap
 import ./placement { Placement }
-import ./trial { Trial, free_parts }
+import ./trial { Trial }
 import ./yard { Yard }
 
 // Walkers come out of the mist this many meters from the middle of the plot.

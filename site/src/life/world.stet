@@ -2,14 +2,13 @@
 import random { Rng }
 import shading { Vec2 }
 import ../craft/designs
-import ../craft/mason { Span }
 import ../craft/outline { Outline }
 import ../craft/quarry
+import ../craft/spans { Span, free_parts }
 import ../rules/works { StoneId }
 import ./heap
 import ./history
 import ./placement { Placement }
-import ./trial { free_parts }
 import ./walker { Walker }
 import ./yard { Attempt, Yard }
 

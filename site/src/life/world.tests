@@ -19,6 +19,7 @@ test "each design gets built, within its outline, and a shelter gets its roof" {
   var world = sketched(design, each(1, 2))
   while world.time < 1500.0 and not world.yard.is_finished() { world.step(5.0) }
   expect world.yard.is_finished()
+  expect world.yard.hearths.size == (if design == :shelter { 1 } else { 0 })
   expect percent_built(world.yard) >= 70
   expect world.yard.works.structure.pieces.all(piece => world.yard.wanted.holds(piece.shape))
   expect world.yard.sky.columns[490..510].any(

@@ -1,8 +1,9 @@
 // The building site as a whole: the works, the outline, how choosy people are, and what's
 // remembered about each stone.
-import ../craft/mason { Span }
+import ../craft/mason
 import ../craft/outline { Outline }
 import ../craft/skyline { Skyline }
+import ../craft/spans { Span, free_parts, whole_plot }
 import ../rules/seat { Seat }
 import ../rules/shape { Point, Shape }
 import ../rules/works { Person, StoneId, Works }
@@ -25,6 +26,7 @@ pub type Yard {
   pub readonly wanted: Outline,
   pub readonly sky: Skyline,
   pub readonly settings: List<Setting> = [],
+  pub readonly hearths: List<Int> = [],
   misses: Int = 0,
 }
 
@@ -38,7 +40,21 @@ pub fn Yard.change_outline(edit self, wanted: Outline) {
 
 fn Yard.survey(edit self) {
   @sky = Skyline(@works.structure.pieces, @wanted)
+  @hearths = @sheltered_places()
   @misses = 0
+}
+
+// The middle of each space on the ground that has a roof, and room for a fire.
+fn Yard.sheltered_places(self) -> List<Int> {
+  (headroom, elbow_room) = (650, 450)
+  walls = @works.structure.pieces
+    .map(piece => piece.shape.bounds())
+    .filter(bounds => bounds.bottom < headroom)
+    .map(bounds => Span { left: bounds.left, right: bounds.right })
+  free_parts(whole_plot, walls)
+    .filter(space => space.right - space.left >= elbow_room)
+    .map(space => (space.left + space.right) / 2)
+    .filter(x => @sky.columns[x / skyline.column_width].top > headroom)
 }
 
 pub fn Yard.bring(edit self, person: Person, shape: Shape) { @works.bring(person, shape) }

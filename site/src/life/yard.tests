@@ -7,7 +7,7 @@ import ./history
 test "a stone that's set is remembered, and can be found by pointing at it" {
   var yard = Yard(wall_with_a_door())
   yard.bring(:viewer, block(-150, -50, 300, 100))
-  attempt = yard.find_good_seat(0, [mason.whole_plot]) else panic("no seat")
+  attempt = yard.find_good_seat(0, [whole_plot]) else panic("no seat")
   expect yard.set(:viewer, attempt, 12.0)
 
   x = attempt.seat().pose.x

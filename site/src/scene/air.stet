@@ -4,6 +4,11 @@ import math { tau }
 import shading { Rgb, Vec2, cos, exp, noise, rgb, sin, smoothstep, vec2 }
 import ../life/world { day_seconds }
 
+pub data Lamp { at: Vec2 = Vec2.zero(), power: F32 = 0 }
+
+// Any more than this are still drawn, but light nothing.
+const most_lamps = 10
+
 // `sun` is a place in the sky, and `pixel` is the size of one pixel in meters. `night` and `mist`
 // run from 0 to 1.
 pub data Air {
@@ -16,6 +21,7 @@ pub data Air {
   haze: Rgb,
   sunlight: Rgb,
   skylight: Rgb,
+  lamps: [Lamp; most_lamps] = [Lamp {}; most_lamps],
 }
 
 pub fn Air.new(seconds: F64, pixel: F32) -> Air {
@@ -47,6 +53,21 @@ pub fn Air.new(seconds: F64, pixel: F32) -> Air {
 // How a surface looks when it catches that share of the sun.
 pub fn Air.light(self, color: Rgb, exposure: F32) -> Rgb {
   color * (@skylight + @sunlight * exposure)
+}
+
+// The same for a surface that's near enough for the lamps to reach.
+pub fn Air.light_at(self, at: Vec2, color: Rgb, exposure: F32) -> Rgb {
+  var glow: F32 = 0
+  for lamp in @lamps {
+    spread = 1 + (at - lamp.at).length_squared() * 0.9
+    glow += lamp.power / (spread * spread)
+  }
+
+  @light(color, exposure) + color * rgb(1, 0.5, 0.16) * glow
+}
+
+pub fn Air.kindle(edit self, lamps: [Lamp]) {
+  for k in 0..min(lamps.size, most_lamps) { @lamps[k] = lamps[k] }
 }
 
 // The mist is brighter toward the sun.

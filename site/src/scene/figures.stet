@@ -69,7 +69,9 @@ pub fn Figure.new(passer: Walker, air: Air) -> Figure {
 fn Figure.ahead(self, forward: F32, up: F32) -> Vec2 { vec2(forward * @facing, up) }
 
 // `side` is 1 for the limbs that are nearer the viewer, and -1 for those in the body's shade.
-fn Figure.lit(self, color: Rgb, side: F32) -> Rgb { @air.light(color, 0.4) * (0.85 + side * 0.2) }
+fn Figure.lit(self, color: Rgb, side: F32) -> Rgb {
+  @air.light_at(@neck, color, 0.4) * (0.85 + side * 0.2)
+}
 
 // Everything but the near arm, which goes in front of the stone that they may hold.
 pub fn Figure.body(self, stone: Vec2?) -> List<Stroke> {
@@ -180,7 +182,7 @@ pub fn footing(passer: Walker, air: Air) -> List<Stroke> {
   ]
   if passer.climb <= 0 { return parts }
 
-  (color, height) = (air.light(wood, 0.5), passer.climb + 0.3)
+  (color, height) = (air.light_at(at + vec2(0, passer.climb), wood, 0.5), passer.climb + 0.3)
   for rung in 1..=(height / 0.22).to_int_clamped() {
     level = at + vec2(0, F32(rung) * 0.22)
     parts.push(line(level - half, level + half, 0.014, color * 0.7))

@@ -95,6 +95,6 @@ fn turf(at: Vec2, air: Air) -> Rgb {
   gravel = rgb(0.25, 0.21, 0.16)
     * (0.62 + patches * 0.45 + grit * 0.15 + smoothstep(0.78, 0.88, grit) * 0.15)
   ground = growth.mix(gravel, smoothstep(0.29, 0.21, from_path))
-  lit = air.light(ground, mix(0.1, 0.8, smoothstep(-2.6, 0, at.y)))
+  lit = air.light_at(at, ground, mix(0.1, 0.8, smoothstep(-2.6, 0, at.y)))
   lit.mix(air.haze, smoothstep(-0.3, 0.9, at.y) * 0.25)
 }

@@ -11,6 +11,7 @@ import ./air { Air }
 import ./camera { Camera }
 import ./chalk
 import ./figures { Figure }
+import ./flames
 import ./land
 import ./scree
 import ./shadows
@@ -19,7 +20,8 @@ import ./strokes { Stroke }
 
 pub fn draw(world: World, you: Viewer, camera: Camera, canvas: HTMLCanvasElement) {
   var frame = Frame.new(canvas)
-  air = Air(world.time, camera.view().size.x / F32(frame.width))
+  var air = Air(world.time, camera.view().size.x / F32(frame.width))
+  air.kindle(flames.lamps(world, air))
   depths = chalk.depths(world.yard.wanted)
   tops = shadows.heights(world.yard.sky)
   laid = gpu.Buffer.of(stones.laid(world.yard, world.time))
@@ -36,6 +38,7 @@ pub fn draw(world: World, you: Viewer, camera: Camera, canvas: HTMLCanvasElement
       :alpha,
       pixel => shadows.color_at(pixel.position_2d(), pixel.sample(shade, pixel.uv), tops, air),
     )
+    draw_strokes(edit pass, flames.fires(world, air), air)
     draw_stones(edit pass, laid, air)
     for passer in world.walkers.sorted_by(passer => (passer.at.y * -1000).to_int_clamped()) {
       draw_walker(edit pass, passer, world, air)
@@ -64,7 +67,7 @@ fn draw_walker(edit pass: RenderPass, passer: Walker, world: World, air: Air) {
   held = loose_sprite(world, world.yard.works.held_by(passer.person()))
   draw_strokes(edit pass, figures.footing(passer, air) + figure.body(held?.place.at), air)
   if held is some(sprite) { draw_stones(edit pass, gpu.Buffer.of([sprite]), air) }
-  draw_strokes(edit pass, figure.near_arm(held?.place.at), air)
+  draw_strokes(edit pass, figure.near_arm(held?.place.at) + flames.lantern(passer, air), air)
 }
 
 // The lower stones are nearer, so they're drawn last.

@@ -16,7 +16,7 @@ pub fn color_at(at: Vec2, air: Air) -> Rgba {
 
   color =
     rgb(0.15, 0.14, 0.115) * (0.6 + fract(luck * 13) * 0.8) * smoothstep(1.25, 0.2, within.length())
-  air.light(color, 0.3 + within.y * 0.8).opaque()
+  air.light_at(at, color, 0.3 + within.y * 0.8).opaque()
 }
 
 const chips_a_meter = vec2(11, 20)

@@ -116,7 +116,7 @@ pub fn Sprite.color_at(self, at: Vec2, air: Air) -> Rgba? {
   toward_light = vec2((air.sun.x - 5) * 0.13 * (1 - air.night), 0.85)
   exposure = 0.42 + relief.lean.dot(toward_light) * 0.8
   rim = 1 - smoothstep(-0.006 - air.pixel * 0.6, 0, relief.distance) * 0.5
-  lit = air.light(@overgrown(bare, at, relief), exposure)
+  lit = air.light_at(at, @overgrown(bare, at, relief), exposure)
   (lit * rim).with_alpha(air.coverage(relief.distance) * @opacity)
 }
 
