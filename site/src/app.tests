@@ -9,6 +9,7 @@ import ./scene/chalk { chalk_color }
 import ./scene/figures { Figure }
 import ./scene/flames
 import ./scene/stones
+import ./scene/wildlife
 
 with test_tabs
 
@@ -61,13 +62,14 @@ test "without a GPU, the page says what it needs" {
   expect tab.is_visible("This page needs WebGPU.")
 }
 
-test "there's sky above, and a path through the turf below" {
+test "there's sky above, and a path and a sheep on the turf below" {
   set_time_limit(120s)
   tab = open_pass()
   develop(tab)
   (sky, path) = (color(tab, vec2(8, 4.6)), color(tab, vec2(6, -0.6)))
   expect sky.b > sky.r and sky.b > 150
   expect path.r > path.g > path.b
+  expect looks_like(color(tab, wildlife.ewe_place + vec2(0, 0.38)), wildlife.fleece * 0.8)
   expect is_green(color(tab, vec2(9, -1.1)))
 }
 
@@ -177,7 +179,9 @@ test "pointing at a stone tells its story, and marks its center of weight" {
   develop(tab)
   merit = first.seat.merit
   points = [merit.score(), merit.firmness, merit.closeness, merit.bond, merit.coursing]
-  expect tab.is_visible("Set by Eilidh, 4 days ago")
+  expect tab.texts(css(".story h2"))[0].starts_with("Set by ")
+  expect tab.has_text(css(".story h2"), ", {(first.time / -300.0).floor().to_fixed(0)} days ago")
+  expect tab.has_text(css(".story p"), "The best of {first.seats_tried} seats")
   expect tab.texts(css(".story dt")) == ["score", "contacts", "gaps", "joint", "level"]
   expect tab.texts(css(".story dd")) == points.map(count => "{count}")
   expect looks_like(color(tab, center), chalk.cut_color)
@@ -223,9 +227,16 @@ test "on the second night the sky is dark, lanterns are lit, and a fire burns in
   tab.press("f")
   tab.press("f")
   wait(51500ms)
+  var world = world_after(52s, speed: 10.0)
+  hearth = world.yard.hearths.first() else panic("the shelter has no roof")
+
+  // Someone may be standing in front of the fire.
+  while world.walkers.any(passer => (passer.at.x - F32(hearth) / 1000).abs() < 0.7) {
+    world.step(2.5)
+    wait(250ms)
+  }
+
   develop(tab)
-  world = world_after(52s, speed: 10.0)
-  [hearth] = world.yard.hearths else panic("the shelter has no roof")
   expect color(tab, vec2(8, 4.6)).b < 110
   expect looks_like(color(tab, vec2(F32(hearth) / 1000, 0.13)), flames.flame_color)
   lanterns = world.walkers.map(passer => flames.lantern_place(passer, Air(0.0, 1)))

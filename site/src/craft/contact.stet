@@ -81,9 +81,18 @@ pub fn supports(shape: Shape, bed: [Bearing]) -> List<Point> {
       approach => approach.gap() <= 2.0 * F64(structure.roughness)
         and approach.slope.abs() <= steepest_support
     )
-    .map(approach => point(approach.x, nearest((approach.lower + approach.upper) / 2.0)))
-    .filter(at => structure.is_held_at(shape, at, bed))
+    .filter_map(approach => approach.support(shape, bed))
     .sorted_by(at => at.x)
+}
+
+// A sharp corner has no stone straight above or below it, so its support is just inside it.
+fn Approach.support(self, shape: Shape, bed: [Bearing]) -> Point? {
+  y = nearest((@lower + @upper) / 2.0)
+  for x in [@x, @x - 3, @x + 3] {
+    if structure.is_held_at(shape, point(x, y), bed) { return point(x, y) }
+  }
+
+  none
 }
 
 // The shape on its outermost supports, if it has any. It may still tip.

@@ -45,3 +45,9 @@ test "a steep face is no support" {
   lying = lowered(plank(), Pose { angle: 450, x: 500 }, bed).applied_to(plank())
   expect contact.supports(lying, bed).is_empty()
 }
+
+test "a sharp corner is as good a support as a blunt one" {
+  leaning = Shape { corners: [point(-120, -50), point(80, -50), point(120, 50), point(-80, 50)] }
+  seat = rocked(leaning, Pose {}, []) else panic("no seat")
+  expect seat.stone.left.x == -117 and seat.stone.right.x == 80
+}

@@ -13,13 +13,24 @@ import ./spans { Span }
 // Each face of a stone is tried downward at these tilts, in tenths of a degree.
 const tilts = [0, -35, 35, -70, 70, -120, 120]
 
-// Every angle is slid along the skyline, and then this many of the best are fitted exactly.
-const shortlist_size = 24
+// The skyline is searched in bays of this many columns, and at first in strides.
+const bay_width = 45
+const stride = 3
+
+// Only the most promising places are then fitted exactly.
+const shortlist_size = 40
+const most_from_one_bay = 8
 
 // All that a mason can see.
 data Site { pieces: [Bearing], wanted: read Outline, sky: read Skyline }
 
-data Prospect { pose: Pose, score: Int }
+// The columns from `first` up to `end`.
+data Stretch { first: Int, end: Int }
+
+// A stone that's moved by `x` and `rise` has its left end in column `first`.
+data Stop { first: Int, x: Int, rise: Int, score: Int }
+
+data Prospect { turn: Pose, bay: Stretch, stop: Stop }
 
 // The seats that were found for a stone, within the outline and inside one of the spans.
 export fn seats_for(
@@ -31,10 +42,8 @@ export fn seats_for(
 ) -> List<Seat> {
   site = Site { pieces, wanted, sky }
   stretches = spans.flat_map(span => site.workable_parts(span))
-  var prospects = turns(stone).filter_map(turn => site.best_place(stone, turn, stretches))
-  prospects.sort_by(prospect => -prospect.score)
-  prospects.truncate(shortlist_size)
-  prospects.flat_map(prospect => site.fit(stone, prospect.pose))
+  prospects = turns(stone).flat_map(turn => site.slide(stone, turn, stretches))
+  shortlist(prospects).flat_map(prospect => site.fit(stone, site.snugged(stone, prospect)))
 }
 
 // The ways to turn a stone so that a broad face is roughly downward.
@@ -53,9 +62,6 @@ pub fn turns(stone: Shape) -> List<Pose> {
   poses
 }
 
-// The columns from `first` up to `end`.
-data Stretch { first: Int, end: Int }
-
 // The parts of a span that still have room, with a little more at each end for a stone to lap onto.
 fn Site.workable_parts(self, span: Span) -> List<Stretch> {
   lap = 12
@@ -73,35 +79,59 @@ fn Site.workable_parts(self, span: Span) -> List<Stretch> {
   parts
 }
 
-// Slides a stone along the skyline at one angle, in strides and then column by column, and returns
-// where it looks best. A stone is never stood on end.
-fn Site.best_place(self, stone: Shape, turn: Pose, stretches: [Stretch]) -> Prospect? {
+// Slides a stone along the skyline at one angle, and returns where it looks best in each bay. A
+// stone is never stood on end.
+fn Site.slide(self, stone: Shape, turn: Pose, stretches: [Stretch]) -> List<Prospect> {
   turned = turn.applied_to(stone)
-  if turned.bounds().height() > turned.bounds().width() { return none }
-  (lie, stride) = (Lie(turned), 3)
-  rough = try @slide(turned, lie, stretches, stride)
-  nearby = stretches.map(stretch => Stretch {
-    first: max(stretch.first, rough.first - stride),
-    end: min(stretch.end, rough.first + lie.width() + stride),
-  })
+  if turned.bounds().height() > turned.bounds().width() { return [] }
+  lie = Lie(turned)
+  var prospects = List<Prospect>()
+  for stretch in stretches {
+    for first in stretch.first..stretch.end by bay_width {
+      bay = Stretch { first, end: min(first + bay_width - 1 + lie.width(), stretch.end) }
+      if @best_stop(turned, lie, bay, stride) is some(stop) {
+        prospects.push(Prospect { turn, bay, stop })
+      }
+    }
+  }
 
-  fine = try @slide(turned, lie, nearby, 1)
-  Prospect { pose: Pose { ..turn, x: fine.x, y: fine.rise }, score: fine.score }
+  prospects
 }
 
-// A stone that's moved by `x` and `rise` has its left end in column `first`.
-data Stop { first: Int, x: Int, rise: Int, score: Int }
-
-fn Site.slide(self, turned: Shape, lie: Lie, stretches: [Stretch], stride: Int) -> Stop? {
-  var best: Stop? = none
-  for stretch in stretches {
-    for first in stretch.first..=stretch.end - lie.width() by stride {
-      rise = @clearance(lie, first) else continue
-      score = scoring.rough_merit(lie, first, rise, @sky).score()
-      if best is some(leader) and score <= leader.score { continue }
-      x = (first - lie.profile.first) * column_width
-      if @wanted.holds(turned.moved(x, rise)) { best = Stop { first, x, rise, score } }
+// A place can look fine at every angle and still give no seat, so no bay may fill the list.
+fn shortlist(prospects: [Prospect]) -> List<Prospect> {
+  var chosen = List<Prospect>()
+  for prospect in prospects.sorted_by(prospect => -prospect.stop.score) {
+    if chosen.size == shortlist_size { break }
+    if chosen.count(other => other.bay.first == prospect.bay.first) < most_from_one_bay {
+      chosen.push(prospect)
     }
+  }
+
+  chosen
+}
+
+// Looks again at a prospect, column by column.
+fn Site.snugged(self, stone: Shape, prospect: Prospect) -> Pose {
+  turned = prospect.turn.applied_to(stone)
+  lie = Lie(turned)
+  nearby = Stretch {
+    first: max(prospect.bay.first, prospect.stop.first - stride),
+    end: min(prospect.bay.end, prospect.stop.first + lie.width() + stride),
+  }
+
+  stop = @best_stop(turned, lie, nearby, 1) else prospect.stop
+  Pose { ..prospect.turn, x: stop.x, y: stop.rise }
+}
+
+fn Site.best_stop(self, turned: Shape, lie: Lie, within: Stretch, step: Int) -> Stop? {
+  var best: Stop? = none
+  for first in within.first..=within.end - lie.width() by step {
+    rise = @clearance(lie, first) else continue
+    score = scoring.rough_merit(lie, first, rise, @sky).score()
+    if best is some(leader) and score <= leader.score { continue }
+    x = (first - lie.profile.first) * column_width
+    if @wanted.holds(turned.moved(x, rise)) { best = Stop { first, x, rise, score } }
   }
 
   best

@@ -52,3 +52,9 @@ test "the first outline has a cairn, a wall, and a shelter with a doorway" {
   expect [1150, 4150, 7000, 9000].all(x => wanted.depth_at(x, 500) > 0.0)
   expect wanted.depth_at(8000, 500) < 0.0 < wanted.depth_at(8000, 2000)
 }
+
+test "the seats that are tried aren't all in one place" {
+  places =
+    seats_in_wall(block(-100, -50, 200, 100), [], [whole_plot]).map(found => found.pose.x / 500)
+  expect Set.of(places).size >= 4
+}

@@ -58,7 +58,7 @@ fn mean_gap(lie: Lie, first: Int, rise: Int, sky: Skyline) -> Int {
 fn end_fit(start: Int, direction: Int, height: Int, sky: Skyline) -> Int {
   for steps in 0..24 {
     column = sky.columns.get(start + steps * direction) else return 0
-    if not (column.bed <= height < column.bed + column.room) { return max(24 - steps * 6, -36) }
+    if not (column.bed <= height < column.bed + column.room) { return max(24 - steps * 7, -60) }
   }
 
   0

@@ -63,17 +63,18 @@ fn mark_lintels(edit columns: [Column]) {
 }
 
 // The bottom and the height of the first stretch of the outline above `top` that could take a
-// stone.
+// stone. A window's sill may never be quite filled, so once it nearly is, this looks past it.
 fn room_above(x: Int, top: Int, wanted: Outline) -> (Int, Int) {
-  step = 20
-  var bed = top
+  (step, nearly_filled) = (20, 320)
+  var bed = top, found = (top, 0)
   for y in top..=outline.plot_height + step by step {
     if wanted.depth_at(x, y) >= -outline.leeway { continue }
-    if y - bed >= least_room { return (bed, y - bed) }
+    if y - bed >= least_room { found = (bed, y - bed) }
+    if y - bed > nearly_filled { break }
     bed = y + step
   }
 
-  (top, 0)
+  found
 }
 
 // The pieces that show from above, anywhere from one x to another.

@@ -1,4 +1,4 @@
-import ../rules/samples { resting }
+import ../rules/samples { block, resting }
 import ./sample_outlines { wall_with_a_door }
 
 test "each column knows what's on top, and how much room is left" {
@@ -19,4 +19,11 @@ test "a lintel's place is above the higher side of its doorway" {
   sky = Skyline([resting(1500, 0, 500, 900), resting(2600, 0, 500, 1100)], wall_with_a_door())
   expect sky.columns[190].lintel == 1100 and sky.columns[270].lintel == 1100
   expect sky.columns[300].lintel is none
+}
+
+test "a window waits for its lintel once its sill is nearly built" {
+  var wanted = wall_with_a_door()
+  wanted.cut(block(3000, 500, 500, 500).corners)
+  expect not Skyline([], wanted).columns[325].is_opening()
+  expect Skyline([resting(2900, 0, 700, 300)], wanted).columns[325].lintel == 980
 }

@@ -31,7 +31,8 @@ test "the earlier walkers set most of their stones, filled the heap, and carried
   var yard = Yard(designs.first_outline()), rng = random.new(1)
   history.lay_first_courses(edit yard, edit rng)
   expect yard.settings.size >= 40 and yard.works.heap.size == heap.capacity
-  expect yard.works.hands.size == 4
+  expect yard.works.hands.size == 76 - yard.settings.size - heap.capacity
+    and yard.works.hands.size > 0
     and yard.works.hands.all((_, stone) => stone < yard.works.heap[0])
   expect yard.settings.all(setting => setting.time < 0.0)
 }

@@ -17,6 +17,7 @@ import ./scree
 import ./shadows
 import ./stones { Sprite }
 import ./strokes { Stroke }
+import ./wildlife
 
 pub fn draw(world: World, you: Viewer, camera: Camera, canvas: HTMLCanvasElement) {
   var frame = Frame.new(canvas)
@@ -30,6 +31,7 @@ pub fn draw(world: World, you: Viewer, camera: Camera, canvas: HTMLCanvasElement
   frame.render_to_screen(black, (edit pass) => {
     pass.camera = camera.view()
     pass.fill(pixel => land.color_at(pixel.position_2d(), air))
+    draw_strokes(edit pass, wildlife.beyond(air), air)
     pass.fill_with_alpha(
       :premultiplied,
       pixel => chalk.outline_at(pixel.position_2d(), depths, air),
@@ -40,11 +42,13 @@ pub fn draw(world: World, you: Viewer, camera: Camera, canvas: HTMLCanvasElement
     )
     draw_strokes(edit pass, flames.fires(world, air), air)
     draw_stones(edit pass, laid, air)
+    draw_strokes(edit pass, wildlife.verge(air), air)
     for passer in world.walkers.sorted_by(passer => (passer.at.y * -1000).to_int_clamped()) {
       draw_walker(edit pass, passer, world, air)
     }
 
     draw_heap(edit pass, world, air)
+    draw_strokes(edit pass, wildlife.meadow(air), air)
     pass.fill_with_alpha(:alpha, pixel => land.veil(pixel.position_2d(), air))
     draw_viewer(edit pass, you, world, air)
   })
