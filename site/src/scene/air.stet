@@ -63,7 +63,7 @@ pub fn Air.light_at(self, at: Vec2, color: Rgb, exposure: F32) -> Rgb {
     glow += lamp.power / (spread * spread)
   }
 
-  @light(color, exposure) + color * rgb(1, 0.5, 0.16) * glow
+  @light(color, exposure) + color * rgb(1, 0.52, 0.2) * (glow / (1 + glow * 0.6))
 }
 
 pub fn Air.kindle(edit self, lamps: [Lamp]) {

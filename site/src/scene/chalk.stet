@@ -23,7 +23,8 @@ pub fn depths(wanted: Outline) -> Grid<F32> {
 }
 
 // The outline is a bright line with hatching inside. A dark fringe lets it show against the mist.
-pub fn outline_at(at: Vec2, grid: Grid<F32>, air: Air) -> Rgba {
+// It fades by the `nearness` of stones, so that finished work stands clear.
+pub fn outline_at(at: Vec2, grid: Grid<F32>, nearness: F32, air: Air) -> Rgba {
   if at.y < 0 { return transparent }
   depth = grid.sample((at * 1000 / spacing + 0.5) / vec2(columns, rows), mix)
   edge = air.coverage(abs(depth) - max(0.007 + noise(at * 9) * 0.006, air.pixel * 0.9))
@@ -31,6 +32,7 @@ pub fn outline_at(at: Vec2, grid: Grid<F32>, air: Air) -> Rgba {
   chalk = max(edge * 0.95, air.coverage(-depth) * (0.06 + hatching * 0.14) * (1 - air.night * 0.7))
   fringe = smoothstep(0.045, 0, abs(depth)) * 0.3
   (chalk_color * (chalk * (1 - air.night * 0.7))).with_alpha(max(chalk, fringe))
+    * smoothstep(0.35, 0, nearness)
 }
 
 pub fn draft(plan: Plan, air: Air) -> List<Stroke> {

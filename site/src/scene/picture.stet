@@ -34,7 +34,7 @@ pub fn draw(world: World, you: Viewer, camera: Camera, canvas: HTMLCanvasElement
     draw_strokes(edit pass, wildlife.beyond(air), air)
     pass.fill_with_alpha(
       :premultiplied,
-      pixel => chalk.outline_at(pixel.position_2d(), depths, air),
+      pixel => chalk.outline_at(pixel.position_2d(), depths, pixel.sample(shade, pixel.uv).r, air),
     )
     pass.fill_with_alpha(
       :alpha,

@@ -19,9 +19,9 @@ fn height_at(tops: Grid<F32>, x: F32) -> F32 { tops.sample(vec2(x * 1000 / plot_
 pub fn color_at(at: Vec2, shade: Rgba, tops: Grid<F32>, air: Air) -> Rgba {
   dark = air.light(rgb(0.028, 0.03, 0.028), 0)
   if at.y < 0 { return dark.with_alpha(cast_shadow(at, tops, air)) }
-  enclosure = shade.r - shade.gb().length() * 1.15
+  enclosure = shade.r - shade.gb().length() * 1.25
   below_top = height_at(tops, at.x) - at.y
-  dark.with_alpha(smoothstep(0, 0.3, enclosure) * smoothstep(0, 0.02, below_top))
+  dark.with_alpha(smoothstep(0, 0.45, enclosure) * smoothstep(0, 0.02, below_top))
 }
 
 // The sun is beyond the stones, so their shadow falls toward the viewer, and blurs as it comes.

@@ -136,7 +136,13 @@ fn Sprite.overgrown(self, bare: Rgb, at: Vec2, relief: Relief) -> Rgb {
 // How near a stone is, in red, and which way it lies, in green and blue. These are added up for all
 // the stones. In a joint the directions cancel out, and in the open air they don't.
 pub fn Sprite.shade_at(self, at: Vec2) -> Rgba {
-  relief = @relief(at, 0)
-  nearness = saturate(1 - relief.distance / margin)
-  rgba(1, relief.outward.x, relief.outward.y, 0) * nearness
+  var away = vec2(9, 9)
+  for k in 0..most_corners {
+    (edge, offset) = (@corners[(k + 1) % most_corners] - @corners[k], at - @corners[k])
+    from_edge = offset - edge * saturate(offset.dot(edge) / max(edge.length_squared(), 1e-8))
+    if from_edge.length_squared() < away.length_squared() { away = from_edge }
+  }
+
+  outward = away.normalize_or_zero()
+  rgba(1, outward.x, outward.y, 0) * saturate(1 - away.length() / margin)
 }
