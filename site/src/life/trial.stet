@@ -43,6 +43,15 @@ pub fn Trial.span(self) -> Span {
   Span { left: bounds.left - 60, right: bounds.right + 60 }
 }
 
+// The seat that the stone is being offered to, that long after the trial began.
+pub fn Trial.offer(self, seconds: F32) -> Seat? {
+  if seconds < turning_seconds { none } else { @offers[@offer_number(seconds)] }
+}
+
+fn Trial.offer_number(self, seconds: F32) -> Int {
+  ((seconds - turning_seconds) / offering_seconds).floor().to_int_clamped(0, @offers.size - 1)
+}
+
 // Where the stone should be, that long after the trial began.
 pub fn Trial.placement(self, seconds: F32) -> Placement {
   if seconds < turning_seconds {
@@ -50,7 +59,7 @@ pub fn Trial.placement(self, seconds: F32) -> Placement {
   }
 
   progress = (seconds - turning_seconds) / offering_seconds
-  turn = progress.floor().to_int_clamped(0, @offers.size - 1)
+  turn = @offer_number(seconds)
   offered = Placement.of_pose(@offers[turn].pose)
   Placement {
     ..offered,

@@ -8,6 +8,7 @@ test "a trial shows other seats, and ends in the best" {
   site.bring(:viewer, quarry.stone(:block, edit rng))
   trial = Trial(site.try_stone(0, [Span { left: 1000, right: 2000 }]) else panic("no seat"))
   expect trial.offers.size > 1
+  expect trial.offer(0) is none and trial.offer(trial.seconds()) == trial.attempt.seat()
   expect trial.placement(0).at.y > trial.goal().at.y + 0.2
   expect trial.placement(trial.seconds()) == trial.goal()
 }

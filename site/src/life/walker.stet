@@ -2,6 +2,7 @@
 import random { Rng }
 import shading { Vec2, exp, mix, sign, vec2 }
 import ../craft/spans { Span, free_parts, whole_plot }
+import ../rules/seat { Seat }
 import ../rules/works { Person }
 import ./heap
 import ./placement { Placement }
@@ -60,6 +61,11 @@ pub fn Walker.is_gone(self) -> Bool { @errand is :leaving and (@at.x - middle).a
 // The outline has changed, so the seat that they had in mind may be outside it.
 pub fn Walker.think_again(edit self) {
   if @trial() is not none { @begin(:looking(3)) }
+}
+
+// The seat that they're trying at this moment.
+pub fn Walker.offer(self) -> Seat? {
+  if @errand is :seating(plan) { plan.offer(@clock) } else { none }
 }
 
 // Where they hold their stone, if they have one.

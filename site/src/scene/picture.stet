@@ -10,6 +10,7 @@ import ../rules/works { StoneId }
 import ./air { Air }
 import ./camera { Camera }
 import ./chalk
+import ./dust
 import ./figures { Figure }
 import ./flames
 import ./land
@@ -23,8 +24,6 @@ pub fn draw(world: World, you: Viewer, camera: Camera, canvas: HTMLCanvasElement
   var frame = Frame.new(canvas)
   var air = Air(world.time, camera.view().size.x / F32(frame.width))
   air.kindle(flames.lamps(world, air))
-  depths = chalk.depths(world.yard.wanted)
-  tops = shadows.heights(world.yard.sky)
   laid = gpu.Buffer.of(stones.laid(world.yard, world.time))
   shade = add_up_shade(edit frame, laid, camera.view())
 
@@ -32,17 +31,7 @@ pub fn draw(world: World, you: Viewer, camera: Camera, canvas: HTMLCanvasElement
     pass.camera = camera.view()
     pass.fill(pixel => land.color_at(pixel.position_2d(), air))
     draw_strokes(edit pass, wildlife.beyond(air), air)
-    pass.fill_with_alpha(
-      :premultiplied,
-      pixel => chalk.outline_at(pixel.position_2d(), depths, pixel.sample(shade, pixel.uv).r, air),
-    )
-    pass.fill_with_alpha(
-      :alpha,
-      pixel => shadows.color_at(pixel.position_2d(), pixel.sample(shade, pixel.uv), tops, air),
-    )
-    draw_strokes(edit pass, flames.fires(world, air), air)
-    draw_stones(edit pass, laid, air)
-    draw_strokes(edit pass, wildlife.verge(air), air)
+    draw_stonework(edit pass, world, laid, shade, air)
     for passer in world.walkers.sorted_by(passer => (passer.at.y * -1000).to_int_clamped()) {
       draw_walker(edit pass, passer, world, air)
     }
@@ -66,12 +55,41 @@ fn add_up_shade(edit frame: Frame, laid: gpu.Buffer<Sprite>, view: Camera2d) -> 
   })
 }
 
+fn draw_stonework(
+  edit pass: RenderPass,
+  world: World,
+  laid: gpu.Buffer<Sprite>,
+  shade: Texture,
+  air: Air,
+) {
+  depths = chalk.depths(world.yard.wanted)
+  tops = shadows.heights(world.yard.sky)
+  pass.fill_with_alpha(
+    :premultiplied,
+    pixel => chalk.outline_at(pixel.position_2d(), depths, pixel.sample(shade, pixel.uv).r, air),
+  )
+  pass.fill_with_alpha(
+    :alpha,
+    pixel => shadows.color_at(pixel.position_2d(), pixel.sample(shade, pixel.uv), tops, air),
+  )
+  draw_strokes(edit pass, flames.fires(world, air), air)
+  draw_stones(edit pass, laid, air)
+  draw_strokes(
+    edit pass,
+    wildlife.verge(air) + dust.puffs(world.yard.settings, world.time, air),
+    air,
+  )
+}
+
 fn draw_walker(edit pass: RenderPass, passer: Walker, world: World, air: Air) {
   figure = Figure(passer, air)
   held = loose_sprite(world, world.yard.works.held_by(passer.person()))
   draw_strokes(edit pass, figures.footing(passer, air) + figure.body(held?.place.at), air)
   if held is some(sprite) { draw_stones(edit pass, gpu.Buffer.of([sprite]), air) }
   draw_strokes(edit pass, figure.near_arm(held?.place.at) + flames.lantern(passer, air), air)
+  if passer.offer() is some(seat) {
+    draw_strokes(edit pass, chalk.workings(seat, air).map(part => part.faded(0.6)), air)
+  }
 }
 
 // The lower stones are nearer, so they're drawn last.
