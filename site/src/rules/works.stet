@@ -38,6 +38,7 @@ pub fn Works.wedge_count(self) -> Int { @structure.pieces.size - @laid.size }
 
 // A new stone comes to the pass. Nobody can hold two, so nothing happens if their hands are full.
 pub fn Works.bring(edit self, person: Person, shape: Shape) {
+  claim identical(self, Works { ..old self, hands: @hands, stones: @stones })
   claim if (old @hands).has(person) {
     identical(self, old self)
   } else {
@@ -51,6 +52,7 @@ pub fn Works.bring(edit self, person: Person, shape: Shape) {
 
 pub fn Works.put_on_heap(edit self, person: Person) {
   claim not @hands.has(person)
+  claim identical(self, Works { ..old self, hands: @hands, heap: @heap })
   claim if (old @hands).get(person) is some(stone) { @heap == old @heap + [stone] }
 
   stone = @hands.swap_remove(person) else return
@@ -59,6 +61,7 @@ pub fn Works.put_on_heap(edit self, person: Person) {
 
 pub fn Works.take_from_heap(edit self, person: Person, stone: StoneId) -> Bool {
   claim result == ((old @heap).has(stone) and not (old @hands).has(person))
+  claim identical(self, Works { ..old self, hands: @hands, heap: @heap })
   claim if result { @hands.get(person) == stone } else { identical(self, old self) }
 
   if @hands.has(person) { return false }
@@ -71,6 +74,7 @@ pub fn Works.take_from_heap(edit self, person: Person, stone: StoneId) -> Bool {
 // seat's position. If none is allowed, they keep the stone.
 pub fn Works.set(edit self, person: Person, tried: [Seat]) -> Size? {
   spec before = old @structure.pieces
+  claim @stones == old @stones and @heap == old @heap
   claim if result is none { identical(self, old self) }
   claim match (old @hands).get(person) {
     none => result is none
