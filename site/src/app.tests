@@ -206,7 +206,7 @@ test "on a new pass, a cairn that's placed gets built, and outlasts the loss of 
   wait(5s)
   develop(tab)
   expect (tab.texts(css(".heading dd"))[1].to_int() else panic("not a count")) >= 8
-  expect is_green(color(tab, vec2(9, -1.1)))
+  expect is_green(color(tab, vec2(9, -1.1))) and not is_green(color(tab, vec2(6, 0.12)))
 }
 
 test "the wheel zooms in, and back out" {
@@ -241,4 +241,43 @@ test "on the second night the sky is dark, lanterns are lit, and a fire burns in
   expect looks_like(color(tab, vec2(F32(hearth) / 1000, 0.13)), flames.flame_color)
   lanterns = world.walkers.map(passer => flames.lantern_place(passer, Air(0.0, 1)))
   expect lanterns.any(at => 0 < at.x < 10 and looks_like(color(tab, at), flames.flame_color))
+}
+
+// Wedges, rails and chalk marks are thin, so these tests double the window's size.
+fn develop_large(time: Duration) -> BrowserTab {
+  tab = open_pass()
+  tab.resize(1120, 700)
+  wait(time - 500ms)
+  develop(tab)
+  tab
+}
+
+fn large_color(tab: BrowserTab, at: Vec2) -> TestColor {
+  tab.color_at(css("canvas"), pixel(at).0 * 2.0, pixel(at).1 * 2.0)
+}
+
+test "wedges show under their stones, and a high seat is tried from a ladder, with chalk marks" {
+  set_time_limit(5m)
+  var world = World(seed), time = 0s
+  while not world.walkers.any(passer => passer.climb > 0.4 and passer.offer() is not none) {
+    world.step(0.25)
+    time += 250ms
+  }
+
+  tab = develop_large(time)
+  climber = world.walkers.first_where(passer => passer.climb > 0.4 and passer.offer() is not none)
+    else panic("nobody is up")
+  expect looks_like(large_color(tab, climber.at + vec2(0.17, 0.3)), figures.wood * 0.9)
+  offer = climber.offer() else panic("no offer")
+  mark = large_color(tab, placement.meters(offer.stone.left))
+  expect mark.g > mark.r + 40
+
+  wedges = world.yard.settings.filter(setting => setting.seat.wedge is not none)
+  seen = wedges.count(setting => {
+    chip = (setting.seat.wedge else panic("no wedge")).shape.bounds()
+    middle = vec2(F32(chip.left + chip.right), F32(chip.bottom + chip.top)) / 2000
+    looks_like(large_color(tab, middle), stones.rock_of(setting.stone + 1).color * 0.8)
+  })
+
+  expect seen * 2 > wedges.size
 }

@@ -22,7 +22,7 @@ const canvases = [
 ]
 
 const leather = rgb(0.045, 0.025, 0.015)
-const wood = rgb(0.3, 0.18, 0.07)
+pub const wood = rgb(0.3, 0.18, 0.07)
 
 fn pick(colors: [Rgb], number: Int, question: Int) -> Rgb {
   colors[(quirk(number, question) * F32(colors.size)).to_int_clamped(0, colors.size - 1)]
