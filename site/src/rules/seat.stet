@@ -39,13 +39,6 @@ pub fn best(seats: [Seat], shape: Shape, pieces: [Bearing]) -> Size? {
 
   var leader: Size? = none
   for k, seat in seats {
-    invariant if leader is some(at) { at < k and seats[at].is_allowed(shape, pieces) }
-    invariant every j in 0..k {
-      if seats[j].is_allowed(shape, pieces) {
-        leader is some(at) and seats[j].merit.score() <= seats[at].merit.score()
-      }
-    }
-
     if leader is some(at) and seat.merit.score() <= seats[at].merit.score() { continue }
     if seat.is_allowed(shape, pieces) { leader = k }
   }

@@ -156,6 +156,7 @@ proof fn tip_reaches_farthest(
     and side(from, to, next) <= side(from, to, tip)
   claim side(from, to, at) <= side(from, to, tip)
 
+  // The way from the tip to the point is a sum of the two edges, with weights that aren't negative.
   reach = side(from, to, tip)
   prove side(last, tip, next) * (side(from, to, at) - reach)
     == side(last, tip, at) * (side(from, to, next) - reach)
