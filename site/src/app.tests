@@ -281,3 +281,32 @@ test "wedges show under their stones, and a high seat is tried from a ladder, wi
 
   expect seen * 2 > wedges.size
 }
+
+// A gray stone is much like the mist behind it, and a small one is hidden by a hand.
+test "a large red stone shows in a walker's hands" {
+  set_time_limit(5m)
+  var world = world_after(1s), time = 1s
+  while carried_sandstone(world) is none {
+    world.step(0.25)
+    time += 250ms
+  }
+
+  seen = large_color(develop_large(time), carried_sandstone(world) else panic("it was dropped"))
+  expect seen.r > seen.g + 15 and looks_like(seen, stones.Rock.sandstone.color * 0.8)
+}
+
+// A place on such a stone that's clear of the hand.
+fn carried_sandstone(world: World) -> Vec2? {
+  for passer in world.walkers {
+    stone = world.yard.works.held_by(passer.person()) else continue
+    place = world.loose.get(stone) else continue
+    is_plain_to_see = passer.errand is :arriving
+      and 0 < place.at.x < 10
+      and world.yard.works.stones[stone].area() > 50_000
+    if is_plain_to_see and stones.rock_of(stone) == :sandstone {
+      return place.at + vec2(passer.facing * 0.08, 0.01)
+    }
+  }
+
+  none
+}
