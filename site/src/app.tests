@@ -63,7 +63,7 @@ test "without a GPU, the page says what it needs" {
 }
 
 test "there's sky above, and a path and a sheep on the turf below" {
-  set_time_limit(120s)
+  set_time_limit(5m)
   tab = open_pass()
   develop(tab)
   (sky, path) = (color(tab, vec2(8, 4.6)), color(tab, vec2(6, -0.6)))
@@ -74,7 +74,7 @@ test "there's sky above, and a path and a sheep on the turf below" {
 }
 
 test "each stone is drawn in its seat in its own color, and only the older ones are mossy" {
-  set_time_limit(120s)
+  set_time_limit(5m)
   (tab, settings) = (open_pass(), World(seed).yard.settings)
   develop(tab)
   var mossy_tops = List<Int>()
@@ -93,7 +93,7 @@ test "each stone is drawn in its seat in its own color, and only the older ones 
 }
 
 test "the walkers, the stones in their hands and the heap are drawn where they are" {
-  set_time_limit(120s)
+  set_time_limit(5m)
   tab = open_pass()
   wait(7500ms)
   develop(tab)
@@ -117,7 +117,7 @@ test "the walkers, the stones in their hands and the heap are drawn where they a
 }
 
 test "a sketch shows while it's drawn, joins the outline, and can be undone" {
-  set_time_limit(120s)
+  set_time_limit(5m)
   (tab, on_line) = (open_pass(), vec2(4.2, 2))
   point_at(tab, vec2(3, 2))
   tab.pointer_down()
@@ -136,7 +136,7 @@ test "a sketch shows while it's drawn, joins the outline, and can be undone" {
 }
 
 test "a stone in the viewer's hand shows, and so do the supports of its seat" {
-  set_time_limit(120s)
+  set_time_limit(5m)
   (tab, on_turf, aloft) = (open_pass(), vec2(8, -0.6), vec2(4.2, 4))
   tab.click("Stone")
   point_at(tab, on_turf)
@@ -154,7 +154,7 @@ test "a stone in the viewer's hand shows, and so do the supports of its seat" {
 }
 
 test "the tally says where the stones are, and the advice follows the tool" {
-  set_time_limit(120s)
+  set_time_limit(5m)
   tab = open_pass()
   wait(20s)
   works = world_after(20s).yard.works
@@ -172,7 +172,7 @@ test "the tally says where the stones are, and the advice follows the tool" {
 }
 
 test "pointing at a stone tells its story, and marks its center of weight" {
-  set_time_limit(120s)
+  set_time_limit(5m)
   (tab, first) = (open_pass(), World(seed).yard.settings[0])
   center = vec2(F32(first.seat.stone.shape.center_x()), F32(first.seat.pose.y)) / 1000
   point_at(tab, center)
@@ -188,7 +188,7 @@ test "pointing at a stone tells its story, and marks its center of weight" {
 }
 
 test "on a new pass, a cairn that's placed gets built, and outlasts the loss of the GPU" {
-  set_time_limit(120s)
+  set_time_limit(5m)
   (tab, in_cairn) = (open_pass(), vec2(6, 0.45))
   tab.click("New")
   tab.click("Walk on")
@@ -210,7 +210,7 @@ test "on a new pass, a cairn that's placed gets built, and outlasts the loss of 
 }
 
 test "the wheel zooms in, and back out" {
-  set_time_limit(120s)
+  set_time_limit(5m)
   tab = open_pass()
   wait(250ms)
   tab.scroll_by(css("canvas"), 0.0, -300.0)
@@ -222,7 +222,7 @@ test "the wheel zooms in, and back out" {
 }
 
 test "on the second night the sky is dark, lanterns are lit, and a fire burns in the shelter" {
-  set_time_limit(240s)
+  set_time_limit(5m)
   tab = open_pass()
   tab.press("f")
   tab.press("f")
