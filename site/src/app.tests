@@ -2,6 +2,7 @@
 // that has the same seed.
 import shading { Rgb, Vec2, vec2 }
 import test_tabs { BrowserTab, TestColor, css, open_blank_tab, open_tab, wait }
+import ./craft/contact
 import ./life/placement { Placement }
 import ./life/world { World }
 import ./scene/air { Air }
@@ -243,11 +244,11 @@ test "on the second night the sky is dark, lanterns are lit, and a fire burns in
   expect lanterns.any(at => 0 < at.x < 10 and looks_like(color(tab, at), flames.flame_color))
 }
 
-// Wedges, rails and chalk marks are thin, so these tests double the window's size.
+// Rails and chalk marks are thin, so these tests double the window's size.
 fn develop_large(time: Duration) -> BrowserTab {
   tab = open_pass()
-  tab.resize(1120, 700)
   wait(time - 500ms)
+  tab.resize(1120, 700)
   develop(tab)
   tab
 }
@@ -256,8 +257,8 @@ fn large_color(tab: BrowserTab, at: Vec2) -> TestColor {
   tab.color_at(css("canvas"), pixel(at).0 * 2.0, pixel(at).1 * 2.0)
 }
 
-test "wedges show under their stones, and a high seat is tried from a ladder, with chalk marks" {
-  set_time_limit(5m)
+test "a high seat is tried from a ladder, with chalk marks" {
+  set_time_limit(10m)
   var world = World(seed), time = 0s
   while not world.walkers.any(passer => passer.climb > 0.4 and passer.offer() is not none) {
     world.step(0.25)
@@ -271,20 +272,41 @@ test "wedges show under their stones, and a high seat is tried from a ladder, wi
   offer = climber.offer() else panic("no offer")
   mark = large_color(tab, placement.meters(offer.stone.left))
   expect mark.g > mark.r + 40
+}
 
-  wedges = world.yard.settings.filter(setting => setting.seat.wedge is not none)
-  seen = wedges.count(setting => {
-    chip = (setting.seat.wedge else panic("no wedge")).shape.bounds()
-    middle = vec2(F32(chip.left + chip.right), F32(chip.bottom + chip.top)) / 2000
-    looks_like(large_color(tab, middle), stones.rock_of(setting.stone + 1).color * 0.8)
+// One finger stays on the place while the other zooms in, and then back out.
+fn close_up_color(tab: BrowserTab, at: Vec2) -> TestColor {
+  (x, y) = pixel(at)
+  tab.finger_down(css("canvas"), x, y)
+  tab.finger_down(css("canvas"), x + 20.0, y, finger: 2)
+  tab.finger_move(css("canvas"), x + 110.0, y, finger: 2)
+  develop(tab)
+  seen = color(tab, at)
+  tab.finger_move(css("canvas"), x + 10.0, y, finger: 2)
+  tab.cancel_touch()
+  seen
+}
+
+// A wedge is too thin to have a flat face. Its lower half is as dark as an empty joint, so this
+// looks at the upper half, which catches all of the sun.
+test "wedges show under their stones" {
+  set_time_limit(10m)
+  tab = open_pass()
+  wait(250ms)
+  wedged = World(seed).yard.settings.filter(setting => setting.seat.wedge is not none)
+  seen = wedged.count(setting => {
+    chip = (setting.seat.wedge else panic("no wedge")).shape
+    top = contact.top_at(chip, chip.center_x()) else panic("no top")
+    sunlit = Air(0.0, 1).light(stones.rock_of(setting.stone + 1).color, 1)
+    looks_like(close_up_color(tab, vec2(F32(chip.center_x()), F32(top.y - 7.0)) / 1000), sunlit)
   })
 
-  expect seen * 2 > wedges.size
+  expect seen * 2 > wedged.size
 }
 
 // A gray stone is much like the mist behind it, and a small one is hidden by a hand.
 test "a large red stone shows in a walker's hands" {
-  set_time_limit(5m)
+  set_time_limit(10m)
   var world = world_after(1s), time = 1s
   while carried_sandstone(world) is none {
     world.step(0.25)

@@ -13,6 +13,9 @@ import ./spans { Span }
 // Each face of a stone is tried downward at these tilts, in tenths of a degree.
 const tilts = [0, -35, 35, -70, 70, -120, 120]
 
+// In a cleft, a stone is also turned all the way round, by this much at a time.
+const cleft_turn = 100
+
 // The skyline is searched in bays of this many columns, and at first in strides.
 const bay_width = 45
 const stride = 3
@@ -41,12 +44,14 @@ export fn seats_for(
   sky: Skyline,
 ) -> List<Seat> {
   site = Site { pieces, wanted, sky }
-  stretches = spans.flat_map(span => site.workable_parts(span))
+  stretches = spans.flat_map(span => parts_where(span, k => sky.columns[k].room > 0))
+  clefts = spans.flat_map(span => parts_where(span, k => sky.is_cleft(k)))
   prospects = turns(stone).flat_map(turn => site.slide(stone, turn, stretches))
+    + cleft_turns().flat_map(turn => site.slide(stone, turn, clefts))
   shortlist(prospects).flat_map(prospect => site.fit(stone, site.snugged(stone, prospect)))
 }
 
-// The ways to turn a stone so that a broad face is roughly downward.
+// The ways to lay a stone flat, with a broad face roughly downward.
 pub fn turns(stone: Shape) -> List<Pose> {
   var poses = List<Pose>()
   for k, corner in stone.corners {
@@ -59,16 +64,29 @@ pub fn turns(stone: Shape) -> List<Pose> {
     }
   }
 
+  poses.filter(turn => not is_on_end(turn.applied_to(stone)))
+}
+
+// A cleft may be too narrow for a stone that lies flat, or have too steep a floor. If it were left,
+// it would grow into a breach as the work rose on each side.
+fn cleft_turns() -> List<Pose> {
+  var poses = List<Pose>()
+  for angle in 0..full_turn by cleft_turn {
+    poses.extend([Pose { angle }, Pose { angle, is_flipped: true }])
+  }
+
   poses
 }
 
-// The parts of a span that still have room, with a little more at each end for a stone to lap onto.
-fn Site.workable_parts(self, span: Span) -> List<Stretch> {
+fn is_on_end(turned: Shape) -> Bool { turned.bounds().height() > turned.bounds().width() }
+
+// The parts of a span that need stone, with a little more at each end for one to lap onto.
+fn parts_where(span: Span, needs_stone: fn(Int) -> Bool) -> List<Stretch> {
   lap = 12
   (first, end) = (max(span.left / column_width, 0), min(span.right / column_width, column_count))
   var parts = List<Stretch>()
   for k in first..end {
-    if @sky.columns[k].room == 0 { continue }
+    if not needs_stone(k) { continue }
     if parts.last() is some(last) and k - lap <= last.end {
       parts[parts.size - 1].end = min(k + lap, end)
     } else {
@@ -79,11 +97,10 @@ fn Site.workable_parts(self, span: Span) -> List<Stretch> {
   parts
 }
 
-// Slides a stone along the skyline at one angle, and returns where it looks best in each bay. A
-// stone is never stood on end.
+// Slides a stone along the skyline at one angle, and returns where it looks best in each bay.
 fn Site.slide(self, stone: Shape, turn: Pose, stretches: [Stretch]) -> List<Prospect> {
+  if stretches.is_empty() { return [] }
   turned = turn.applied_to(stone)
-  if turned.bounds().height() > turned.bounds().width() { return [] }
   lie = Lie(turned)
   var prospects = List<Prospect>()
   for stretch in stretches {
@@ -125,9 +142,11 @@ fn Site.snugged(self, stone: Shape, prospect: Prospect) -> Pose {
 }
 
 fn Site.best_stop(self, turned: Shape, lie: Lie, within: Stretch, step: Int) -> Stop? {
+  is_upright = is_on_end(turned)
   var best: Stop? = none
   for first in within.first..=within.end - lie.width() by step {
     rise = @clearance(lie, first) else continue
+    if is_upright and not @can_stand_on_end(lie, first, rise) { continue }
     score = scoring.rough_merit(lie, first, rise, @sky).score()
     if best is some(leader) and score <= leader.score { continue }
     x = (first - lie.profile.first) * column_width
@@ -135,6 +154,11 @@ fn Site.best_stop(self, turned: Shape, lie: Lie, within: Stretch, step: Int) -> 
   }
 
   best
+}
+
+// A stone may stand on end only if it's closely hemmed in, nearly to its top.
+fn Site.can_stand_on_end(self, lie: Lie, first: Int, rise: Int) -> Bool {
+  @sky.hems_in(first, first + lie.width(), rise + lie.top - 40, 10)
 }
 
 // How far a stone has to rise to clear the skyline, or none if one half of it would then hang too

@@ -58,3 +58,31 @@ test "the seats that are tried aren't all in one place" {
     seats_in_wall(block(-100, -50, 200, 100), [], [whole_plot]).map(found => found.pose.x / 500)
   expect Set.of(places).size >= 4
 }
+
+fn best_in_wall(stone: Shape, pieces: [Bearing], span: Span) -> Shape? {
+  seats = seats_in_wall(stone, pieces, [span])
+  seats[try seat.best(seats, stone, pieces)].stone.shape
+}
+
+test "a stone is stood on end in a cleft that's too narrow for it to lie in" {
+  sides = [resting(2600, 0, 600, 1450), resting(3350, 0, 650, 1450)]
+  plug = best_in_wall(block(-150, -55, 300, 110), sides, Span { left: 2600, right: 4000 })
+    else panic("no seat")
+  expect is_on_end(plug) and plug.bounds().bottom == 1
+}
+
+test "a stone isn't stood on end where it would stick up, or have nothing beside it" {
+  (gap, height) = each((150, 200), (380, 1450))
+  sides = [resting(2600, 0, 600, height), resting(3200 + gap, 0, 800 - gap, height)]
+  seats = seats_in_wall(block(-150, -55, 300, 110), sides, [Span { left: 2600, right: 4000 }])
+  expect not seats.is_empty() and not seats.any(found => is_on_end(found.stone.shape))
+}
+
+test "a ledge at the end of a wall is built on, though it's too narrow for a stone to lie on" {
+  plug = best_in_wall(block(-150, -55, 300, 110), [resting(2600, 0, 1280, 1450)], Span {
+    left: 2600,
+    right: 4100,
+  }) else panic("no seat")
+
+  expect is_on_end(plug) and plug.bounds().left > 3880
+}

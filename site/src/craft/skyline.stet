@@ -77,6 +77,27 @@ fn room_above(x: Int, top: Int, wanted: Outline) -> (Int, Int) {
   found
 }
 
+// Whether column k is still to be built on, though it's hemmed in a course higher up.
+pub fn Skyline.is_cleft(self, k: Int) -> Bool {
+  column = @columns[k]
+  column.room > 0 and not column.is_opening() and @hems_in(k, k + 1, column.top + 180, 40)
+}
+
+// Whether, at that height, the columns from `first` up to `end` have the work within `reach`
+// columns on one side, and either the work or the outline's edge on the other.
+pub fn Skyline.hems_in(self, first: Int, end: Int, height: Int, reach: Int) -> Bool {
+  before = @columns[max(first - reach, 0)..first]
+  after = @columns[end..min(end + reach, column_count)]
+  has_work(before, height) and has_limit(after, height)
+    or has_work(after, height) and has_limit(before, height)
+}
+
+fn has_work(side: [Column], height: Int) -> Bool { side.any(column => column.top >= height) }
+
+fn has_limit(side: [Column], height: Int) -> Bool {
+  side.any(column => not (column.bed < height < column.bed + column.room))
+}
+
 // The pieces that show from above, anywhere from one x to another.
 pub fn Skyline.exposed(self, pieces: [Bearing], left: Int, right: Int) -> List<Bearing> {
   var owners = List<Size>()

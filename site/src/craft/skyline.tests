@@ -27,3 +27,10 @@ test "a window waits for its lintel once its sill is nearly built" {
   expect not Skyline([], wanted).columns[325].is_opening()
   expect Skyline([resting(2900, 0, 700, 300)], wanted).columns[325].lintel == 980
 }
+
+test "a cleft has higher work on both sides, and a doorway isn't one" {
+  pieces = [resting(1500, 0, 500, 300), resting(2600, 0, 400, 300), resting(3150, 0, 400, 300)]
+  sky = Skyline(pieces, wall_with_a_door())
+  expect sky.is_cleft(307)
+  expect not [0, 145, 230, 280, 360, column_count - 1].any(k => sky.is_cleft(k))
+}

@@ -1,3 +1,4 @@
+import ../craft/contact
 import ../craft/designs { Design }
 
 fn sketched(design: Design, seed: Int) -> World {
@@ -13,6 +14,41 @@ fn percent_built(yard: Yard) -> Int {
   yard.works.structure.pieces.sum(piece => piece.shape.area()) * 100 / wanted
 }
 
+// A shallower gap is a stone missing from the top, or a sliver down a steep flank.
+const breach = 500
+
+// The most of the outline that's left above the stonework, in any strip that's 100 mm wide. This
+// goes by the pieces themselves, and not by the skyline that the walkers go by.
+fn deepest_gap(yard: Yard) -> Int {
+  var deepest = 0
+  for x in 0..outline.plot_width by 25 {
+    top = [x - 50, x, x + 50]
+        .map(at => contact.height_at(yard.works.structure.pieces, at))
+        .map(height => height.to_int_clamped())
+        .max()
+      else panic("no heights")
+    var depth = 0
+    for y in top..outline.plot_height by 10 {
+      if yard.wanted.depth_at(x, y) > 0.0 { depth += 10 }
+    }
+
+    deepest = max(deepest, depth)
+  }
+
+  deepest
+}
+
+// While stones were only laid flat, these ended with a breach in the wall, the cairn or the
+// shelter, and the last had no roof.
+test "left alone, the walkers finish the first outline without a breach" {
+  set_time_limit(10m)
+  var world = World(each(3, 39, 71))
+  while world.time < 1500.0 and not world.yard.is_finished() { world.step(5.0) }
+  expect world.yard.is_finished()
+  expect deepest_gap(world.yard) < breach
+  expect percent_built(world.yard) >= 85 and world.yard.hearths.size == 1
+}
+
 test "each design gets built, within its outline, and a shelter gets its roof" {
   set_time_limit(5m)
   design = each(Design.all)
@@ -20,7 +56,8 @@ test "each design gets built, within its outline, and a shelter gets its roof" {
   while world.time < 1500.0 and not world.yard.is_finished() { world.step(5.0) }
   expect world.yard.is_finished()
   expect world.yard.hearths.size == (if design == :shelter { 1 } else { 0 })
-  expect percent_built(world.yard) >= 70
+  expect percent_built(world.yard) >= 80
+  expect deepest_gap(world.yard) < breach
   expect world.yard.works.structure.pieces.all(piece => world.yard.wanted.holds(piece.shape))
   expect world.yard.sky.columns[490..510].any(
     column => column.top > (if design == :wall { 950 } else { 1700 })
