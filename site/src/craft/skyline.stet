@@ -77,6 +77,14 @@ fn room_above(x: Int, top: Int, wanted: Outline) -> (Int, Int) {
   found
 }
 
+// Whether over half a meter is still to be built, across a strip that's 100 mm wide.
+pub fn Skyline.has_breach(self) -> Bool {
+  width = 100 / column_width
+  any first in 0..=column_count - width {
+    @columns[first..first + width].all(column => column.room > 500)
+  }
+}
+
 // Whether column k is still to be built on, though it's hemmed in a course higher up.
 pub fn Skyline.is_cleft(self, k: Int) -> Bool {
   column = @columns[k]

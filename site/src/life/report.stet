@@ -33,6 +33,8 @@ fn advice(site: Yard, you: Viewer) -> Text {
     :sketch if site.wanted.is_empty() => "Draw the shape that you'd like to see built."
     :sketch if site.is_finished() =>
       "Little more will fit. Sketch something higher, or something new."
+    :sketch if site.has_stopped() =>
+      "The walkers can't fill what's left. Try a stone there yourself, or sketch something new."
     :sketch => "Draw a line in the air, and the walkers will build up to it."
     :opening => "Draw an arch for a doorway, or a loop for a window, where no stone is set yet."
     :stamp(design) => "Click where the {design.name} should stand."

@@ -1,4 +1,5 @@
-import ../rules/samples { brick_seat, resting }
+import ../craft/outline { Outline }
+import ../rules/samples { block, brick_seat, resting }
 import ../rules/seat { Seat }
 
 test "a stone's story says who set it, when, and how it came by its seat" {
@@ -26,4 +27,17 @@ test "a stone's story says who set it, when, and how it came by its seat" {
   expect story_of(wedged, 399.0).title == "Set by Bram, not a day ago"
   expect story_of(wedged, 399.0).detail
     == "It had waited in the heap. The only seat found, with a wedge."
+}
+
+test "work that stops with a breach in it isn't called finished" {
+  (width, height, is_finished) = each((2000, 300, true), (20, 900, true), (200, 900, false))
+  var unbuilt = Outline()
+  unbuilt.add(block(990, -400, width, 400 + height).corners)
+  var site = Yard(unbuilt)
+  expect advice(site, Viewer()).starts_with("Draw ")
+  while not site.has_stopped() { site.note_miss([]) }
+  expect site.is_finished() == is_finished
+  expect advice(site, Viewer()).starts_with(
+    if is_finished { "Little more will fit." } else { "The walkers can't fill what's left." }
+  )
 }

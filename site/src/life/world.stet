@@ -108,7 +108,7 @@ fn World.admit_walkers(edit self) {
   if @time < @next_arrival or busy >= most_busy_walkers { return }
   heading: F32 = if @rng.chance(0.5) { 1 } else { -1 }
   @welcome(heading, walker.farthest)
-  @next_arrival = @time + (if @yard.is_finished() { 8.0 } else { 1.5 }) + @rng.float() * 2.5
+  @next_arrival = @time + (if @yard.has_stopped() { 8.0 } else { 1.5 }) + @rng.float() * 2.5
 }
 
 // A walker has the same number as the stone that they bring.

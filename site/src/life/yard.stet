@@ -9,8 +9,8 @@ import ../rules/shape { Point, Shape }
 import ../rules/works { Person, StoneId, Works }
 import ./heap
 
-// The work counts as finished once this many stones in a row have found no seat.
-const misses_when_finished = 70
+// The work has stopped once this many stones in a row have found no seat.
+const misses_when_stopped = 70
 
 // The seats that were tried for a stone, and the position of the best.
 pub data Attempt { stone: StoneId, tried: List<Seat>, chosen: Size }
@@ -99,9 +99,11 @@ pub fn Yard.note_miss(edit self, taken: [Span]) {
   if not @is_crowded(taken) { @misses += 1 }
 }
 
-pub fn Yard.is_finished(self) -> Bool {
-  @misses >= misses_when_finished or @sky.columns.all(column => column.room == 0)
+pub fn Yard.has_stopped(self) -> Bool {
+  @misses >= misses_when_stopped or @sky.columns.all(column => column.room == 0)
 }
+
+pub fn Yard.is_finished(self) -> Bool { @has_stopped() and not @sky.has_breach() }
 
 // Returns false, and leaves the stone in hand, if none of the seats is allowed any more.
 pub fn Yard.set(edit self, setter: Person, attempt: Attempt, time: F64) -> Bool {

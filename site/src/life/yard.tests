@@ -20,11 +20,11 @@ test "a stone that's set is remembered, and can be found by pointing at it" {
 test "standards fall as stones are turned down, until a new outline gives fresh hope" {
   var yard = Yard(wall_with_a_door())
   yard.note_miss([])
-  expect yard.standard() == 39 and not yard.is_finished()
-  for _ in 1..misses_when_finished { yard.note_miss([]) }
-  expect yard.standard() == -150 and yard.is_finished()
+  expect yard.standard() == 39 and not yard.has_stopped()
+  for _ in 1..misses_when_stopped { yard.note_miss([]) }
+  expect yard.standard() == -150 and yard.has_stopped()
   yard.change_outline(designs.first_outline())
-  expect yard.standard() == 45 and not yard.is_finished()
+  expect yard.standard() == 45 and not yard.has_stopped()
 }
 
 test "the earlier walkers set most of their stones, filled the heap, and carried its oldest on" {
