@@ -48,7 +48,10 @@ pub fn Structure.add(edit self, piece: Bearing) {
   @pieces.push(piece)
 }
 
-// This is the harm that the rules are there to prevent, in words that don't use `are_apart`.
+// ## The harms that the rules are there to prevent
+// A Structure's claims use the same checks as the code does, so a slip in one would be in both.
+// These say what must never happen without using those checks.
+
 pub proof fn no_point_is_in_two_pieces(
   structure: Structure,
   earlier: Size,
@@ -64,4 +67,36 @@ pub proof fn no_point_is_in_two_pieces(
     structure.pieces[later].shape,
     at,
   )
+}
+
+pub proof fn no_corner_is_in_the_ground(structure: Structure, k: Size) {
+  require k < structure.pieces.size
+  claim every corner in structure.pieces[k].shape.corners { corner.y >= 0 }
+}
+
+pub proof fn no_piece_floats(structure: Structure, k: Size) {
+  require k < structure.pieces.size
+  claim touches_below(structure.pieces, k, structure.pieces[k].left)
+  claim touches_below(structure.pieces, k, structure.pieces[k].right)
+}
+
+// Whether piece k is 4 mm above a point, and the ground or an earlier piece is 4 mm below it.
+spec fn touches_below(pieces: [Bearing], k: Size, at: Point) -> Bool {
+  require k < pieces.size
+
+  0 <= at.y <= 50_000
+    and pieces[k].shape.covers(Point { x: at.x, y: at.y + 4 })
+    and (at.y <= 4
+      or any piece in pieces[..k] { piece.shape.covers(Point { x: at.x, y: at.y - 4 }) })
+}
+
+// About each support, the piece's weight turns it toward the other one.
+pub proof fn no_piece_tips(structure: Structure, k: Size) {
+  require k < structure.pieces.size
+
+  spec piece = structure.pieces[k]
+  spec balance = piece.shape.balance()
+  claim piece.left.x < piece.right.x
+  claim balance.moment - piece.left.x * balance.weight > 0
+  claim balance.moment - piece.right.x * balance.weight < 0
 }

@@ -29,6 +29,21 @@ pub type Works {
   // Each stone that's laid has a piece of the structure to itself.
   claim every entry in @laid { entry.piece < @structure.pieces.size }
   claim every k in 1..@laid.size { @laid[k - 1].piece < @laid[k].piece }
+  // No move changes a stone's shape, or disturbs anything that has been set.
+  claim every method { keeps_the_past(old self, self) }
+
+spec fn keeps_the_past(was: Works, now: Works) -> Bool {
+  now.stones.starts_with(was.stones)
+    and now.laid.starts_with(was.laid)
+    and now.structure.pieces.starts_with(was.structure.pieces)
+}
+
+// Whether everyone but one person holds the stone that they held before, or still holds none.
+pub spec fn others_keep_theirs(was: Works, now: Works, person: Person) -> Bool {
+  every other: Person {
+    other == person or now.hands.get(other) == was.hands.get(other)
+  }
+}
 
 pub fn Works.new() -> Works { Works {} }
 
@@ -38,6 +53,7 @@ pub fn Works.wedge_count(self) -> Int { @structure.pieces.size - @laid.size }
 
 // A new stone comes to the pass. Nobody can hold two, so nothing happens if their hands are full.
 pub fn Works.bring(edit self, person: Person, shape: Shape) {
+  claim others_keep_theirs(old self, self, person)
   claim identical(self, Works { ..old self, hands: @hands, stones: @stones })
   claim if (old @hands).has(person) {
     identical(self, old self)
@@ -51,15 +67,21 @@ pub fn Works.bring(edit self, person: Person, shape: Shape) {
 }
 
 pub fn Works.put_on_heap(edit self, person: Person) {
+  claim others_keep_theirs(old self, self, person)
   claim not @hands.has(person)
   claim identical(self, Works { ..old self, hands: @hands, heap: @heap })
-  claim if (old @hands).get(person) is some(stone) { @heap == old @heap + [stone] }
+  claim if (old @hands).get(person) is some(stone) {
+    @heap == old @heap + [stone]
+  } else {
+    identical(self, old self)
+  }
 
   stone = @hands.swap_remove(person) else return
   @heap.push(stone)
 }
 
 pub fn Works.take_from_heap(edit self, person: Person, stone: StoneId) -> Bool {
+  claim others_keep_theirs(old self, self, person)
   claim result == ((old @heap).has(stone) and not (old @hands).has(person))
   claim identical(self, Works { ..old self, hands: @hands, heap: @heap })
   claim if result { @hands.get(person) == stone } else { identical(self, old self) }
@@ -74,8 +96,9 @@ pub fn Works.take_from_heap(edit self, person: Person, stone: StoneId) -> Bool {
 // seat's position. If none is allowed, they keep the stone.
 pub fn Works.set(edit self, person: Person, tried: [Seat]) -> Size? {
   spec before = old @structure.pieces
+  claim others_keep_theirs(old self, self, person)
   claim @stones == old @stones and @heap == old @heap
-  claim if result is none { identical(self, old self) }
+  claim if result is none { identical(self, old self) } else { not @hands.has(person) }
   claim match (old @hands).get(person) {
     none => result is none
     some(stone) => match result {
