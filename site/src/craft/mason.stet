@@ -185,6 +185,6 @@ fn Site.fit(self, stone: Shape, start: Pose) -> List<Seat> {
   bed = @sky.exposed(@pieces, bounds.left - 40, bounds.right + 40)
   [fitting.rocked(stone, start, bed), fitting.wedged(stone, start, bed)]
     .filter_map(found => found)
-    .filter(found => found.pieces().all(piece => @wanted.holds(piece.shape)))
+    .filter(found => @wanted.holds_seat(found))
     .map(found => Seat { ..found, merit: scoring.merit(found, @sky) })
 }

@@ -1,5 +1,6 @@
 // The shape that the viewer would like to see built.
 import vectors { vec2 }
+import ../rules/seat { Seat }
 import ../rules/shape { Point, Shape }
 
 // The level ground that can be built on, in millimeters.
@@ -59,6 +60,12 @@ pub fn Outline.holds(self, stone: Shape) -> Bool {
   }
 
   true
+}
+
+// Whether a seat's stone and any wedge are both within the outline.
+pub fn Outline.holds_seat(self, seat: Seat) -> Bool {
+  if seat.wedge is some(wedge) and not @holds(wedge.shape) { return false }
+  @holds(seat.stone.shape)
 }
 
 type Place = vectors.Vec2<F64>

@@ -105,12 +105,15 @@ pub fn Yard.has_stopped(self) -> Bool {
 
 pub fn Yard.is_finished(self) -> Bool { @has_stopped() and not @sky.has_breach() }
 
-// Returns false, and leaves the stone in hand, if none of the seats is allowed any more.
+// Returns false, and changes nothing, if the attempt isn't for the stone in hand, or if the
+// structure or the outline has since changed so that none of its seats will do.
 pub fn Yard.set(edit self, setter: Person, attempt: Attempt, time: F64) -> Bool {
-  chosen = @works.set(setter, attempt.tried) else return false
+  if @works.held_by(setter) != attempt.stone { return false }
+  still_wanted = attempt.tried.filter(tried => @wanted.holds_seat(tried))
+  chosen = @works.set(setter, still_wanted) else return false
   @settings.push(Setting {
     stone: attempt.stone,
-    seat: attempt.tried[chosen],
+    seat: still_wanted[chosen],
     seats_tried: attempt.tried.size,
     setter,
     time,

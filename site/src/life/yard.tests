@@ -17,6 +17,48 @@ test "a stone that's set is remembered, and can be found by pointing at it" {
   expect yard.sky.columns[x / 10].owner == 0
 }
 
+// Hands someone a new stone, and tries it everywhere.
+fn Yard.try_new_block(edit self, person: Person) -> Attempt {
+  @bring(person, block(-150, -50, 300, 100))
+  @try_stone(@works.stones.size - 1, [whole_plot]) else panic("no seat")
+}
+
+test "an attempt is refused for any other stone, even one of the same shape" {
+  var yard = Yard(wall_with_a_door())
+  (mine, theirs) = (yard.try_new_block(:viewer), yard.try_new_block(:walker(1)))
+  expect not yard.set(:viewer, theirs, 0.0) and not yard.set(:walker(2), theirs, 0.0)
+  expect yard.set(:viewer, mine, 0.0) and not yard.set(:viewer, mine, 0.0)
+  expect yard.settings.map(setting => setting.stone) == [0]
+}
+
+test "a stone isn't set if the outline was wiped after it was tried" {
+  var yard = Yard(wall_with_a_door())
+  attempt = yard.try_new_block(:viewer)
+  yard.change_outline(Outline())
+  expect not yard.set(:viewer, attempt, 0.0)
+  expect yard.works.held_by(:viewer) == 0 and yard.works.structure.pieces.is_empty()
+}
+
+test "if the best seat has since been cut from the outline, the best that's left is used" {
+  var yard = Yard(wall_with_a_door()), smaller = wall_with_a_door()
+  attempt = yard.try_new_block(:viewer)
+  is_left_of_door = attempt.seat().pose.x < 2300
+  smaller.cut(block(if is_left_of_door { 0 } else { 2300 }, -400, 2300, 3000).corners)
+  yard.change_outline(smaller)
+  expect yard.set(:viewer, attempt, 0.0)
+  across_the_door = attempt.tried.filter(tried => (tried.pose.x < 2300) != is_left_of_door)
+  expect yard.settings[0].seat == across_the_door.max_by(tried => tried.merit.score())
+}
+
+test "of two people who chose one seat, the second gets another, and that's the one remembered" {
+  var yard = Yard(wall_with_a_door())
+  (mine, theirs) = (yard.try_new_block(:viewer), yard.try_new_block(:walker(1)))
+  expect mine.seat() == theirs.seat()
+  expect yard.set(:viewer, mine, 0.0) and yard.set(:walker(1), theirs, 0.0)
+  expect yard.settings[1].seat != theirs.seat()
+  expect yard.settings.flat_map(setting => setting.seat.pieces()) == yard.works.structure.pieces
+}
+
 test "standards fall as stones are turned down, until a new outline gives fresh hope" {
   var yard = Yard(wall_with_a_door())
   yard.note_miss([])
