@@ -43,6 +43,10 @@ export fn seats_for(
   wanted: Outline,
   sky: Skyline,
 ) -> List<Seat> {
+  // The rules go by the merit that's written on a seat, so it has to be that seat's own.
+  claim every found in result { found.merit == scoring.merit(found, sky) }
+  claim every found in result { wanted.holds_seat(found) }
+
   site = Site { pieces, wanted, sky }
   stretches = spans.flat_map(span => parts_where(span, k => sky.columns[k].room > 0))
   clefts = spans.flat_map(span => parts_where(span, k => sky.is_cleft(k)))

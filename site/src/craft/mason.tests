@@ -86,3 +86,11 @@ test "a ledge at the end of a wall is built on, though it's too narrow for a sto
 
   expect is_on_end(plug) and plug.bounds().left > 3880
 }
+
+test "each seat that's found has its own score" {
+  pieces = [resting(2600, 0, 300, 150), resting(2920, 0, 300, 120), resting(3240, 0, 300, 170)]
+  seats = seats_in_wall(block(-150, -50, 300, 100), pieces, [Span { left: 2600, right: 3600 }])
+  sky = Skyline(pieces, wall_with_a_door())
+  expect seats.all(found => found.merit == scoring.merit(found, sky))
+  expect Set.of(seats.map(found => found.merit.firmness)).size > 1
+}

@@ -2,6 +2,7 @@
 // remembered about each stone.
 import ../craft/mason
 import ../craft/outline { Outline }
+import ../craft/scoring
 import ../craft/skyline { Skyline }
 import ../craft/spans { Span, free_parts, whole_plot }
 import ../rules/seat { Seat }
@@ -12,8 +13,16 @@ import ./heap
 // The work has stopped once this many stones in a row have found no seat.
 const misses_when_stopped = 70
 
-// The seats that were tried for a stone, and the position of the best.
-pub data Attempt { stone: StoneId, tried: List<Seat>, chosen: Size }
+// The seats that were tried for a stone, the position of the best, and the skyline at the time.
+// Other modules can't make or change one, so no seat is dropped or marked up on its way to `set`.
+pub type Attempt {
+  pub readonly stone: StoneId,
+  pub readonly tried: List<Seat>,
+  chosen: Size,
+  sky: ProofOnly<Skyline>,
+}
+  claim @chosen < @tried.size
+  claim every tried in @tried { tried.merit == scoring.merit(tried, @sky) }
 
 pub fn Attempt.seat(self) -> read Seat { @tried[@chosen] }
 
@@ -29,17 +38,19 @@ pub type Yard {
   pub readonly hearths: List<Int> = [],
   misses: Int = 0,
 }
+  // The skyline that seats are scored against is never out of date.
+  claim @sky == Skyline(@works.structure.pieces, @wanted)
 
 pub fn Yard.new(wanted: Outline) -> Yard { Yard { wanted, sky: Skyline([], wanted) } }
 
 // Stones that are already set stay where they are.
 pub fn Yard.change_outline(edit self, wanted: Outline) {
   @wanted = wanted
-  @survey()
+  @sky = Skyline(@works.structure.pieces, @wanted)
+  @take_stock()
 }
 
-fn Yard.survey(edit self) {
-  @sky = Skyline(@works.structure.pieces, @wanted)
+fn Yard.take_stock(edit self) {
   @hearths = @sheltered_places()
   @misses = 0
 }
@@ -72,10 +83,36 @@ pub fn Yard.relieve_heap(edit self, person: Person) {
 
 // Tries a stone within the spans. There's no attempt if the rules allow none of its seats.
 pub fn Yard.try_stone(self, stone: StoneId, spans: [Span]) -> Attempt? {
+  require stone < @works.stones.size
+  spec found = mason.seats_for(@works.stones[stone], spans, @works.structure.pieces, @wanted, @sky)
+  claim (result is none) == every other in found { not @admits(stone, other) }
+  claim if result is some(attempt) {
+    attempt.stone == stone and attempt.tried == found and attempt.sky == @sky
+  }
+
+  claim if result is some(attempt) { @is_best(attempt, attempt.seat()) }
+
   pieces = @works.structure.pieces
   tried = mason.seats_for(@works.stones[stone], spans, pieces, @wanted, @sky)
   chosen = try seat.best(tried, @works.stones[stone], pieces)
-  Attempt { stone, tried, chosen }
+  Attempt { stone, tried, chosen, sky: proof_only(@sky) }
+}
+
+// Whether a stone could be set in that seat now.
+spec fn Yard.admits(self, stone: StoneId, place: Seat) -> Bool {
+  stone < @works.stones.size
+    and @wanted.holds_seat(place)
+    and place.is_allowed(@works.stones[stone], @works.structure.pieces)
+}
+
+// Whether a seat was tried, can be used, and scores at least as well as any other such seat. This
+// works out the scores afresh, and doesn't read them off the seats.
+spec fn Yard.is_best(self, attempt: Attempt, place: Seat) -> Bool {
+  attempt.tried.has(place) and @admits(attempt.stone, place) and every other in attempt.tried {
+    if @admits(attempt.stone, other) {
+      scoring.merit(other, attempt.sky).score() <= scoring.merit(place, attempt.sky).score()
+    }
+  }
 }
 
 // The least score that a walker will settle for. It falls as the heap grows, and as the work
@@ -119,7 +156,8 @@ pub fn Yard.set(edit self, setter: Person, attempt: Attempt, time: F64) -> Bool 
     time,
   })
 
-  @survey()
+  @sky = Skyline(@works.structure.pieces, @wanted)
+  @take_stock()
   true
 }
 
