@@ -14,6 +14,9 @@ pub data Story { title: Text, detail: Text, merit: Merit }
 pub data Report { tally: Tally = Tally {}, advice: Text = "", story: Story? = none }
 
 pub fn Report.of_world(world: World, you: Viewer) -> Report {
+  claim result.tally.brought == result.tally.set + result.tally.in_heap + result.tally.in_hands
+  claim result.tally.set == world.yard.settings.size
+
   ledger = world.yard.works
   Report {
     tally: Tally {

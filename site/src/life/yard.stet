@@ -7,7 +7,8 @@ import ../craft/skyline { Skyline }
 import ../craft/spans { Span, free_parts, whole_plot }
 import ../rules/seat { Seat }
 import ../rules/shape { Point, Shape }
-import ../rules/works { Person, StoneId, Works }
+import ../rules/structure { Bearing }
+import ../rules/works { Person, StoneId, Works, others_keep_theirs }
 import ./heap
 
 // The work has stopped once this many stones in a row have found no seat.
@@ -40,6 +41,23 @@ pub type Yard {
 }
   // The skyline that seats are scored against is never out of date.
   claim @sky == Skyline(@works.structure.pieces, @wanted)
+  // The picture and the stories come from the settings, which have just the structure's pieces.
+  claim @settings.flat_map(setting => pieces_of(setting.seat)) == @works.structure.pieces
+  // Each names the stone that was laid there, and has the pose that puts it there.
+  claim @settings.size == @works.laid.size and every k, setting in @settings {
+    setting.stone == @works.laid[k].stone
+      and setting.seat.stone == @works.structure.pieces[@works.laid[k].piece]
+  }
+  claim every setting in @settings {
+    setting.stone < @works.stones.size
+      and setting.seat.stone.shape == setting.seat.pose.applied_to(@works.stones[setting.stone])
+  }
+  // Nothing but `set` sets a stone or touches a story, so its claims cover every stone.
+  claim every method except [set] { identical(@settings, old @settings) }
+
+spec fn pieces_of(place: Seat) -> [Bearing] {
+  if place.wedge is some(wedge) { [wedge, place.stone] } else { [place.stone] }
+}
 
 pub fn Yard.new(wanted: Outline) -> Yard { Yard { wanted, sky: Skyline([], wanted) } }
 
@@ -68,16 +86,28 @@ fn Yard.sheltered_places(self) -> List<Int> {
     .filter(x => @sky.columns[x / skyline.column_width].top > headroom)
 }
 
-pub fn Yard.bring(edit self, person: Person, shape: Shape) { @works.bring(person, shape) }
+pub fn Yard.bring(edit self, person: Person, shape: Shape) {
+  claim others_keep_theirs(old @works, @works, person)
 
-pub fn Yard.put_on_heap(edit self, person: Person) { @works.put_on_heap(person) }
+  @works.bring(person, shape)
+}
+
+pub fn Yard.put_on_heap(edit self, person: Person) {
+  claim others_keep_theirs(old @works, @works, person)
+
+  @works.put_on_heap(person)
+}
 
 pub fn Yard.take_from_heap(edit self, person: Person, stone: StoneId) -> Bool {
+  claim others_keep_theirs(old @works, @works, person)
+
   @works.take_from_heap(person, stone)
 }
 
 // If the heap is too full, this person takes the stone that has waited longest, and keeps it.
 pub fn Yard.relieve_heap(edit self, person: Person) {
+  claim others_keep_theirs(old @works, @works, person)
+
   if @works.heap.size > heap.capacity { _ = @take_from_heap(person, @works.heap[0]) }
 }
 
@@ -121,6 +151,9 @@ pub fn Yard.standard(self) -> Int { max(45 - 3 * @works.heap.size - 6 * @misses,
 
 // The same as `try_stone`, but only if the best seat is up to the standard.
 pub fn Yard.find_good_seat(self, stone: StoneId, spans: [Span]) -> Attempt? {
+  require stone < @works.stones.size
+  claim result is none or identical(result, @try_stone(stone, spans))
+
   attempt = try @try_stone(stone, spans)
   if attempt.seat().merit.score() >= @standard() { attempt } else { none }
 }
@@ -145,6 +178,23 @@ pub fn Yard.is_finished(self) -> Bool { @has_stopped() and not @sky.has_breach()
 // Returns false, and changes nothing, if the attempt isn't for the stone in hand, or if the
 // structure or the outline has since changed so that none of its seats will do.
 pub fn Yard.set(edit self, setter: Person, attempt: Attempt, time: F64) -> Bool {
+  spec was = old self
+  claim result
+    == (was.works.held_by(setter) == attempt.stone
+      and any tried in attempt.tried { was.admits(attempt.stone, tried) })
+  claim if not result { identical(self, was) }
+  claim if result {
+    @settings.last() is some(latest)
+      and identical(@settings[..@settings.size - 1], was.settings)
+      and was.is_best(attempt, latest.seat)
+      and latest.stone == attempt.stone
+      and latest.seats_tried == attempt.tried.size
+      and latest.setter == setter
+      and identical(latest.time, time)
+  }
+
+  claim others_keep_theirs(was.works, @works, setter) and @works.heap == was.works.heap
+
   if @works.held_by(setter) != attempt.stone { return false }
   still_wanted = attempt.tried.filter(tried => @wanted.holds_seat(tried))
   chosen = @works.set(setter, still_wanted) else return false
