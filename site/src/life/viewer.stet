@@ -31,6 +31,8 @@ pub fn Viewer.act(edit self, gesture: Gesture, edit world: World) {
     :press => @press(edit world)
     :release => @release(edit world)
     :leave => {
+      // A press that turns into a pinch wasn't meant to pick anything up.
+      if @has_just_picked_up and not @stroke.is_empty() { world.put_back() }
       @pointer = none
       @stroke = []
     }

@@ -1,0 +1,153 @@
+// Moving the view must never use the tool. The tests of that also use the tool on purpose, to show
+// that they would have noticed.
+import test_tabs { BrowserTab, css, open_blank_tab, wait }
+
+with test_tabs
+
+const seed = 7
+
+// A meter is 50 pixels. The plot starts at x = 30, and the ground is at y = 242.5.
+fn open_pass() -> BrowserTab {
+  tab = open_blank_tab()
+  tab.add_gpu()
+  tab.resize(560, 350)
+  tab.set_frame_rate(20)
+  tab.set_gpu_drawing(false)
+  tab.visit("/?pass={seed}")
+  next_frame()
+  tab
+}
+
+fn next_frame() { wait(50ms) }
+
+fn canvas() -> Text { css("canvas") }
+
+fn advice(tab: BrowserTab) -> Text {
+  next_frame()
+  tab.texts(css(".heading p")).join("")
+}
+
+fn stones_set(tab: BrowserTab) -> Text { tab.texts(css(".heading dd"))[1] }
+
+// One finger can stay down, and go on moving, after the other has lifted.
+type ViewMove = pan | pinch | first_finger_stays | second_finger_stays | interrupted | right_button
+
+fn move_view(tab: BrowserTab, how: ViewMove, x: F64, y: F64) {
+  if how == :right_button {
+    tab.point_at(canvas(), x, y)
+    return tab.right_click(canvas())
+  }
+
+  // Two fingers never land together, so the first has already begun to use the tool.
+  tab.finger_down(canvas(), x - 20.0, y)
+  tab.finger_move(canvas(), x, y)
+  next_frame()
+  tab.finger_down(canvas(), x + 40.0, y, finger: 2)
+  tab.finger_move(canvas(), x + 70.0, y, finger: 2)
+  tab.finger_move(canvas(), if how == :pan { x + 30.0 } else { x - 30.0 }, y)
+  next_frame()
+  if how == :interrupted { return tab.cancel_touch() }
+
+  (early, late) = if how == :first_finger_stays { (2, 1) } else { (1, 2) }
+  tab.finger_up(finger: early)
+  if how is :first_finger_stays | :second_finger_stays {
+    tab.finger_move(canvas(), x, y, finger: late)
+  }
+
+  tab.finger_up(finger: late)
+}
+
+fn drag_one_finger(tab: BrowserTab, from: (F64, F64), to: (F64, F64)) {
+  tab.finger_down(canvas(), from.0, from.1)
+  tab.finger_move(canvas(), to.0, to.1)
+  tab.finger_up()
+}
+
+fn zoom_out(tab: BrowserTab) {
+  for _ in 0..5 { tab.scroll_by(canvas(), 0.0, 3000.0) }
+}
+
+test "moving the view doesn't sketch, or place a design" {
+  set_time_limit(10m)
+  tab = open_pass()
+  for label in ["Sketch", "Wall"] {
+    for how in ViewMove.all {
+      tab.click("Wipe")
+      tab.click(label)
+      move_view(tab, how, 400.0, 180.0)
+      next_frame()
+      tab.click("Sketch")
+      expect advice(tab) == "Draw the shape that you'd like to see built."
+
+      tab.click(label)
+      drag_one_finger(tab, (380.0, 180.0), (480.0, 180.0))
+      next_frame()
+      tab.click("Sketch")
+      expect advice(tab) == "Draw a line in the air, and the walkers will build up to it."
+      zoom_out(tab)
+    }
+  }
+}
+
+test "moving the view doesn't set the stone in hand, or drop it" {
+  set_time_limit(10m)
+  tab = open_pass()
+  before = stones_set(tab)
+  tab.click("Stone")
+  drag_one_finger(tab, (430.0, 255.0), (440.0, 255.0))
+  for y in [180.0, 255.0] {
+    for how in ViewMove.all {
+      move_view(tab, how, 240.0, y)
+      zoom_out(tab)
+      tab.point_at(canvas(), 240.0, 180.0)
+      expect advice(tab).starts_with("This seat will hold.") and stones_set(tab) == before
+    }
+  }
+
+  drag_one_finger(tab, (230.0, 180.0), (240.0, 180.0))
+  expect advice(tab).starts_with("Take a stone") and stones_set(tab) != before
+}
+
+test "moving the view from the turf leaves the viewer's hands empty" {
+  set_time_limit(10m)
+  tab = open_pass()
+  tab.click("Stone")
+  for how in ViewMove.all {
+    move_view(tab, how, 240.0, 255.0)
+    expect advice(tab).starts_with("Take a stone")
+    zoom_out(tab)
+  }
+
+  // A drag isn't interrupted by passing over the toolbar.
+  button = tab.bounding_box("Undo")
+  tab.point_at(canvas(), 240.0, 255.0)
+  tab.pointer_down()
+  tab.point_at(canvas(), 260.0, 255.0)
+  tab.point_at(canvas(), button.x + 10.0, button.y + 10.0)
+  expect advice(tab).starts_with("Find it a seat")
+}
+
+test "a stone stays under the fingers that zoom and pan, and can still be pointed at" {
+  set_time_limit(5m)
+  (tab, settings) = (open_pass(), World(seed).yard.settings)
+  setting = settings.first_where(other => 3500 < other.seat.pose.x < 5000) else panic("no wall")
+  (x, y) = (30.0 + F64(setting.seat.pose.x) / 20.0, 242.5 - F64(setting.seat.pose.y) / 20.0)
+  tab.point_at(canvas(), x, y)
+  next_frame()
+  story = tab.texts(css(".story"))
+  expect story.size == 1
+
+  tab.finger_down(canvas(), x, y)
+  tab.finger_down(canvas(), x + 30.0, y, finger: 2)
+  tab.finger_move(canvas(), x + 120.0, y, finger: 2)
+  tab.finger_move(canvas(), x + 170.0, y - 60.0, finger: 2)
+  tab.finger_move(canvas(), x + 50.0, y - 60.0)
+  tab.finger_up()
+  tab.finger_up(finger: 2)
+  tab.point_at(canvas(), x, y)
+  next_frame()
+  expect tab.texts(css(".story")) != story
+  tab.point_at(canvas(), x + 50.0, y - 60.0)
+  next_frame()
+  expect tab.texts(css(".story")) == story
+}
