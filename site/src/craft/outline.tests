@@ -1,4 +1,4 @@
-import ../rules/samples { block }
+import ../rules/samples { block, brick_seat, resting }
 import ./sample_outlines { wall_with_a_door }
 
 test "a depth is the distance to the nearest edge" {
@@ -24,4 +24,25 @@ test "an outline stops at the edges of the plot" {
   expect not all.holds(block(0, 0, 300, 150))
   expect not all.holds(block(plot_width - 300, 0, 300, 150))
   expect not all.holds(block(500, plot_height - 150, 300, 150))
+}
+
+test "a seat is held only if its wedge is too" {
+  (wall, over_the_door) = (wall_with_a_door(), brick_seat(1950, 1000, 0))
+  expect wall.holds_seat(over_the_door) and not wall.holds_seat(brick_seat(1950, 900, 0))
+  expect wall.holds_seat(Seat { ..over_the_door, wedge: resting(1950, 950, 50, 49) })
+  expect not wall.holds_seat(Seat { ..over_the_door, wedge: resting(2100, 950, 50, 49) })
+}
+
+// The grid rounds off the outline's corners, so the answer may go either way from 10 to 50 mm out.
+test "a block is held if it's inside the outline, and not if it's 50 mm out" {
+  wall = wall_with_a_door()
+  for left in 800..4000 by 13 {
+    for bottom in 0..1600 by 17 {
+      (right, top) = (left + 300, bottom + 100)
+      into_door = min(min(right - 2000, 2600 - left), 1000 - bottom)
+      excess = max(max(1000 - left, right - 4000), max(top - 1500, into_door))
+      if excess <= 10 { expect wall.holds(block(left, bottom, 300, 100)) }
+      if excess >= 50 { expect not wall.holds(block(left, bottom, 300, 100)) }
+    }
+  }
 }

@@ -10,6 +10,9 @@ test "a stone is angular, and is convex however it's turned" (
     made = stone(kind, edit rng)
     expect 5 <= made.corners.size <= most_corners
     expect Pose { angle, is_flipped }.applied_to(made).is_convex()
+
+    // A star turns left at every corner too, and the rules would see only its middle.
+    expect made.corners.all(corner => made.covers(corner))
   }
 }
 

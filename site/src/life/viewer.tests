@@ -1,4 +1,7 @@
+import random { Rng }
+import ../rules/seat { Seat }
 import ../rules/shape { point }
+import ../rules/works { Person }
 
 fn Viewer.drag(edit self, tool: Tool, places: [(Int, Int)], edit world: World) {
   @tool = tool
@@ -85,4 +88,63 @@ test "the viewer can build among the walkers without taking their seats or flood
   expect 5
     < world.yard.settings.count(setting => setting.setter == :viewer)
     < world.yard.settings.size - 5
+}
+
+// Anything that the pointer and the toolbar can do, in or beyond the plot.
+fn Viewer.fidget(edit self, edit world: World, edit rng: Rng) {
+  tools = [
+    Tool.sketch,
+    :opening,
+    :stamp(:cairn),
+    :stamp(:wall),
+    :stamp(:shelter),
+    :hand,
+    :hand,
+    :hand,
+  ]
+  if rng.chance(0.1) { @tool = tools[rng.below(tools.size)] }
+  @act(:point(point(rng.between(-1000, 11_000), rng.between(-2000, 4000))), edit world)
+  gesture: Gesture = match rng.below(40) {
+    0 => :wipe
+    1 | 2 => :undo
+    3 | 4 => :leave
+    5..=22 => :press
+    else => :release
+  }
+
+  @act(gesture, edit world)
+  @carry(edit world)
+}
+
+// The rules ask only that a wedge is sound. It should also be a mere chip, and bear the stone.
+fn is_fairly_wedged(seat: Seat) -> Bool {
+  chip = (seat.wedge else return true).shape
+  chip.bounds().width() <= 110
+    and [seat.stone.left, seat.stone.right].any(at => chip.covers(point(at.x, at.y - 4)))
+}
+
+test "whatever the viewer does, a walker's stone goes where it was tried, and none is lost to sight" (
+  seed: u32,
+) {
+  set_time_limit(10m)
+  var world = World.bare(seed), you = Viewer(), rng = random.new(seed)
+  you.drag(:stamp(:cairn), [(5000, 0)], edit world)
+  for _ in 0..120 {
+    if rng.chance(0.25) { you.fidget(edit world, edit rng) }
+    var planned = Map<Person, Seat>()
+    for passer in world.walkers {
+      if passer.trial() is some(plan) { planned[passer.person()] = plan.attempt.seat() }
+    }
+
+    already_set = world.yard.settings.size
+    world.step(0.5)
+    for setting in world.yard.settings[already_set..] {
+      expect planned.get(setting.setter) == setting.seat and is_fairly_wedged(setting.seat)
+    }
+
+    ledger = world.yard.works
+    present = world.walkers.map(passer => passer.person()) + [Person.viewer]
+    held = present.filter_map(person => ledger.held_by(person))
+    expect world.loose.keys().sorted() == (ledger.heap + held).sorted()
+  }
 }
