@@ -1,5 +1,7 @@
 import ../craft/contact
 import ../craft/designs { Design }
+import ../rules/samples { block }
+import ../rules/shape { point }
 
 fn sketched(design: Design, seed: Int) -> World {
   var world = World.bare(seed), wanted = Outline()
@@ -62,6 +64,20 @@ test "each design gets built, within its outline, and a shelter gets its roof" {
   expect world.yard.sky.columns[490..510].any(
     column => column.top > (if design == :wall { 950 } else { 1700 })
   )
+}
+
+test "a window that's smaller than a stone is left open, and the wall is built around it" {
+  set_time_limit(5m)
+  (size, middles) = (each(130, 250), [point(4000, 420), point(5000, 700), point(6000, 520)])
+  var world = sketched(:wall, 1), wanted = copy world.yard.wanted
+  for at in middles {
+    wanted.cut(block(at.x - size / 2, at.y - size / 2, size, size).corners)
+  }
+
+  world.change_outline(wanted)
+  while world.time < 1500.0 and not world.yard.has_stopped() { world.step(5.0) }
+  expect middles.filter(at => world.yard.setting_at(at) is not none) == []
+  expect world.yard.is_finished() and percent_built(world.yard) >= 75
 }
 
 test "walkers who work at once keep out of each other's way, and every stone in play is in sight" {
