@@ -1,4 +1,8 @@
+import random
+import ../rules/pose { Pose }
 import ../rules/samples { block, brick_seat, resting }
+import ../rules/shape { are_apart }
+import ./quarry
 import ./sample_outlines { wall_with_a_door }
 
 test "a depth is the distance to the nearest edge" {
@@ -44,5 +48,23 @@ test "a block is held if it's inside the outline, and not if it's 50 mm out" {
       if excess <= 10 { expect wall.holds(block(left, bottom, 300, 100)) }
       if excess >= 50 { expect not wall.holds(block(left, bottom, 300, 100)) }
     }
+  }
+}
+
+// This goes by the opening as it was drawn, and not by the grid. Its heart is what's left within
+// the leeway and one square of the grid.
+test "no part of a stone that's held is well inside an opening, whatever their sizes" (seed: u32) {
+  var rng = random.new(seed), wall = Outline()
+  (left, bottom) = (rng.between(2000, 2100), rng.between(1500, 1600))
+  (width, height) = (rng.between(153, 400), rng.between(153, 400))
+  opening = block(left, bottom, width, height)
+  heart = block(left + 76, bottom + 76, width - 152, height - 152)
+  wall.add(block(500, -400, 4000, 3800).corners)
+  wall.cut(opening.corners)
+  for _ in 0..200 {
+    (x, y) = (left + rng.between(-300, 700), bottom + rng.between(-300, 700))
+    stone = Pose { angle: rng.below(3600), x, y }.applied_to(quarry.any_stone(edit rng))
+    if are_apart(stone, opening) { expect wall.holds(stone) }
+    if not are_apart(stone, heart) { expect not wall.holds(stone) }
   }
 }
