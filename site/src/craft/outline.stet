@@ -1,7 +1,7 @@
 // The shape that the viewer would like to see built.
 import vectors { vec2 }
 import ../rules/seat { Seat }
-import ../rules/shape { Point, Shape }
+import ../rules/shape { Point, Shape, point }
 
 // The level ground that can be built on, in millimeters.
 pub const plot_width = 10_000
@@ -47,8 +47,11 @@ pub fn Outline.depth_at(self, x: Int, y: Int) -> F64 {
   lower * (1.0 - up) + upper * up
 }
 
-// Whether a stone is within the outline, going by its corners and by points along its edges.
-pub fn Outline.holds(self, stone: Shape) -> Bool {
+// Whether a stone is within the outline.
+pub fn Outline.holds(self, stone: Shape) -> Bool { @holds_edges(stone) and @holds_middle(stone) }
+
+// This goes by the stone's corners, and by points along its edges.
+fn Outline.holds_edges(self, stone: Shape) -> Bool {
   for k, from in stone.corners {
     (across, up) = (stone.after(k).x - from.x, stone.after(k).y - from.y)
     steps = max(across.abs(), up.abs()) / spacing + 1
@@ -56,6 +59,18 @@ pub fn Outline.holds(self, stone: Shape) -> Bool {
       if @depth_at(from.x + across * step / steps, from.y + up * step / steps) < -leeway {
         return false
       }
+    }
+  }
+
+  true
+}
+
+// An opening may be smaller than the stone, so this looks at each crossing that the stone covers.
+fn Outline.holds_middle(self, stone: Shape) -> Bool {
+  bounds = stone.bounds()
+  for y in bounds.bottom.ceil_div(spacing) * spacing..=bounds.top by spacing {
+    for x in bounds.left.ceil_div(spacing) * spacing..=bounds.right by spacing {
+      if @depth_at(x, y) < -leeway and stone.covers(point(x, y)) { return false }
     }
   }
 
