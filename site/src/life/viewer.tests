@@ -68,6 +68,16 @@ test "a stone can't be set outside the outline, and can be put on the heap and t
   expect world.yard.works.heap == [0]
 }
 
+test "a long stone is taken from the heap by its end, though another's middle is nearer" {
+  var world = World(3), you = Viewer()
+  world.step(3.0)
+  topmost = world.layout.slots[14] else panic("the heap is low")
+  end = placement.millimeters((world.loose.get(topmost) else panic("lost")).locate(point(300, 0)))
+  expect world.yard.works.stones[topmost].covers(point(300, 0))
+  you.drag(:hand, [(end.x, end.y)], edit world)
+  expect world.yard.works.held_by(:viewer) == topmost
+}
+
 test "the viewer can build among the walkers without taking their seats or flooding the heap" {
   var world = World.bare(2), you = Viewer()
   you.drag(:stamp(:wall), [(5000, 0)], edit world)
