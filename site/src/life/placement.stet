@@ -27,6 +27,11 @@ pub fn Placement.locate(self, corner: Point) -> Vec2 {
   @at + (meters(corner) * vec2(@apparent_face(), 1)).rotate(direction(@angle))
 }
 
+// Which of the stone's points appears at a place. This undoes `locate`.
+pub fn Placement.point_under(self, at: Vec2) -> Point {
+  millimeters((at - @at).rotate(direction(-@angle)) / vec2(@apparent_face(), 1))
+}
+
 // A stone has depth, so it never looks thinner than this while it's being flipped.
 pub fn Placement.apparent_face(self) -> F32 {
   if @face < 0 { min(@face, -0.45) } else { max(@face, 0.45) }

@@ -50,17 +50,33 @@ pub fn World.change_outline(edit self, wanted: Outline) {
   @next_arrival = min(@next_arrival, @time + 1.0)
 }
 
+// ## The heap, as it's seen
+
+// The lower stones are nearer.
+pub fn World.heap_from_back_to_front(self) -> List<StoneId> {
+  @yard.works.heap.sorted_by(stone => (@lying(stone).at.y * -20).to_int_clamped())
+}
+
+// A stone that has only just been put there has no place until the next step.
+fn World.lying(self, stone: StoneId) -> Placement {
+  @loose.get(stone) else Placement { at: heap.foot }
+}
+
+// The stone that shows at a place, or on the bare scree, the nearest.
+fn World.heap_stone_at(self, at: Vec2) -> StoneId? {
+  stones = @heap_from_back_to_front()
+  shown =
+    stones.last_where(stone => @yard.works.stones[stone].covers(@lying(stone).point_under(at)))
+  if shown is not none or not heap.contains(at) { return shown }
+  stones.min_by(stone => ((@lying(stone).at - at).length() * 1000).to_int_clamped())
+}
+
 // ## The viewer's own hands
 
-// Takes the nearest stone from the heap, or pries a new one out of the turf. The viewer is no
-// different from a walker, and gets the heap's oldest stone if it's too full.
+// Takes a stone from the heap, or pries a new one out of the turf. The viewer is no different from
+// a walker, and gets the heap's oldest stone if it's too full.
 pub fn World.pick_up(edit self, at: Vec2) {
-  nearest = @yard.works.heap.min_by(stone => {
-    lying_at = @loose.get(stone)?.at else heap.foot
-    ((lying_at - at).length() * 1000).to_int_clamped()
-  })
-
-  if heap.contains(at) and nearest is some(stone) {
+  if @heap_stone_at(at) is some(stone) {
     _ = @yard.take_from_heap(:viewer, stone)
   } else {
     @yard.relieve_heap(:viewer)

@@ -92,15 +92,10 @@ fn draw_walker(edit pass: RenderPass, passer: Walker, world: World, air: Air) {
   }
 }
 
-// The lower stones are nearer, so they're drawn last.
 fn draw_heap(edit pass: RenderPass, world: World, air: Air) {
   pass.fill_with_alpha(:alpha, pixel => scree.color_at(pixel.position_2d(), air))
-  sprites = world.yard.works.heap.filter_map(stone => loose_sprite(world, stone))
-  draw_stones(
-    edit pass,
-    gpu.Buffer.of(sprites.sorted_by(sprite => (sprite.place.at.y * -20).to_int_clamped())),
-    air,
-  )
+  sprites = world.heap_from_back_to_front().filter_map(stone => loose_sprite(world, stone))
+  draw_stones(edit pass, gpu.Buffer.of(sprites), air)
 }
 
 fn draw_viewer(edit pass: RenderPass, you: Viewer, world: World, air: Air) {
