@@ -151,3 +151,11 @@ test "a stone stays under the fingers that zoom and pan, and can still be pointe
   next_frame()
   expect tab.texts(css(".story")) == story
 }
+
+test "a tap that slips by a few pixels isn't a sketch" {
+  set_time_limit(5m)
+  tab = open_pass()
+  tab.click("Wipe")
+  drag_one_finger(tab, (400.0, 180.0), (403.0, 181.0))
+  expect advice(tab) == "Draw the shape that you'd like to see built."
+}
