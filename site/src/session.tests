@@ -159,3 +159,29 @@ test "a tap that slips by a few pixels isn't a sketch" {
   drag_one_finger(tab, (400.0, 180.0), (403.0, 181.0))
   expect advice(tab) == "Draw the shape that you'd like to see built."
 }
+
+// If a press had changed the outline, Undo would take that back and leave the wall.
+test "whichever way a finger or the mouse slips, only a real stroke changes the outline" {
+  set_time_limit(10m)
+  (tab, label, is_finger) = (open_pass(), each("Sketch", "Opening"), each(true, false))
+  slip = if is_finger { 5.0 } else { 2.0 }
+  (x, y) = (398.0, if label == "Sketch" { 150.0 } else { 210.0 })
+  tab.click("Wipe")
+  for (across, down) in [(slip, slip), (-slip, slip), (slip, -slip), (-slip, 0.0), (20.0, 0.0)] {
+    tab.click("Wall")
+    drag_one_finger(tab, (x, y), (x, y))
+    tab.click(label)
+    if is_finger {
+      drag_one_finger(tab, (x, y), (x + across, y + down))
+    } else {
+      tab.point_at(canvas(), x, y)
+      tab.pointer_down()
+      tab.point_at(canvas(), x + across, y + down)
+      tab.pointer_up()
+    }
+
+    tab.click("Undo")
+    tab.click("Sketch")
+    expect advice(tab).starts_with("Draw the shape") == (across < 20.0)
+  }
+}
