@@ -46,8 +46,12 @@ pub fn press(event: PointerEvent) {
 }
 
 pub fn move(event: PointerEvent) {
-  if @pointers.move(event) is some(motion) and @is_panning { @lens.follow(motion) }
-  if not @is_panning { point(event) }
+  // A press has no motion for as long as it may be a tap that slipped.
+  if @pointers.move(event) is some(motion) {
+    if @is_panning { @lens.follow(motion) } else { point(event) }
+  } else if @pointers.count() == 0 {
+    point(event)
+  }
 }
 
 pub fn lift(event: PointerEvent, ending: Gesture) {
