@@ -15,7 +15,7 @@ pub type Gesture = point(Point) | press | release | leave | undo | wipe
 // `stroke` is empty unless the pointer is down. `offer` is what would become of the stone in
 // the viewer's hand.
 pub type Viewer {
-  pub tool: Tool = :sketch,
+  pub readonly tool: Tool = :sketch,
   pub readonly pointer: Point? = none,
   pub readonly offer: Attempt? = none,
   has_just_picked_up: Bool = false,
