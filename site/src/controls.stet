@@ -51,7 +51,6 @@ action walk_on() {
   detail = "All that's built here will be left behind."
   if await dialog.confirm("Walk on to an empty pass?", detail: detail, accept: "Walk on") {
     session.start_afresh()
-    session.choose(:sketch)
   }
 }
 

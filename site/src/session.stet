@@ -22,11 +22,19 @@ var is_panning = false
 // What the viewer has done since the last frame.
 var pending: List<Gesture> = []
 
-pub fn choose(chosen: Tool) { @tool = chosen }
+pub fn choose(chosen: Tool) {
+  @tool = chosen
+  send(:choose(chosen))
+}
 
 pub fn send(gesture: Gesture) { @pending.push(gesture) }
 
-pub fn start_afresh() { @wants_new_pass = true }
+// Whatever is still pending was meant for the old pass.
+pub fn start_afresh() {
+  @wants_new_pass = true
+  @pending = []
+  choose(:sketch)
+}
 
 pub fn change_speed() {
   @speed = if @speed >= 10 { 1 } else if @speed == 1 { 3 } else { 10 }
@@ -95,7 +103,6 @@ pub fn play(canvas: HTMLCanvasElement) {
       (world, you) = (World.bare(Random.below(1_000_000)), Viewer())
     }
 
-    you.tool = @tool
     for gesture in replace(edit @pending, []) { you.act(gesture, edit world) }
     you.carry(edit world)
 

@@ -10,7 +10,7 @@ import ./yard { Attempt }
 
 pub type Tool = sketch | opening | stamp(Design) | hand
 
-pub type Gesture = point(Point) | press | release | leave | undo | wipe
+pub type Gesture = choose(Tool) | point(Point) | press | release | leave | undo | wipe
 
 // `stroke` is empty unless the pointer is down. `offer` is what would become of the stone in
 // the viewer's hand.
@@ -27,6 +27,7 @@ pub fn Viewer.new() -> Viewer { Viewer {} }
 
 pub fn Viewer.act(edit self, gesture: Gesture, edit world: World) {
   match gesture {
+    :choose(tool) => @tool = tool
     :point(at) => @point_at(at)
     :press => @press(edit world)
     :release => @release(edit world)

@@ -4,7 +4,7 @@ import ../rules/shape { point }
 import ../rules/works { Person }
 
 fn Viewer.drag(edit self, tool: Tool, places: [(Int, Int)], edit world: World) {
-  @tool = tool
+  @act(:choose(tool), edit world)
   for k, (x, y) in places {
     @act(:point(point(x, y)), edit world)
     if k == 0 { @act(:press, edit world) }
@@ -32,6 +32,19 @@ test "a design stands on the ground below the click" {
   var world = World.bare(1), you = Viewer()
   you.drag(:stamp(:cairn), [(7000, 3000)], edit world)
   expect is_wanted(world, 7000, 100) and not is_wanted(world, 7000, 3000)
+}
+
+test "each gesture of a late frame is made with the tool that was chosen at the time" {
+  var world = World.bare(1), you = Viewer()
+  for gesture in [
+    Gesture.choose(:stamp(:cairn)), :point(point(2000, 900)), :press, :release,
+    :choose(:stamp(:wall)), :point(point(7000, 900)), :press, :release, :choose(:opening),
+  ] {
+    you.act(gesture, edit world)
+  }
+
+  expect is_wanted(world, 2000, 1800) and is_wanted(world, 8300, 1000)
+  expect not is_wanted(world, 3300, 1000) and not is_wanted(world, 7000, 1800)
 }
 
 test "a stroke that's interrupted changes nothing" {
@@ -63,7 +76,7 @@ test "a stone can't be set outside the outline, and can be put on the heap and t
   you.drag(:hand, [(3300, -1500)], edit world)
   expect world.yard.works.held_by(:viewer) == 0
 
-  you.tool = :sketch
+  you.act(:choose(:sketch), edit world)
   you.carry(edit world)
   expect world.yard.works.heap == [0]
 }
@@ -112,7 +125,7 @@ fn Viewer.fidget(edit self, edit world: World, edit rng: Rng) {
     :hand,
     :hand,
   ]
-  if rng.chance(0.1) { @tool = tools[rng.below(tools.size)] }
+  if rng.chance(0.1) { @act(:choose(tools[rng.below(tools.size)]), edit world) }
   @act(:point(point(rng.between(-1000, 11_000), rng.between(-2000, 4000))), edit world)
   gesture: Gesture = match rng.below(40) {
     0 => :wipe
