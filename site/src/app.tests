@@ -332,3 +332,13 @@ fn carried_sandstone(world: World) -> Vec2? {
 
   none
 }
+
+test "on a phone on its side, a stone can be taken from the middle of the heap" {
+  set_time_limit(5m)
+  tab = open_pass()
+  tab.resize(640, 320)
+  tab.click("Stone")
+  tab.finger_down(css("canvas"), 238.0, 293.0)
+  wait(250ms)
+  expect tab.texts(css(".heading dd"))[2] == "{World(seed).yard.works.heap.size - 1}"
+}
