@@ -3,9 +3,11 @@
 import shading { Rgb, Vec2, vec2 }
 import test_tabs { BrowserTab, TestColor, css, open_blank_tab, open_tab, wait }
 import ./craft/contact
+import ./life/heap
 import ./life/placement { Placement }
 import ./life/world { World }
 import ./scene/air { Air }
+import ./scene/camera { Camera }
 import ./scene/chalk { chalk_color }
 import ./scene/figures { Figure }
 import ./scene/flames
@@ -341,4 +343,25 @@ test "on a phone on its side, a stone can be taken from the middle of the heap" 
   tab.finger_down(css("canvas"), 238.0, 293.0)
   wait(250ms)
   expect tab.texts(css(".heading dd"))[2] == "{World(seed).yard.works.heap.size - 1}"
+}
+
+test "the toolbar covers neither the plot nor the heap, on a phone, a tablet or a desk" {
+  set_time_limit(5m)
+  tab = open_pass()
+  places = List.filled_by(heap.capacity, slot => heap.place(slot, 0).at)
+    + List.filled_by(21, k => vec2(F32(k) / 2, 0))
+  for (short, long) in [(320, 640), (331, 667), (390, 844), (500, 800), (768, 1024), (900, 1440)] {
+    for (width, height) in [(short, long), (long, short)] {
+      tab.resize(width, height)
+      camera = Camera { width: F64(width), height: F64(height) }
+      for group in ["Tools", "Changes"] {
+        box = tab.bounding_box(test_tabs.role(:group, group))
+        top_left = camera.place_at(box.x, box.y)
+        bottom_right = camera.place_at(box.x + box.width, box.y + box.height)
+        expect places.filter(
+          at => top_left.x < at.x < bottom_right.x and bottom_right.y < at.y < top_left.y
+        ) == []
+      }
+    }
+  }
 }
