@@ -33,6 +33,11 @@ canvas.grabs { cursor: grab; }
 .figures dt { font-size: 11px; color: #cdd4d4; }
 .figures dd { margin: 0; font-size: 17px; line-height: 1.2; font-variant-numeric: tabular-nums; }
 
+/* The heap lies left of the middle. */
+@media (min-width: 621px) {
+  .toolbar { left: 50%; }
+}
+
 @media (max-width: 620px) {
   .heading, .story { left: 12px; right: 12px; width: auto; }
   .story { top: 150px; }
