@@ -185,3 +185,16 @@ test "whichever way a finger or the mouse slips, only a real stroke changes the 
     expect advice(tab).starts_with("Draw the shape") == (across < 20.0)
   }
 }
+
+// ## With only a keyboard
+
+fn press_all(tab: BrowserTab, keys: Str) {
+  for key in keys.split(' ') { tab.press(key) }
+}
+
+test "a cairn can be placed with only a keyboard" {
+  set_time_limit(5m)
+  tab = open_pass()
+  press_all(tab, "w 3 tab right enter 1")
+  expect advice(tab) == "Draw a line in the air, and the walkers will build up to it."
+}
