@@ -1,6 +1,7 @@
 // Moving the view must never use the tool. The tests of that also use the tool on purpose, to show
 // that they would have noticed.
 import test_tabs { BrowserTab, css, open_blank_tab, wait }
+import ./rules/shape
 
 with test_tabs
 
@@ -197,4 +198,72 @@ test "a cairn can be placed with only a keyboard" {
   tab = open_pass()
   press_all(tab, "w 3 tab right enter 1")
   expect advice(tab) == "Draw a line in the air, and the walkers will build up to it."
+}
+
+// The crosshair starts in the middle of the window, at x = 5 m and y = 1.35 m, and an arrow moves
+// it by 140 mm.
+fn press_arrow(tab: BrowserTab, key: Str, times: Int) {
+  for _ in 0..times { tab.press(key) }
+}
+
+test "the keys sketch and cut, and a stroke that's broken off changes nothing" {
+  set_time_limit(10m)
+  (tab, stroke) = (open_pass(), "up space right right right right")
+  press_all(tab, "w tab {stroke} escape")
+  expect advice(tab).starts_with("Draw the shape")
+  press_all(tab, "{stroke} tab shift+tab space escape")
+  expect advice(tab).starts_with("Draw the shape")
+  press_all(tab, "{stroke} space")
+  expect advice(tab).starts_with("Draw a line")
+
+  press_all(tab, "2 up right space")
+  press_arrow(tab, "left", 6)
+  press_all(tab, "space 1")
+  expect advice(tab).starts_with("Draw the shape")
+}
+
+test "the keys take a stone, put it on the heap, and set one" {
+  set_time_limit(10m)
+  tab = open_pass()
+  before = stones_set(tab)
+  press_all(tab, "6 tab")
+  press_arrow(tab, "left", 6)
+  press_arrow(tab, "down", 12)
+  tab.press("enter")
+  expect advice(tab).starts_with("Find it a seat")
+  tab.press("enter")
+  expect advice(tab).starts_with("Take a stone")
+  press_all(tab, "enter up up up")
+  expect advice(tab).starts_with("This seat will hold.") and stones_set(tab) == before
+  tab.press("enter")
+  expect advice(tab).starts_with("Take a stone") and stones_set(tab) != before
+}
+
+test "the keys find the story that the mouse finds, zoom in on it, and pan at the window's edge" {
+  set_time_limit(10m)
+  tab = open_pass()
+  tab.point_at(canvas(), 280.0 - 6.0 * 7.0, 175.0 + 8.0 * 7.0)
+  story = tab.texts(css(".story"))
+  expect story.size == 1
+  tab.point_at(canvas(), 400.0, 150.0)
+  tab.press("tab")
+  press_arrow(tab, "left", 6)
+  press_arrow(tab, "down", 8)
+  expect tab.texts(css(".story")) == story
+
+  press_all(tab, "= = = = = = = = = = right")
+  expect tab.texts(css(".story")) == story
+
+  // At six times the size, the cairn is 130 steps away, and far outside the window.
+  press_arrow(tab, "left", 130)
+  in_cairn = World(seed).yard.setting_at(shape.point(1150, 230)) else panic("no stone")
+  expect tab.texts(css(".story dd"))[0] == "{in_cairn.seat.merit.score()}"
+}
+
+test "the keys reach the note on the tally" {
+  set_time_limit(5m)
+  tab = open_pass()
+  press_all(tab, "tab tab")
+  wait(1s)
+  expect tab.is_visible("This counts the stones that were carried on when the heap was full.")
 }
