@@ -4,6 +4,14 @@
 html, body { margin: 0; height: 100%; overflow: hidden; background: #56626b; }
 canvas { position: fixed; inset: 0; width: 100%; height: 100%; touch-action: none; cursor: crosshair; }
 canvas.grabs { cursor: grab; }
+canvas:focus-visible { outline-offset: -3px; }
+.crosshair {
+  position: fixed; width: 14px; height: 14px; translate: -50% -50%; pointer-events: none;
+  border: 2px solid #ecd9a4; border-radius: 50%; box-shadow: 0 0 0 2px #1b2226;
+}
+.crosshair.down { background: #ecd9a4; }
+#keys { display: none; margin-top: 6px; font-size: 11px; line-height: 1.35; color: #cdd4d4; }
+canvas:focus-visible ~ .heading #keys { display: block; }
 .no-gpu { position: fixed; top: 45%; left: 50%; translate: -50%; }
 
 .panel { color: #f1eee6; background: rgb(20 27 30 / 0.74); border-radius: 12px; }

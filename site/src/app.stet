@@ -13,7 +13,9 @@ const config = site.Config { wasm: ["site/src/craft/mason"] }
 view Page() {
   <main class="dark" on.keydown={controls.press_key(event)}>
     <canvas
-      role="img"
+      role="application"
+      tabindex="0"
+      aria-describedby="keys"
       class.grabs={session.tool == :hand}
       aria-label="A misty mountain pass, where walkers each add a stone to the dry stonework."
       on.mount={await session.play(element)}
@@ -24,7 +26,17 @@ view Page() {
       on.pointercancel={session.lift(event, :leave)}
       on.wheel.prevent={session.turn_wheel(event)}
       on.contextmenu={event.prevent_default()}
+      on.keydown={session.press_key(event)}
+      on.blur={session.put_crosshair_away()}
     ></canvas>
+    if session.aim is some(aim) {
+      <div
+        class="crosshair"
+        class.down={aim.is_down}
+        style.left="{aim.across * 100.0}%"
+        style.top="{aim.down * 100.0}%"
+      ></div>
+    }
     <notices.Heading tally={session.latest.tally} advice={session.latest.advice}/>
     if session.latest.story is some(story) { <notices.StoryCard story={story}/> }
     <controls.Toolbar/>

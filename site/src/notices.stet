@@ -11,10 +11,15 @@ pub view Heading(tally: Tally, advice: Str) {
       <Figure
         label="in hands"
         number={tally.in_hands}
+        tabindex="0"
         data-tip="This counts the stones that were carried on when the heap was full."
       />
     </dl>
     <p role="status">{advice}</p>
+    <small id="keys">
+      "Arrows move the crosshair, finely with Shift. Space clicks, or begins and ends a line. "
+      "Escape cancels, and + and - zoom."
+    </small>
   </header>
 }
 

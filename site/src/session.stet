@@ -2,7 +2,8 @@
 import browser
 import gpu
 import graphics
-import extra/gestures
+import extra/gestures { Motion }
+import ./crosshair { Crosshair }
 import ./life/placement { millimeters }
 import ./life/report { Report }
 import ./life/viewer { Gesture, Tool, Viewer }
@@ -14,6 +15,7 @@ pub var has_gpu: Bool? = none
 pub var tool: Tool = :sketch
 pub var latest = Report {}
 pub var speed = 1
+pub var aim: Crosshair? = none
 var wants_new_pass = false
 var lens = Camera {}
 var pointers = gestures.Pointers.new()
@@ -44,7 +46,12 @@ pub fn change_speed() {
 // One finger or the main button uses the tool. Two fingers, the wheel or another button move the
 // view.
 
-fn point(event: PointerEvent) { send(:point(millimeters(@lens.place_at(event.x, event.y)))) }
+fn point_at(x: F64, y: F64) { send(:point(millimeters(@lens.place_at(x, y)))) }
+
+fn point(event: PointerEvent) {
+  put_crosshair_away()
+  point_at(event.x, event.y)
+}
 
 pub fn press(event: PointerEvent) {
   @pointers.press(event)
@@ -71,6 +78,49 @@ pub fn lift(event: PointerEvent, ending: Gesture) {
 pub fn turn_wheel(event: PointerEvent) {
   @lens.follow(gestures.wheel(event, always_zooms: true))
   point(event)
+}
+
+// ## The keys
+// While the picture has the focus, they work a crosshair, until the pointer takes over again.
+
+pub fn press_key(event: KeyEvent) {
+  if event.ctrl or event.alt or event.meta { return }
+  var cross = @aim else Crosshair {}
+  match event.key {
+    "ArrowLeft" => cross.nudge(-1.0, 0.0, event.shift, edit @lens)
+    "ArrowRight" => cross.nudge(1.0, 0.0, event.shift, edit @lens)
+    "ArrowUp" => cross.nudge(0.0, -1.0, event.shift, edit @lens)
+    "ArrowDown" => cross.nudge(0.0, 1.0, event.shift, edit @lens)
+    // If the crosshair was hidden, these only show it.
+    "Enter" | " " => if @aim is not none and not event.repeat { use_tool(edit cross) }
+    "Escape" => return put_crosshair_away()
+    else => {
+      zoom = gestures.key(event, @lens.width, @lens.height) else return
+      (x, y) = cross.pixel(@lens)
+      @lens.follow(Motion { x, y, scale: zoom.scale })
+    }
+  }
+
+  event.prevent_default()
+  point_with(cross)
+  @aim = cross
+}
+
+fn point_with(cross: Crosshair) {
+  (x, y) = cross.pixel(@lens)
+  point_at(x, y)
+}
+
+// A stroke is begun by one press, and ended by another. The other tools need only a click.
+fn use_tool(edit cross: Crosshair) {
+  point_with(cross)
+  if not cross.is_down { send(:press) }
+  cross.is_down = not cross.is_down and @tool is :sketch | :opening
+  if not cross.is_down { send(:release) }
+}
+
+pub fn put_crosshair_away() {
+  if @aim.take() is not none { send(:leave) }
 }
 
 // ## Frames
