@@ -1,5 +1,7 @@
 import ../craft/contact
 import ../craft/designs { Design }
+import ../craft/scoring
+import ../craft/skyline { Skyline }
 import ../rules/samples { block }
 import ../rules/shape { point }
 
@@ -114,4 +116,32 @@ test "nothing more is set once the outline is wiped, even by someone who was abo
   world.change_outline(Outline())
   world.step(30.0)
   expect world.yard.works.laid.is_empty()
+}
+
+test "each stone goes in the seat that's best when it's set, and its story has that score" {
+  set_time_limit(10m)
+  var world = World(3), attempts = Map<StoneId, Attempt>(), changed_scores = 0
+  while not world.yard.has_stopped() {
+    for passer in world.walkers {
+      if passer.trial() is some(plan) { attempts[plan.attempt.stone] = plan.attempt }
+    }
+
+    already_set = world.yard.settings.size
+    world.step(0.05)
+    for k in already_set..world.yard.settings.size {
+      setting = world.yard.settings[k]
+      attempt = attempts.get(setting.stone) else panic("it was never tried")
+      before = world.yard.settings[..k].flat_map(earlier => earlier.seat.pieces())
+      sky = Skyline(before, world.yard.wanted)
+      scores = attempt.tried
+        .filter(tried => tried.is_allowed(world.yard.works.stones[setting.stone], before))
+        .map(tried => scoring.merit(tried, sky).score())
+      expect scoring.merit(setting.seat, sky).score() == scores.max()
+      expect setting.seat.merit == scoring.merit(setting.seat, sky)
+      expect setting.seat.pose == attempt.seat().pose
+      if setting.seat.merit != attempt.seat().merit { changed_scores += 1 }
+    }
+  }
+
+  expect changed_scores > 0
 }
