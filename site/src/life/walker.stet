@@ -86,6 +86,12 @@ pub fn Walker.step(
   seconds: F32,
   edit rng: Rng,
 ) {
+  // A walker sets a stone only in the seat that their trial ended in.
+  claim yard.settings.size == old yard.settings.size
+    or (old @errand is :seating(plan)
+      and yard.settings.last() is some(latest)
+      and latest.seat.is_same_as(plan.attempt.seat()))
+
   if not @move(seconds) { return }
   @clock += seconds
   match @errand {

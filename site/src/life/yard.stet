@@ -136,13 +136,15 @@ spec fn Yard.admits(self, stone: StoneId, place: Seat) -> Bool {
 }
 
 // Whether a seat was tried, can be used, and scores at least as well as any other such seat. This
-// works out the scores afresh, and doesn't read them off the seats.
+// works out the scores against the work as it now stands, and doesn't read them off the seats.
 spec fn Yard.is_best(self, attempt: Attempt, place: Seat) -> Bool {
-  attempt.tried.has(place) and @admits(attempt.stone, place) and every other in attempt.tried {
-    if @admits(attempt.stone, other) {
-      scoring.merit(other, attempt.sky).score() <= scoring.merit(place, attempt.sky).score()
+  attempt.tried.any(tried => tried.is_same_as(place))
+    and @admits(attempt.stone, place)
+    and every other in attempt.tried {
+      if @admits(attempt.stone, other) {
+        scoring.merit(other, @sky).score() <= scoring.merit(place, @sky).score()
+      }
     }
-  }
 }
 
 // The least score that a walker will settle for. It falls as the heap grows, and as the work
@@ -187,6 +189,8 @@ pub fn Yard.set(edit self, setter: Person, attempt: Attempt, time: F64) -> Bool 
     @settings.last() is some(latest)
       and identical(@settings[..@settings.size - 1], was.settings)
       and was.is_best(attempt, latest.seat)
+      and latest.seat.merit == scoring.merit(latest.seat, was.sky)
+      and (if was.is_best(attempt, attempt.seat()) { latest.seat.is_same_as(attempt.seat()) })
       and latest.stone == attempt.stone
       and latest.seats_tried == attempt.tried.size
       and latest.setter == setter

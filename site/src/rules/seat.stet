@@ -21,6 +21,11 @@ pub fn Seat.pieces(self) -> List<Bearing> {
   if @wedge is some(wedge) { [wedge, @stone] } else { [@stone] }
 }
 
+// Whether two seats differ in nothing but their scores.
+pub fn Seat.is_same_as(self, other: Seat) -> Bool {
+  @pose == other.pose and @stone == other.stone and @wedge == other.wedge
+}
+
 // Whether this is a seat for a stone of that shape, and it and its wedge both keep the rules.
 pub fn Seat.is_allowed(self, shape: Shape, pieces: [Bearing]) -> Bool {
   if @stone.shape != @pose.applied_to(shape) { return false }
