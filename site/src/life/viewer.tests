@@ -162,7 +162,8 @@ test "whatever the viewer does, a walker's stone goes where it was tried, and no
     already_set = world.yard.settings.size
     world.step(0.5)
     for setting in world.yard.settings[already_set..] {
-      expect planned.get(setting.setter) == setting.seat and is_fairly_wedged(setting.seat)
+      expect planned.get(setting.setter) is some(plan) and plan.is_same_as(setting.seat)
+      expect is_fairly_wedged(setting.seat)
     }
 
     ledger = world.yard.works

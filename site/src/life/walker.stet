@@ -97,8 +97,9 @@ pub fn Walker.step(
   match @errand {
     :arriving => @begin(:looking(3))
     :looking(waits_left) if @clock > 0.3 => @look(edit yard, taken, waits_left)
-    :going_to_seat(plan) => @begin(:seating(plan))
+    :going_to_seat(plan) => @begin(change_of_plan(plan, yard, taken) else :seating(plan))
     :seating(plan) if @clock > plan.seconds() => {
+      if change_of_plan(plan, yard, taken) is some(errand) { return @begin(errand) }
       @begin(if yard.set(@person(), plan.attempt, time) { :admiring } else { :looking(3) })
     }
     :admiring if @clock > 0.6 => {
@@ -129,6 +130,16 @@ fn Walker.look(edit self, edit yard: Yard, taken: [Span], waits_left: Int) {
     yard.note_miss(taken)
     @begin(:going_to_heap)
   }
+}
+
+// What to do instead, if a stone that has been set meanwhile has made another seat the best.
+fn change_of_plan(plan: Trial, yard: Yard, taken: [Span]) -> Errand? {
+  attempt = yard.reconsider(plan.attempt) else return :looking(3)
+  if attempt.seat().is_same_as(plan.attempt.seat()) { return none }
+  better = attempt.seat().stone.shape.bounds()
+  is_free =
+    taken.all(span => span == plan.span() or span.right <= better.left or better.right <= span.left)
+  if is_free { :going_to_seat(Trial(attempt)) } else { :looking(3) }
 }
 
 // A stone that had no seat when it came may have one by now.

@@ -14,18 +14,12 @@ import ./heap
 // The work has stopped once this many stones in a row have found no seat.
 const misses_when_stopped = 70
 
-// The seats that were tried for a stone, the position of the best, and the skyline at the time.
-// Other modules can't make or change one, so no seat is dropped or marked up on its way to `set`.
-pub type Attempt {
-  pub readonly stone: StoneId,
-  pub readonly tried: List<Seat>,
-  chosen: Size,
-  sky: ProofOnly<Skyline>,
-}
-  claim @chosen < @tried.size
-  claim every tried in @tried { tried.merit == scoring.merit(tried, @sky) }
+// The seats that were tried for a stone, and the one that was best when they were last scored.
+// Other modules can't make or change one, so no seat is dropped or added on its way to `set`.
+pub type Attempt { pub readonly stone: StoneId, pub readonly tried: List<Seat>, chosen: Seat }
+  claim @tried.any(tried => tried.is_same_as(@chosen))
 
-pub fn Attempt.seat(self) -> read Seat { @tried[@chosen] }
+pub fn Attempt.seat(self) -> read Seat { @chosen }
 
 // The story of a stone in the structure. `time` is when it was set, in seconds.
 pub data Setting { stone: StoneId, seat: Seat, seats_tried: Int, setter: Person, time: F64 }
@@ -117,7 +111,10 @@ pub fn Yard.try_stone(self, stone: StoneId, spans: [Span]) -> Attempt? {
   spec found = mason.seats_for(@works.stones[stone], spans, @works.structure.pieces, @wanted, @sky)
   claim (result is none) == every other in found { not @admits(stone, other) }
   claim if result is some(attempt) {
-    attempt.stone == stone and attempt.tried == found and attempt.sky == @sky
+    attempt.stone == stone
+      and attempt.tried == found
+      and attempt.tried.all(tried => tried.merit == scoring.merit(tried, @sky))
+      and attempt.tried.has(attempt.seat())
   }
 
   claim if result is some(attempt) { @is_best(attempt, attempt.seat()) }
@@ -125,7 +122,48 @@ pub fn Yard.try_stone(self, stone: StoneId, spans: [Span]) -> Attempt? {
   pieces = @works.structure.pieces
   tried = mason.seats_for(@works.stones[stone], spans, pieces, @wanted, @sky)
   chosen = try seat.best(tried, @works.stones[stone], pieces)
-  Attempt { stone, tried, chosen, sky: proof_only(@sky) }
+  Attempt { stone, tried, chosen: tried[chosen] }
+}
+
+// Chooses again among the seats that were tried, as the work now stands. There's no attempt if
+// none of them will do any longer.
+pub fn Yard.reconsider(self, attempt: Attempt) -> Attempt? {
+  require attempt.stone < @works.stones.size
+  claim if result is some(fresh) {
+    fresh.stone == attempt.stone
+      and fresh.tried == attempt.tried
+      and @is_best(attempt, fresh.seat())
+  }
+
+  // A tie is no reason to move.
+  claim @is_best(attempt, attempt.seat())
+    == (result is some(fresh) and fresh.seat().is_same_as(attempt.seat()))
+
+  seats = @contenders(attempt)
+  chosen = try seat.best(seats, @works.stones[attempt.stone], @works.structure.pieces)
+  Attempt { ..attempt, chosen: seats[chosen] }
+}
+
+// The seats that are still within the outline, scored afresh. The one that was chosen is put first,
+// where it wins a tie.
+fn Yard.contenders(self, attempt: Attempt) -> List<Seat> {
+  claim every place in result {
+    @wanted.holds_seat(place)
+      and place.merit == scoring.merit(place, @sky)
+      and attempt.tried.any(tried => tried.is_same_as(place))
+  }
+
+  claim every tried in attempt.tried {
+    if @wanted.holds_seat(tried) { result.has(Seat { ..tried, merit: scoring.merit(tried, @sky) }) }
+  }
+
+  claim if @wanted.holds_seat(attempt.seat()) {
+    result.first() == Seat { ..attempt.seat(), merit: scoring.merit(attempt.seat(), @sky) }
+  }
+
+  ([attempt.seat()] + attempt.tried)
+    .filter(tried => @wanted.holds_seat(tried))
+    .map(tried => Seat { ..tried, merit: scoring.merit(tried, @sky) })
 }
 
 // Whether a stone could be set in that seat now.
@@ -200,11 +238,11 @@ pub fn Yard.set(edit self, setter: Person, attempt: Attempt, time: F64) -> Bool 
   claim others_keep_theirs(was.works, @works, setter) and @works.heap == was.works.heap
 
   if @works.held_by(setter) != attempt.stone { return false }
-  still_wanted = attempt.tried.filter(tried => @wanted.holds_seat(tried))
-  chosen = @works.set(setter, still_wanted) else return false
+  seats = @contenders(attempt)
+  chosen = @works.set(setter, seats) else return false
   @settings.push(Setting {
     stone: attempt.stone,
-    seat: still_wanted[chosen],
+    seat: seats[chosen],
     seats_tried: attempt.tried.size,
     setter,
     time,

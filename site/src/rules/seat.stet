@@ -42,6 +42,12 @@ pub fn best(seats: [Seat], shape: Shape, pieces: [Bearing]) -> Size? {
     }
   }
 
+  claim if result is some(chosen) {
+    every earlier in seats[..chosen] {
+      if earlier.is_allowed(shape, pieces) { earlier.merit.score() < seats[chosen].merit.score() }
+    }
+  }
+
   var leader: Size? = none
   for k, seat in seats {
     if leader is some(at) and seat.merit.score() <= seats[at].merit.score() { continue }

@@ -93,7 +93,7 @@ pub fn Works.take_from_heap(edit self, person: Person, stone: StoneId) -> Bool {
 }
 
 // Sets the stone that a person holds in the best of the seats that were tried, and returns that
-// seat's position. If none is allowed, they keep the stone.
+// seat's position. A tie goes to the first. If none is allowed, they keep the stone.
 pub fn Works.set(edit self, person: Person, tried: [Seat]) -> Size? {
   spec before = old @structure.pieces
   claim others_keep_theirs(old self, self, person)
@@ -110,6 +110,11 @@ pub fn Works.set(edit self, person: Person, tried: [Seat]) -> Size? {
         and every other in tried {
           if other.is_allowed(@stones[stone], before) {
             other.merit.score() <= tried[chosen].merit.score()
+          }
+        }
+        and every earlier in tried[..chosen] {
+          if earlier.is_allowed(@stones[stone], before) {
+            earlier.merit.score() < tried[chosen].merit.score()
           }
         }
     }
