@@ -78,13 +78,9 @@ test "a stone isn't stood on end where it would stick up, or have nothing beside
   expect not seats.is_empty() and not seats.any(found => is_on_end(found.stone.shape))
 }
 
-test "a ledge at the end of a wall is built on, though it's too narrow for a stone to lie on" {
-  plug = best_in_wall(block(-150, -55, 300, 110), [resting(2600, 0, 1280, 1450)], Span {
-    left: 2600,
-    right: 4100,
-  }) else panic("no seat")
-
-  expect is_on_end(plug) and plug.bounds().left > 3880
+test "a stone isn't stood on end on a ledge at the end of a wall" {
+  wall = [resting(2600, 0, 1280, 1450)]
+  expect best_in_wall(block(-150, -55, 300, 110), wall, Span { left: 2600, right: 4100 }) is none
 }
 
 test "each seat that's found has its own score" {
