@@ -2,8 +2,9 @@ import ../craft/contact
 import ../craft/designs { Design }
 import ../craft/scoring
 import ../craft/skyline { Skyline }
+import ../craft/sample_outlines { wall_with_a_door }
 import ../rules/samples { block }
-import ../rules/shape { point }
+import ../rules/shape { Bounds, point }
 
 fn sketched(design: Design, seed: Int) -> World {
   var world = World.bare(seed), wanted = Outline()
@@ -42,6 +43,19 @@ fn deepest_gap(yard: Yard) -> Int {
   deepest
 }
 
+// The stones that were set on end with open air on a side, by the heights of the earlier pieces.
+fn exposed_on_end(yard: Yard) -> List<Bounds> {
+  pieces = yard.works.structure.pieces
+  yard.works.laid.filter_map(entry => {
+    stone = pieces[entry.piece].shape.bounds()
+    is_flanked = [stone.left - 100, stone.right].all(from => any x in from..=from + 100 {
+      contact.height_at(pieces[..entry.piece], x) >= F64(stone.top - 40)
+    })
+
+    if stone.height() > stone.width() and not is_flanked { stone } else { none }
+  })
+}
+
 // While stones were only laid flat, these ended with a breach in the wall, the cairn or the
 // shelter, and the last had no roof.
 test "left alone, the walkers finish the first outline without a breach" {
@@ -50,6 +64,7 @@ test "left alone, the walkers finish the first outline without a breach" {
   while world.time < 1500.0 and not world.yard.is_finished() { world.step(5.0) }
   expect world.yard.is_finished()
   expect deepest_gap(world.yard) < breach
+  expect exposed_on_end(world.yard) == []
   expect percent_built(world.yard) >= 85 and world.yard.hearths.size == 1
 }
 
@@ -144,4 +159,51 @@ test "each stone goes in the seat that's best when it's set, and its story has t
   }
 
   expect changed_scores > 0
+}
+
+// The wall is built to 1450 mm in those spans, and only the part from x = 2600 is still wanted.
+fn part_built(spans: [Span]) -> World {
+  var world = World.bare(1), wanted = wall_with_a_door()
+  wanted.cut(block(0, -400, 2600, 3000).corners)
+  world.change_outline(wanted)
+  for span in spans {
+    for _ in 0..5 {
+      world.yard.bring(:viewer, block(0, 0, span.right - span.left, 289))
+      snug = Span { ..span, right: span.right + 10 }
+      world.set_by_hand(
+        world.yard.try_stone(world.yard.works.stones.size - 1, [snug]) else panic("no seat")
+      )
+    }
+
+    top = world.yard.works.structure.pieces.last()?.shape.bounds()
+    expect top == Bounds { left: span.left, right: span.right, bottom: 1161, top: 1450 }
+  }
+
+  while world.yard.standard() > -150 { world.yard.note_miss([]) }
+  world.next_arrival = 1000.0
+  world
+}
+
+test "walkers and the viewer stand a stone on end in a cleft, but not at the end of a wall" {
+  (is_cleft, is_viewer) = (each(false, true), each(false, true))
+  var world = part_built(
+    if is_cleft {
+      [Span { left: 2600, right: 3200 }, Span { left: 3350, right: 4000 }]
+    } else {
+      [Span { left: 2600, right: 3880 }]
+    }
+  )
+
+  stone = world.yard.works.stones.size
+  world.yard.bring(if is_viewer { :viewer } else { :walker(stone) }, block(-150, -55, 300, 110))
+  if not is_viewer {
+    world.walkers.push(Walker(stone, 1, 4))
+    world.step(30.0)
+  } else if world.try_near(if is_cleft { 3275 } else { 3940 }) is some(attempt) {
+    world.set_by_hand(attempt)
+  }
+
+  set = world.yard.settings.filter(setting => setting.stone == stone)
+  expect set.map(setting => setting.seat.stone.shape.bounds().height() > 290)
+    == (if is_cleft { [true] } else { [] })
 }

@@ -32,6 +32,48 @@ pub fn Bearing.is_sound_on(self, pieces: [Bearing]) -> Bool {
   @is_steady_on(pieces) and @is_clear_of(pieces)
 }
 
+// A stone on end needs stonework within this many millimeters of each side, and of its top.
+pub const side_reach = 100
+pub const top_reach = 40
+
+pub fn is_on_end(stone: Shape) -> Bool { stone.bounds().height() > stone.bounds().width() }
+
+// Whether a stone lies flat, or else has stonework on both sides. Wedges don't need this.
+pub fn is_flat_or_flanked(stone: Shape, pieces: [Bearing]) -> Bool {
+  // This says what must never happen without using `are_apart`, or the limits above.
+  spec box = stone.bounds()
+  claim if result and box.top - box.bottom > box.right - box.left {
+    pieces.any(piece => rises_between(piece.shape, box.left - 100, box.left, box.top - 40))
+      and pieces.any(piece => rises_between(piece.shape, box.right, box.right + 100, box.top - 40))
+  }
+
+  bounds = stone.bounds()
+  not is_on_end(stone)
+    or (has_flank(bounds.left - side_reach, bounds.top, pieces)
+      and has_flank(bounds.right, bounds.top, pieces))
+}
+
+spec fn rises_between(piece: Shape, left: Int, right: Int, height: Int) -> Bool {
+  piece.corners.any(corner => corner.x >= left)
+    and piece.corners.any(corner => corner.x <= right)
+    and piece.corners.any(corner => corner.y >= height)
+}
+
+// Whether a piece reaches into the patch that has this top left corner. One that only passes
+// overhead, as a lintel does, is no flank.
+fn has_flank(left: Int, top: Int, pieces: [Bearing]) -> Bool {
+  claim if result {
+    pieces.any(piece => rises_between(piece.shape, left, left + 100, top - 40))
+  }
+
+  (right, bottom) = (left + side_reach, top - top_reach)
+  patch = Shape {
+    corners: [point(left, bottom), point(right, bottom), point(right, top), point(left, top)],
+  }
+
+  pieces.any(piece => not are_apart(patch, piece.shape))
+}
+
 // The stones and wedges, in the order that they were set.
 pub type Structure { pub readonly pieces: List<Bearing> = [] }
   // Each piece is held up by the ground or by earlier pieces, with its weight between its supports.

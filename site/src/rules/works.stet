@@ -2,7 +2,7 @@
 // here, whatever the walkers or the viewer get up to.
 import ./seat { Seat }
 import ./shape { Shape }
-import ./structure { Structure }
+import ./structure { Structure, is_flat_or_flanked }
 
 // A stone is known by its position in `Works.stones`.
 pub type StoneId = Size
@@ -29,6 +29,10 @@ pub type Works {
   // Each stone that's laid has a piece of the structure to itself.
   claim every entry in @laid { entry.piece < @structure.pieces.size }
   claim every k in 1..@laid.size { @laid[k - 1].piece < @laid[k].piece }
+  // A stone that's on end had stonework on both sides when it was set.
+  claim every entry in @laid {
+    is_flat_or_flanked(@structure.pieces[entry.piece].shape, @structure.pieces[..entry.piece])
+  }
   // No move changes a stone's shape, or disturbs anything that has been set.
   claim every method { keeps_the_past(old self, self) }
 
