@@ -3,7 +3,7 @@
 import ../rules/pose { Pose, full_turn, nearest }
 import ../rules/seat { Seat }
 import ../rules/shape { Shape }
-import ../rules/structure { Bearing }
+import ../rules/structure { Bearing, is_on_end, side_reach, top_reach }
 import ./fitting
 import ./outline { Outline }
 import ./scoring { Lie }
@@ -82,8 +82,6 @@ fn cleft_turns() -> List<Pose> {
   poses
 }
 
-fn is_on_end(turned: Shape) -> Bool { turned.bounds().height() > turned.bounds().width() }
-
 // The parts of a span that need stone, with a little more at each end for one to lap onto.
 fn parts_where(span: Span, needs_stone: fn(Int) -> Bool) -> List<Stretch> {
   lap = 12
@@ -160,9 +158,9 @@ fn Site.best_stop(self, turned: Shape, lie: Lie, within: Stretch, step: Int) -> 
   best
 }
 
-// A stone may stand on end only if it's closely hemmed in, nearly to its top.
+// A rough form of the rule for stones on end, which keeps hopeless places off the shortlist.
 fn Site.can_stand_on_end(self, lie: Lie, first: Int, rise: Int) -> Bool {
-  @sky.hems_in(first, first + lie.width(), rise + lie.top - 40, 10)
+  @sky.hems_in(first, first + lie.width(), rise + lie.top - top_reach, side_reach / column_width)
 }
 
 // How far a stone has to rise to clear the skyline, or none if one half of it would then hang too

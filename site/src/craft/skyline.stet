@@ -91,20 +91,14 @@ pub fn Skyline.is_cleft(self, k: Int) -> Bool {
   column.room > 0 and not column.is_opening() and @hems_in(k, k + 1, column.top + 180, 40)
 }
 
-// Whether, at that height, the columns from `first` up to `end` have the work within `reach`
-// columns on one side, and either the work or the outline's edge on the other.
+// Whether the work rises to that height on both sides of the columns from `first` up to `end`,
+// within `reach` columns of them.
 pub fn Skyline.hems_in(self, first: Int, end: Int, height: Int, reach: Int) -> Bool {
-  before = @columns[max(first - reach, 0)..first]
-  after = @columns[end..min(end + reach, column_count)]
-  has_work(before, height) and has_limit(after, height)
-    or has_work(after, height) and has_limit(before, height)
+  has_work(@columns[max(first - reach, 0)..first], height)
+    and has_work(@columns[end..min(end + reach, column_count)], height)
 }
 
 fn has_work(side: [Column], height: Int) -> Bool { side.any(column => column.top >= height) }
-
-fn has_limit(side: [Column], height: Int) -> Bool {
-  side.any(column => not (column.bed < height < column.bed + column.room))
-}
 
 // The pieces that show from above, anywhere from one x to another.
 pub fn Skyline.exposed(self, pieces: [Bearing], left: Int, right: Int) -> List<Bearing> {

@@ -154,7 +154,9 @@ fn Yard.contenders(self, attempt: Attempt) -> List<Seat> {
   }
 
   claim every tried in attempt.tried {
-    if @wanted.holds_seat(tried) { result.has(Seat { ..tried, merit: scoring.merit(tried, @sky) }) }
+    if @wanted.holds_seat(tried) {
+      result.has(Seat { ..tried, merit: scoring.merit(tried, @sky) })
+    }
   }
 
   claim if @wanted.holds_seat(attempt.seat()) {

@@ -1,7 +1,7 @@
 // A seat is one way to set a stone. This module says which seats are allowed, and which is best.
 import ./pose { Pose }
 import ./shape { Shape }
-import ./structure { Bearing }
+import ./structure { Bearing, is_flat_or_flanked }
 
 // What a waller looks for, in points. More is always better, so a fault is negative.
 pub data Merit {
@@ -29,6 +29,7 @@ pub fn Seat.is_same_as(self, other: Seat) -> Bool {
 // Whether this is a seat for a stone of that shape, and it and its wedge both keep the rules.
 pub fn Seat.is_allowed(self, shape: Shape, pieces: [Bearing]) -> Bool {
   if @stone.shape != @pose.applied_to(shape) { return false }
+  if not is_flat_or_flanked(@stone.shape, pieces) { return false }
   wedge = @wedge else return @stone.is_sound_on(pieces)
   wedge.is_sound_on(pieces) and @stone.is_sound_on(pieces + [wedge])
 }
