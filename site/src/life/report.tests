@@ -41,3 +41,11 @@ test "work that stops with a breach in it isn't called finished" {
     if is_finished { "Little more will fit." } else { "The walkers can't fill what's left." }
   )
 }
+
+test "after ten minutes, the stones in hands are those of the people on the pass" {
+  set_time_limit(5m)
+  var world = World(3)
+  world.step(600.0)
+  holders = world.walkers.count(passer => world.yard.works.held_by(passer.person()) is not none)
+  expect Report.of_world(world, Viewer()).tally.in_hands == holders
+}
