@@ -160,9 +160,13 @@ test "the tally says where the stones are, and the advice follows the tool" {
   set_time_limit(5m)
   tab = open_pass()
   wait(20s)
-  works = world_after(20s).yard.works
-  counts = [works.stones.size, works.laid.size, works.heap.size, works.hands.size]
-  expect tab.texts(css(".heading dt")) == ["brought", "set", "in the heap", "in hands"]
+  world = world_after(20s)
+  works = world.yard.works
+  held = world.walkers.count(passer => works.held_by(passer.person()) is not none)
+  counts = [works.stones.size, works.laid.size, works.heap.size, held, works.hands.size - held]
+  expect Set.of(counts).size == 5
+  expect tab.texts(css(".heading dt"))
+    == ["brought", "set", "in the heap", "in hands", "carried on"]
   expect tab.texts(css(".heading dd")) == counts.map(count => "{count}")
   expect tab.is_visible("Draw a line in the air, and the walkers will build up to it.")
 
@@ -200,7 +204,7 @@ test "on a new pass, a cairn that's placed gets built, and outlasts the loss of 
   tab.pointer_down()
   tab.pointer_up()
   wait(250ms)
-  expect tab.texts(css(".heading dd")) == ["0", "0", "0", "0"]
+  expect tab.texts(css(".heading dd")) == ["0", "0", "0", "0", "0"]
 
   tab.click("1×")
   tab.click("3×")
@@ -362,6 +366,30 @@ test "the toolbar covers neither the plot nor the heap, on a phone, a tablet or 
           at => top_left.x < at.x < bottom_right.x and bottom_right.y < at.y < top_left.y
         ) == []
       }
+    }
+  }
+}
+
+test "after ten minutes, all five figures can be read on a phone, held either way" {
+  set_time_limit(10m)
+  tab = open_blank_tab()
+  tab.set_frame_rate(4)
+  tab.visit("/?pass=3")
+  tab.press("f")
+  tab.press("f")
+  wait(60s)
+  for (width, height) in [(390, 844), (844, 390), (320, 640), (640, 320)] {
+    tab.resize(width, height)
+    panel = tab.bounding_box(css(".heading"))
+    (labels, numbers) =
+      (tab.bounding_boxes(css(".heading dt")), tab.bounding_boxes(css(".heading dd")))
+    expect labels.size == 5 and numbers.size == 5
+    expect panel.x >= 0.0 and panel.x + panel.width <= F64(width)
+    expect not tab.overflows_horizontally(css(".heading, .heading dl, .heading dt, .heading dd"))
+    for k, label in labels {
+      // Each label is on one line, under its number, and well apart from the one before.
+      expect label.height < 20.0 and not label.overlaps(numbers[k])
+      expect k == 0 or labels[k - 1].x + labels[k - 1].width + 6.0 <= label.x
     }
   }
 }

@@ -265,5 +265,6 @@ test "the keys reach the note on the tally" {
   tab = open_pass()
   press_all(tab, "tab tab")
   wait(1s)
+  expect tab.is_focused(css(".heading dl div", showing: "carried on"))
   expect tab.is_visible("This counts the stones that were carried on when the heap was full.")
 }

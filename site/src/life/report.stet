@@ -5,8 +5,14 @@ import ./viewer { Viewer }
 import ./world { World, day_seconds }
 import ./yard { Setting, Yard }
 
-// The stones that were carried on down the valley are still in someone's hands.
-pub data Tally { brought: Int = 0, set: Int = 0, in_heap: Int = 0, in_hands: Int = 0 }
+// The stones that are `carried_on` are held by walkers who have left the pass.
+pub data Tally {
+  brought: Int = 0,
+  set: Int = 0,
+  in_heap: Int = 0,
+  in_hands: Int = 0,
+  carried_on: Int = 0,
+}
 
 // What there is to know about one stone's seat.
 pub data Story { title: Text, detail: Text, merit: Merit }
@@ -14,8 +20,14 @@ pub data Story { title: Text, detail: Text, merit: Merit }
 pub data Report { tally: Tally = Tally {}, advice: Text = "", story: Story? = none }
 
 pub fn Report.of_world(world: World, you: Viewer) -> Report {
-  claim result.tally.brought == result.tally.set + result.tally.in_heap + result.tally.in_hands
+  spec holders = world.yard.works.hands.keys()
+  claim result.tally.brought
+    == result.tally.set + result.tally.in_heap + result.tally.in_hands + result.tally.carried_on
+  claim result.tally.brought == world.yard.works.stones.size
   claim result.tally.set == world.yard.settings.size
+  claim result.tally.in_heap == world.yard.works.heap.size
+  claim result.tally.in_hands == holders.count(person => not has_left(person, world))
+  claim result.tally.carried_on == holders.count(person => has_left(person, world))
 
   ledger = world.yard.works
   Report {
@@ -28,6 +40,10 @@ pub fn Report.of_world(world: World, you: Viewer) -> Report {
     advice: advice(world.yard, you),
     story: story(world, you),
   }
+}
+
+spec fn has_left(person: Person, world: World) -> Bool {
+  person is :walker(number) and every passer in world.walkers { passer.number != number }
 }
 
 fn advice(site: Yard, you: Viewer) -> Text {

@@ -1,6 +1,7 @@
 import ../craft/outline { Outline }
 import ../rules/samples { block, brick_seat, resting }
 import ../rules/seat { Seat }
+import ./heap
 
 test "a stone's story says who set it, when, and how it came by its seat" {
   plain = Setting {
@@ -42,10 +43,33 @@ test "work that stops with a breach in it isn't called finished" {
   )
 }
 
+fn tally_of(world: World) -> Tally { Report.of_world(world, Viewer()).tally }
+
 test "after ten minutes, the stones in hands are those of the people on the pass" {
   set_time_limit(5m)
   var world = World(3)
   world.step(600.0)
   holders = world.walkers.count(passer => world.yard.works.held_by(passer.person()) is not none)
-  expect Report.of_world(world, Viewer()).tally.in_hands == holders
+  before = tally_of(world)
+  expect before.in_hands == holders and before.carried_on > holders
+
+  world.pick_up(heap.place(0, 0).at)
+  expect tally_of(world) == Tally { ..before, in_heap: before.in_heap - 1, in_hands: holders + 1 }
+}
+
+test "the heap's oldest stone is in hands until its walker leaves the pass, and is then carried on" {
+  var world = World.bare(1)
+  while world.yard.works.heap.is_empty() { world.step(0.05) }
+  oldest = world.yard.works.heap[0]
+  while world.yard.works.heap.has(oldest) { world.step(0.05) }
+  carrier = world.walkers.first_where(passer => world.yard.works.held_by(passer.person()) == oldest)
+    else panic("nobody took it")
+  var before = tally_of(world)
+  while world.walkers.any(passer => passer.number == carrier.number) {
+    before = tally_of(world)
+    expect before.in_hands > 0 and before.carried_on == 0
+    world.step(0.05)
+  }
+
+  expect tally_of(world) == Tally { ..before, in_hands: before.in_hands - 1, carried_on: 1 }
 }
