@@ -29,14 +29,14 @@ canvas:focus-visible ~ .heading #keys { display: block; }
 .toolbar button[aria-pressed="true"] { color: #1b2226; background: #ecd9a4; }
 
 .heading, .story { position: fixed; top: 12px; width: 290px; padding: 10px 14px; pointer-events: none; }
-.heading { left: 12px; }
+.heading { left: 12px; min-width: min-content; }
 .heading [data-tip] { pointer-events: auto; }
 .story { right: 12px; }
 .panel h1, .panel h2 { margin: 0; font: 20px/1.3 Georgia, "Times New Roman", serif; letter-spacing: 0; }
 .panel h2 { font-size: 17px; }
 .panel p { margin: 0; font-size: 13px; line-height: 1.35; color: #ecd9a4; }
 
-.figures { display: flex; justify-content: space-between; gap: 0; margin: 6px 0; }
+.figures { display: flex; justify-content: space-between; gap: 12px; margin: 6px 0; white-space: nowrap; }
 .figures div { display: flex; flex-direction: column-reverse; }
 .figures dt { font-size: 11px; color: #cdd4d4; }
 .figures dd { margin: 0; font-size: 17px; line-height: 1.2; font-variant-numeric: tabular-nums; }

@@ -8,9 +8,10 @@ pub view Heading(tally: Tally, advice: Str) {
       <Figure label="brought" number={tally.brought}/>
       <Figure label="set" number={tally.set}/>
       <Figure label="in the heap" number={tally.in_heap}/>
+      <Figure label="in hands" number={tally.in_hands}/>
       <Figure
-        label="in hands"
-        number={tally.in_hands}
+        label="carried on"
+        number={tally.carried_on}
         tabindex="0"
         data-tip="This counts the stones that were carried on when the heap was full."
       />

@@ -30,12 +30,14 @@ pub fn Report.of_world(world: World, you: Viewer) -> Report {
   claim result.tally.carried_on == holders.count(person => has_left(person, world))
 
   ledger = world.yard.works
+  in_hands = ledger.hands.keys().count(person => world.is_on_the_pass(person))
   Report {
     tally: Tally {
       brought: ledger.stones.size,
       set: ledger.laid.size,
       in_heap: ledger.heap.size,
-      in_hands: ledger.hands.size,
+      in_hands,
+      carried_on: ledger.hands.size - in_hands,
     },
     advice: advice(world.yard, you),
     story: story(world, you),

@@ -5,7 +5,7 @@ import ../craft/designs
 import ../craft/outline { Outline }
 import ../craft/quarry
 import ../craft/spans { Span, free_parts }
-import ../rules/works { StoneId }
+import ../rules/works { Person, StoneId }
 import ./heap
 import ./history
 import ./placement { Placement }
@@ -48,6 +48,10 @@ pub fn World.change_outline(edit self, wanted: Outline) {
   @yard.change_outline(wanted)
   for edit passer in @walkers { passer.think_again() }
   @next_arrival = min(@next_arrival, @time + 1.0)
+}
+
+pub fn World.is_on_the_pass(self, person: Person) -> Bool {
+  person == :viewer or @walkers.any(passer => passer.person() == person)
 }
 
 // ## The heap, as it's seen
