@@ -5,6 +5,7 @@ import ../craft/skyline { Skyline }
 import ../craft/sample_outlines { wall_with_a_door }
 import ../rules/samples { block }
 import ../rules/shape { Bounds, point }
+import ./sample_passes { finished_pass, tick }
 
 fn sketched(design: Design, seed: Int) -> World {
   var world = World.bare(seed), wanted = Outline()
@@ -66,6 +67,24 @@ test "left alone, the walkers finish the first outline without a breach" {
   expect deepest_gap(world.yard) < breach
   expect exposed_on_end(world.yard) == []
   expect percent_built(world.yard) >= 85 and world.yard.hearths.size == 1
+}
+
+// These figures are from before any stone could be taken down.
+test "with nothing marked, a pass is built stone for stone as it always was" {
+  set_time_limit(5m)
+  (seed, ticks, brought, checksum) =
+    each((3, 10_809, 244, 791_627_475), (32, 15_891, 340, 515_503_693))
+  world = finished_pass(seed)
+  var sum = 0
+  for setting in world.yard.settings {
+    pose = setting.seat.pose
+    for part in [setting.stone, pose.x, pose.y, pose.angle] {
+      sum = (sum * 31 + part) % 1_000_000_007
+    }
+  }
+
+  expect (world.time / tick).round() == F64(ticks)
+  expect world.yard.works.stones.size == brought and sum == checksum
 }
 
 test "each design gets built, within its outline, and a shelter gets its roof" {
