@@ -5,6 +5,7 @@ import ../craft/skyline { Skyline }
 import ../craft/sample_outlines { wall_with_a_door }
 import ../rules/samples { block }
 import ../rules/shape { Bounds, point }
+import ../rules/structure { Bearing }
 import ./sample_passes { finished_pass, tick }
 
 fn sketched(design: Design, seed: Int) -> World {
@@ -46,15 +47,18 @@ fn deepest_gap(yard: Yard) -> Int {
 
 // The stones that were set on end with open air on a side, by the heights of the earlier pieces.
 fn exposed_on_end(yard: Yard) -> List<Bounds> {
-  pieces = yard.works.structure.pieces
-  yard.works.laid.filter_map(entry => {
-    stone = pieces[entry.piece].shape.bounds()
+  var exposed = List<Bounds>(), earlier = List<Bearing>()
+  for entry in yard.works.laid {
+    stone = entry.seat.stone.shape.bounds()
     is_flanked = [stone.left - 100, stone.right].all(from => any x in from..=from + 100 {
-      contact.height_at(pieces[..entry.piece], x) >= F64(stone.top - 40)
+      contact.height_at(earlier, x) >= F64(stone.top - 40)
     })
 
-    if stone.height() > stone.width() and not is_flanked { stone } else { none }
-  })
+    if stone.height() > stone.width() and not is_flanked { exposed.push(stone) }
+    earlier.append(entry.seat.pieces())
+  }
+
+  exposed
 }
 
 // While stones were only laid flat, these ended with a breach in the wall, the cairn or the

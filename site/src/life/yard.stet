@@ -39,8 +39,7 @@ pub type Yard {
   claim @settings.flat_map(setting => pieces_of(setting.seat)) == @works.structure.pieces
   // Each names the stone that was laid there, and has the pose that puts it there.
   claim @settings.size == @works.laid.size and every k, setting in @settings {
-    setting.stone == @works.laid[k].stone
-      and setting.seat.stone == @works.structure.pieces[@works.laid[k].piece]
+    setting.stone == @works.laid[k].stone and setting.seat == @works.laid[k].seat
   }
   claim every setting in @settings {
     setting.stone < @works.stones.size
@@ -121,8 +120,9 @@ pub fn Yard.try_stone(self, stone: StoneId, spans: [Span]) -> Attempt? {
 
   pieces = @works.structure.pieces
   tried = mason.seats_for(@works.stones[stone], spans, pieces, @wanted, @sky)
-  chosen = try seat.best(tried, @works.stones[stone], pieces)
-  Attempt { stone, tried, chosen: tried[chosen] }
+  seats = tried.filter(place => not @works.would_mark(place))
+  chosen = try seat.best(seats, @works.stones[stone], pieces)
+  Attempt { stone, tried, chosen: seats[chosen] }
 }
 
 // Chooses again among the seats that were tried, as the work now stands. There's no attempt if
@@ -144,27 +144,32 @@ pub fn Yard.reconsider(self, attempt: Attempt) -> Attempt? {
   Attempt { ..attempt, chosen: seats[chosen] }
 }
 
-// The seats that are still within the outline, scored afresh. The one that was chosen is put first,
-// where it wins a tie.
+// Whether a seat is within the outline, and out of the way of what's to come down.
+fn Yard.is_open(self, place: Seat) -> Bool {
+  @wanted.holds_seat(place) and not @works.would_mark(place)
+}
+
+// The seats that are still open, scored afresh. The one that was chosen is put first, where it wins
+// a tie.
 fn Yard.contenders(self, attempt: Attempt) -> List<Seat> {
   claim every place in result {
-    @wanted.holds_seat(place)
+    @is_open(place)
       and place.merit == scoring.merit(place, @sky)
       and attempt.tried.any(tried => tried.is_same_as(place))
   }
 
   claim every tried in attempt.tried {
-    if @wanted.holds_seat(tried) {
+    if @is_open(tried) {
       result.has(Seat { ..tried, merit: scoring.merit(tried, @sky) })
     }
   }
 
-  claim if @wanted.holds_seat(attempt.seat()) {
+  claim if @is_open(attempt.seat()) {
     result.first() == Seat { ..attempt.seat(), merit: scoring.merit(attempt.seat(), @sky) }
   }
 
   ([attempt.seat()] + attempt.tried)
-    .filter(tried => @wanted.holds_seat(tried))
+    .filter(tried => @is_open(tried))
     .map(tried => Seat { ..tried, merit: scoring.merit(tried, @sky) })
 }
 
@@ -172,6 +177,7 @@ fn Yard.contenders(self, attempt: Attempt) -> List<Seat> {
 spec fn Yard.admits(self, stone: StoneId, place: Seat) -> Bool {
   stone < @works.stones.size
     and @wanted.holds_seat(place)
+    and not @works.would_mark(place)
     and place.is_allowed(@works.stones[stone], @works.structure.pieces)
 }
 
@@ -218,7 +224,7 @@ pub fn Yard.has_stopped(self) -> Bool {
 pub fn Yard.is_finished(self) -> Bool { @has_stopped() and not @sky.has_breach() }
 
 // Returns false, and changes nothing, if the attempt isn't for the stone in hand, or if the
-// structure or the outline has since changed so that none of its seats will do.
+// structure, its marks or the outline have since changed so that none of its seats will do.
 pub fn Yard.set(edit self, setter: Person, attempt: Attempt, time: F64) -> Bool {
   spec was = old self
   claim result
@@ -257,4 +263,16 @@ pub fn Yard.set(edit self, setter: Person, attempt: Attempt, time: F64) -> Bool 
 
 pub fn Yard.setting_at(self, at: Point) -> Setting? {
   @settings.first_where(setting => setting.seat.stone.shape.covers(at))
+}
+
+// ## Taking down
+
+pub fn Yard.mark(edit self, chosen: [StoneId]) {
+  @works.mark(chosen)
+  @misses = 0
+}
+
+pub fn Yard.keep_marks(edit self, kept: [StoneId]) {
+  @works.keep_marks(kept)
+  @misses = 0
 }

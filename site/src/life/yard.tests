@@ -78,3 +78,20 @@ test "the earlier walkers set most of their stones, filled the heap, and carried
     and yard.works.hands.all((_, stone) => stone < yard.works.heap[0])
   expect yard.settings.all(setting => setting.time < 0.0)
 }
+
+test "a stone isn't set on one that was marked after it was tried, until the mark is rubbed out" {
+  var yard = Yard(wall_with_a_door())
+  bed = Span { left: 3000, right: 3610 }
+  yard.bring(:viewer, block(0, 0, 600, 300))
+  expect yard.set(:viewer, yard.try_stone(0, [bed]) else panic("no seat"), 0.0)
+  yard.bring(:viewer, block(-150, -50, 300, 100))
+  attempt = yard.try_stone(1, [bed]) else panic("no seat")
+
+  yard.mark([0])
+  expect yard.try_stone(1, [bed]) is none and yard.reconsider(attempt) is none
+  expect not yard.set(:viewer, attempt, 0.0)
+  expect yard.try_stone(1, [whole_plot]) is some(elsewhere) and elsewhere.seat().pose.y < 100
+
+  yard.keep_marks([])
+  expect yard.set(:viewer, attempt, 0.0)
+}

@@ -47,6 +47,20 @@ fn Shape.shuts_out(self, other: Shape) -> Bool {
 
 pub fn are_apart(a: Shape, b: Shape) -> Bool { a.shuts_out(b) or b.shuts_out(a) }
 
+// Whether an edge of this shape's underside parts it from `other`, or else one of the other's top.
+// If the two are apart, and one is straight above the other anywhere, this says which.
+pub fn Shape.is_over(self, other: Shape) -> Bool {
+  @shuts_out_by_edge_going(1, other) or other.shuts_out_by_edge_going(-1, self)
+}
+
+// The underside's edges go right, which is 1, and the top's go left.
+fn Shape.shuts_out_by_edge_going(self, direction: Int, other: Shape) -> Bool {
+  any k in 0..@corners.size {
+    (@after(k).x - @corners[k].x) * direction > 0
+      and other.corners.all(corner => side(@corners[k], @after(k), corner) < 0)
+  }
+}
+
 // The center of weight is at x = moment / weight. Keeping the two apart avoids rounding.
 pub data Balance { weight: Int, moment: Int }
 

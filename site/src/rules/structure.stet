@@ -22,6 +22,15 @@ pub fn Bearing.is_steady_on(self, pieces: [Bearing]) -> Bool {
     and @shape.is_centered_between(@left.x, @right.x)
 }
 
+// Whether that shape is what's just below one of the supports.
+pub fn Bearing.rests_on(self, lower: Shape) -> Bool {
+  is_just_above(@left, lower) or is_just_above(@right, lower)
+}
+
+fn is_just_above(at: Point, lower: Shape) -> Bool {
+  at.y > roughness and lower.covers(point(at.x, at.y - roughness))
+}
+
 pub fn Bearing.is_clear_of(self, pieces: [Bearing]) -> Bool {
   @shape.is_convex()
     and @shape.corners.all(corner => corner.y >= 0)

@@ -1,5 +1,6 @@
 // Where every stone is. Other modules can't write these fields, so a stone moves only as it does
 // here, whatever the walkers or the viewer get up to.
+import ./marks { Laid, are_same_stones, marked_stones, pieces_of }
 import ./seat { Seat }
 import ./shape { Shape }
 import ./structure { Structure, is_flat_or_flanked }
@@ -7,9 +8,6 @@ import ./structure { Structure, is_flat_or_flanked }
 // A stone is known by its position in `Works.stones`.
 pub type StoneId = Size
 pub type Person = viewer | walker(Int)
-
-// `piece` is the stone's position among the structure's pieces, which include the wedges.
-pub data Laid { stone: StoneId, piece: Size }
 
 pub type Works {
   pub readonly stones: List<Shape> = [],
@@ -26,19 +24,21 @@ pub type Works {
       == (if id < @stones.size { 1 } else { 0 })
   }
   claim @laid.size + @heap.size + @hands.size == @stones.size
-  // Each stone that's laid has a piece of the structure to itself.
-  claim every entry in @laid { entry.piece < @structure.pieces.size }
-  claim every k in 1..@laid.size { @laid[k - 1].piece < @laid[k].piece }
-  // A stone that's on end had stonework on both sides when it was set.
-  claim every entry in @laid {
-    is_flat_or_flanked(@structure.pieces[entry.piece].shape, @structure.pieces[..entry.piece])
+  // The structure is made of the stones that are laid, and their wedges.
+  claim pieces_of(@laid) == @structure.pieces
+  // A stone that's on end has earlier stonework on both sides.
+  claim every k in 0..@laid.size {
+    is_flat_or_flanked(@laid[k].seat.stone.shape, pieces_of(@laid[..k]))
   }
+  // No unmarked stone needs a marked one, or lies above it.
+  claim marks.have_spread(@laid)
   // No move changes a stone's shape, or disturbs anything that has been set.
   claim every method { keeps_the_past(old self, self) }
 
 spec fn keeps_the_past(was: Works, now: Works) -> Bool {
   now.stones.starts_with(was.stones)
-    and now.laid.starts_with(was.laid)
+    and now.laid.size >= was.laid.size
+    and are_same_stones(was.laid, now.laid[..was.laid.size])
     and now.structure.pieces.starts_with(was.structure.pieces)
 }
 
@@ -99,6 +99,7 @@ pub fn Works.take_from_heap(edit self, person: Person, stone: StoneId) -> Bool {
 // Sets the stone that a person holds in the best of the seats that were tried, and returns that
 // seat's position. A tie goes to the first. If none is allowed, they keep the stone.
 pub fn Works.set(edit self, person: Person, tried: [Seat]) -> Size? {
+  proved require every place in tried { not @would_mark(place) }
   spec before = old @structure.pieces
   claim others_keep_theirs(old self, self, person)
   claim @stones == old @stones and @heap == old @heap
@@ -110,7 +111,7 @@ pub fn Works.set(edit self, person: Person, tried: [Seat]) -> Size? {
       some(chosen) => chosen < tried.size
         and tried[chosen].is_allowed(@stones[stone], before)
         and @structure.pieces == before + tried[chosen].pieces()
-        and @laid == old @laid + [Laid { stone, piece: @structure.pieces.size - 1 }]
+        and @laid == old @laid + [Laid { stone, seat: tried[chosen] }]
         and every other in tried {
           if other.is_allowed(@stones[stone], before) {
             other.merit.score() <= tried[chosen].merit.score()
@@ -128,7 +129,43 @@ pub fn Works.set(edit self, person: Person, tried: [Seat]) -> Size? {
   chosen = try seat.best(tried, @stones[stone], @structure.pieces)
   if tried[chosen].wedge is some(wedge) { @structure.add(wedge) }
   @structure.add(tried[chosen].stone)
-  @laid.push(Laid { stone, piece: @structure.pieces.size - 1 })
+  @laid.push(Laid { stone, seat: tried[chosen] })
   _ = @hands.swap_remove(person)
   chosen
+}
+
+// ## Taking down
+
+pub fn Works.marked(self) -> List<StoneId> { marked_stones(@laid) }
+
+pub fn Works.has_marks(self) -> Bool { @laid.any(entry => entry.is_marked) }
+
+// Whether a stone that was set in that seat would at once be marked.
+pub fn Works.would_mark(self, place: Seat) -> Bool { marks.spread_to(place, @laid) }
+
+// Marks those stones too, and the ones that their marks spread to.
+pub fn Works.mark(edit self, chosen: [StoneId]) {
+  claim identical(self, Works { ..old self, laid: @laid }) and are_same_stones(old @laid, @laid)
+  claim every k, entry in @laid {
+    entry.is_marked
+      == ((old @laid)[k].is_marked
+        or chosen.has(entry.stone)
+        or marks.spread_to(entry.seat, @laid[..k]))
+  }
+
+  @laid = marks.with_marks(@laid, @marked() + chosen)
+}
+
+// Rubs out every mark but those on the kept stones, and the ones that theirs spread to.
+pub fn Works.keep_marks(edit self, kept: [StoneId]) {
+  claim identical(self, Works { ..old self, laid: @laid }) and are_same_stones(old @laid, @laid)
+  claim every k, entry in @laid {
+    entry.is_marked
+      == ((old @laid)[k].is_marked
+        and (kept.has(entry.stone) or marks.spread_to(entry.seat, @laid[..k])))
+  }
+
+  claim if kept.is_empty() { not @has_marks() }
+
+  @laid = marks.with_marks(@laid, @marked().filter(stone => kept.has(stone)))
 }

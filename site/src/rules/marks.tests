@@ -1,0 +1,100 @@
+import ./pose { Pose }
+import ./samples { block, resting }
+import ./shape { point }
+import ./works { Works }
+
+// A seat for `block(0, 0, width, height)`, which is held up at those two x's.
+fn seat_on(feet: (Int, Int), x: Int, y: Int, width: Int, height: Int) -> Seat {
+  Seat {
+    pose: Pose { x, y },
+    stone: Bearing {
+      shape: block(x, y, width, height),
+      left: point(feet.0, y),
+      right: point(feet.1, y),
+    },
+  }
+}
+
+fn seat_at(x: Int, y: Int, width: Int, height: Int) -> Seat {
+  seat_on((x, x + width), x, y, width, height)
+}
+
+// The stones are numbered in the order of their seats.
+fn built(seats: [Seat]) -> Works {
+  var site = Works()
+  for place in seats {
+    bounds = place.stone.shape.bounds()
+    site.bring(:viewer, block(0, 0, bounds.width(), bounds.height()))
+    if not site.would_mark(place) { _ = site.set(:viewer, [place]) }
+  }
+
+  expect site.laid.size == seats.size
+  site
+}
+
+fn marked_by(chosen: [StoneId], seats: [Seat]) -> List<StoneId> {
+  var site = built(seats)
+  site.mark(chosen)
+  site.marked()
+}
+
+test "a mark spreads up through the stones that rest on it, however little, and never down" {
+  seats = [
+    seat_at(0, 0, 300, 100),
+    seat_at(310, 0, 300, 100),
+    seat_at(290, 101, 300, 100),
+    seat_at(400, 202, 150, 100),
+  ]
+
+  expect marked_by([0], seats) == [0, 2, 3]
+  expect marked_by([2], seats) == [2, 3]
+  expect marked_by([], seats) == [] and marked_by([9], seats) == []
+}
+
+test "a mark spreads to a stone whose wedge rests on it, and to one that rests on its wedge" {
+  wedged = Seat { ..seat_at(0, 141, 400, 100), wedge: resting(370, 101, 90, 39) }
+  seats = [
+    seat_at(0, 0, 300, 140),
+    seat_at(350, 0, 130, 100),
+    seat_at(500, 0, 300, 140),
+    wedged,
+    seat_at(450, 141, 300, 100),
+  ]
+
+  expect marked_by([1], seats) == [1, 3, 4]
+  expect marked_by([3], seats) == [3, 4]
+}
+
+test "a mark spreads to a later stone that's above it for more than 100 mm, though they don't touch" {
+  overhang = each(100, 101)
+  (low, pier) = (seat_at(0, 0, 300, 100), seat_at(310, 0, 900, 800))
+  ledge = seat_on((310, 800), 300 - overhang, 801, 700, 100)
+  expect marked_by([0], [low, pier, ledge]) == (if overhang > 100 { [0, 2] } else { [0] })
+
+  // An earlier stone isn't marked for being above, nor a later one for being below.
+  expect marked_by([2], [pier, ledge, low]) == [2]
+  expect marked_by([1], [pier, ledge, low]) == [1]
+}
+
+test "a stone on end is marked with either of its sides, but not with one that it can spare" {
+  (left, right, on_end) =
+    (seat_at(0, 0, 590, 300), seat_at(720, 0, 600, 300), seat_at(600, 0, 110, 300))
+  expect marked_by([0], [left, right, on_end]) == [0, 2]
+  expect marked_by([1], [left, right, on_end]) == [1, 2]
+  expect marked_by([2], [left, right, on_end]) == [2]
+
+  (low, cap) = (seat_at(0, 0, 590, 270), seat_at(300, 271, 280, 100))
+  expect marked_by([1], [low, cap, right, on_end]) == [1]
+}
+
+test "rubbing out a mark frees the stones that it spread to, unless a kept mark spreads to them" {
+  var site =
+    built([seat_at(0, 0, 300, 100), seat_at(310, 0, 300, 100), seat_at(150, 101, 300, 100)])
+  site.mark([0])
+  site.mark([1])
+  expect site.marked() == [0, 1, 2]
+  site.keep_marks([1])
+  expect site.marked() == [1, 2]
+  site.keep_marks([0])
+  expect site.marked() == []
+}
