@@ -45,8 +45,9 @@ pub type Yard {
     setting.stone < @works.stones.size
       and setting.seat.stone.shape == setting.seat.pose.applied_to(@works.stones[setting.stone])
   }
-  // Nothing but `set` sets a stone or touches a story, so its claims cover every stone.
-  claim every method except [set] { identical(@settings, old @settings) }
+  // Nothing but `set` and `lift` moves a stone in or out, or touches a story, so their claims cover
+  // every stone.
+  claim every method except [set, lift] { identical(@settings, old @settings) }
 
 spec fn pieces_of(place: Seat) -> [Bearing] {
   if place.wedge is some(wedge) { [wedge, place.stone] } else { [place.stone] }
@@ -275,4 +276,26 @@ pub fn Yard.mark(edit self, chosen: [StoneId]) {
 pub fn Yard.keep_marks(edit self, kept: [StoneId]) {
   @works.keep_marks(kept)
   @misses = 0
+}
+
+// Returns false, and changes nothing, unless the person's hands are free and the stone may be
+// lifted.
+pub fn Yard.lift(edit self, person: Person, stone: StoneId) -> Bool {
+  spec was = old self
+  claim if not result { identical(self, was) }
+  claim if result {
+    @works.held_by(person) == stone and any k in 0..was.settings.size {
+      was.settings[k].stone == stone
+        and was.works.laid[k].is_marked
+        and identical(@settings, was.settings.without(k))
+    }
+  }
+
+  claim others_keep_theirs(was.works, @works, person) and @works.heap == was.works.heap
+
+  k = @works.lift(person, stone) else return false
+  _ = @settings.remove(k)
+  @sky = Skyline(@works.structure.pieces, @wanted)
+  @take_stock()
+  true
 }

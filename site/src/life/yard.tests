@@ -1,8 +1,11 @@
 import random
+import ../craft/contact
 import ../craft/designs
 import ../craft/sample_outlines { wall_with_a_door }
 import ../rules/samples { block }
+import ../rules/structure
 import ./history
+import ./sample_passes { finished_pass }
 
 test "a stone that's set is remembered, and can be found by pointing at it" {
   var yard = Yard(wall_with_a_door())
@@ -94,4 +97,55 @@ test "a stone isn't set on one that was marked after it was tried, until the mar
 
   yard.keep_marks([])
   expect yard.set(:viewer, attempt, 0.0)
+}
+
+// The stones that the ticket's words mark, when the chosen ones are. This goes by the checks that a
+// stone is set by, and by heights, where the code asks which pieces touch.
+fn marks_by_the_book(settings: [Setting], chosen: [StoneId]) -> List<StoneId> {
+  var marked = List<Setting>(), standing = List<Bearing>()
+  for setting in settings {
+    stone = setting.seat.stone.shape
+    is_above = marked.any(other => {
+      lower = other.seat.stone.shape
+      left = max(stone.bounds().left, lower.bounds().left)
+      right = min(stone.bounds().right, lower.bounds().right)
+      right - left > 100
+        and contact.top_at(stone, left + 50) is some(mine)
+        and contact.top_at(lower, left + 50) is some(theirs)
+        and mine.y > theirs.y
+    })
+
+    wedges = [setting.seat.wedge].filter_map(wedge => wedge)
+    stands = setting.seat.stone.is_steady_on(standing + wedges)
+      and wedges.all(wedge => wedge.is_steady_on(standing))
+      and structure.is_flat_or_flanked(stone, standing)
+    if chosen.has(setting.stone) or is_above or not stands {
+      marked.push(setting)
+    } else {
+      standing.append(setting.seat.pieces())
+    }
+  }
+
+  marked.map(setting => setting.stone)
+}
+
+test "whichever stones of a finished pass are marked or lifted, the marks are those that the ticket gives" {
+  set_time_limit(5m)
+  var yard = finished_pass(each(3, 32)).yard, rng = random.new(1)
+  for round in 0..60 {
+    chosen = rng.sample(yard.settings, 1 + round % 3).map(setting => setting.stone)
+    yard.keep_marks([])
+    yard.mark(chosen)
+    marked = yard.works.marked()
+    expect marked == marks_by_the_book(yard.settings, chosen)
+
+    for stone in rng.sample(marked, min(marked.size, 4)) {
+      is_free = marks_by_the_book(yard.settings, [stone]) == [stone]
+      others = yard.settings.filter(setting => not is_free or setting.stone != stone)
+      expect yard.lift(:viewer, stone) == is_free and yard.settings == others
+      yard.put_on_heap(:viewer)
+    }
+  }
+
+  expect yard.settings.size < 160
 }

@@ -69,3 +69,25 @@ pub fn with_marks(laid: [Laid], chosen: [StoneId]) -> List<Laid> {
 
   done
 }
+
+// Whether stone k is marked, and no other stone needs it or lies above it.
+pub fn can_lift(laid: [Laid], k: Size) -> Bool {
+  require k < laid.size
+
+  laid[k].is_marked
+    and laid[k + 1..].all(later => not pins(later.seat, laid[k].seat))
+    and every later in k + 1..laid.size {
+      not is_on_end(laid[later].seat.stone.shape)
+        or is_flat_or_flanked(
+          laid[later].seat.stone.shape,
+          pieces_of(laid[..k] + laid[k + 1..later]),
+        )
+    }
+}
+
+// So the taking down is never stuck while a mark is left.
+pub proof fn the_last_marked_stone_can_be_lifted(laid: [Laid], k: Size) {
+  require have_spread(laid) and k < laid.size and laid[k].is_marked
+  require every later in laid[k + 1..] { not later.is_marked }
+  claim can_lift(laid, k)
+}

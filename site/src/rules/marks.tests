@@ -98,3 +98,34 @@ test "rubbing out a mark frees the stones that it spread to, unless a kept mark 
   site.keep_marks([0])
   expect site.marked() == []
 }
+
+test "only a marked stone is lifted, into empty hands, from the top down, and its wedge goes too" {
+  wedged = Seat { ..seat_at(0, 141, 400, 100), wedge: resting(370, 101, 90, 39) }
+  seats = [seat_at(0, 0, 300, 140), seat_at(350, 0, 130, 100), wedged, seat_at(900, 0, 300, 100)]
+  var site = built(seats)
+  expect site.lift(:viewer, 2) is none
+  site.mark([1])
+  expect site.lift(:viewer, 1) is none and site.lift(:viewer, 2) == 2
+  expect site.lift(:viewer, 1) is none and site.lift(:walker(7), 2) is none
+  expect site.lift(:walker(7), 1) == 1 and not site.has_marks()
+  expect site.structure.pieces == [seats[0].stone, seats[3].stone]
+  expect site.held_by(:viewer) == 2 and site.held_by(:walker(7)) == 1
+}
+
+test "a stone on end can spare one of two sides, and then keeps its mark while the other has one" {
+  // Two small blocks stand in a row on its left, and both come within 100 mm of it.
+  var site = built([
+    seat_at(400, 0, 110, 100),
+    seat_at(520, 0, 70, 70),
+    seat_at(700, 0, 300, 100),
+    seat_at(600, 0, 90, 100),
+  ])
+
+  site.mark([0])
+  expect site.marked() == [0]
+  site.mark([1])
+  expect site.marked() == [0, 1, 3]
+  expect site.lift(:walker(1), 1) == 1 and site.lift(:walker(2), 0) is none
+  site.keep_marks([0])
+  expect site.marked() == [0, 3]
+}

@@ -99,6 +99,18 @@ pub fn Structure.add(edit self, piece: Bearing) {
   @pieces.push(piece)
 }
 
+// Takes out the pieces from `first` up to `end`.
+pub fn Structure.remove(edit self, first: Size, end: Size) {
+  proved require first <= end <= @pieces.size
+  proved require every later in @pieces[end..] {
+    every gone in @pieces[first..end] { not later.rests_on(gone.shape) }
+  }
+
+  claim @pieces == (old @pieces)[..first] + (old @pieces)[end..]
+
+  @pieces.remove_range(first, end)
+}
+
 // ## The harms that the rules are there to prevent
 // A Structure's claims use the same checks as the code does, so a slip in one would be in both.
 // These say what must never happen without using those checks.

@@ -32,8 +32,8 @@ pub type Works {
   }
   // No unmarked stone needs a marked one, or lies above it.
   claim marks.have_spread(@laid)
-  // No move changes a stone's shape, or disturbs anything that has been set.
-  claim every method { keeps_the_past(old self, self) }
+  // No move changes a stone's shape, and only `lift` disturbs anything that has been set.
+  claim every method except [lift] { keeps_the_past(old self, self) }
 
 spec fn keeps_the_past(was: Works, now: Works) -> Bool {
   now.stones.starts_with(was.stones)
@@ -168,4 +168,32 @@ pub fn Works.keep_marks(edit self, kept: [StoneId]) {
   claim if kept.is_empty() { not @has_marks() }
 
   @laid = marks.with_marks(@laid, @marked().filter(stone => kept.has(stone)))
+}
+
+// Takes a stone out of the structure, into a person's hands, and returns its position among those
+// that were laid. Its wedge goes back to the scree.
+pub fn Works.lift(edit self, person: Person, stone: StoneId) -> Size? {
+  spec was = old self
+  claim others_keep_theirs(was, self, person)
+  claim @stones == was.stones and @heap == was.heap
+  claim (result is not none)
+    == (not was.hands.has(person)
+      and any k in 0..was.laid.size { was.laid[k].stone == stone and marks.can_lift(was.laid, k) })
+  claim match result {
+    none => identical(self, was)
+    some(k) => k < was.laid.size
+      and was.laid[k].stone == stone
+      and was.laid[k].is_marked
+      and @laid == was.laid.without(k)
+      and @hands.get(person) == stone
+  }
+
+  if @hands.has(person) { return none }
+  k = try @laid.find_where(entry => entry.stone == stone)
+  if not marks.can_lift(@laid, k) { return none }
+  first = pieces_of(@laid[..k]).size
+  @structure.remove(first, first + @laid[k].seat.pieces().size)
+  _ = @laid.remove(k)
+  @hands[person] = stone
+  k
 }
