@@ -75,12 +75,20 @@ fn story(world: World, you: Viewer) -> Story? {
     }
   }
 
-  story_of(try world.yard.setting_at(try you.pointer), world.time)
+  setting = try world.yard.setting_at(try you.pointer)
+  story_of(setting, world.time, is_old: world.yard.is_old(setting.stone))
 }
 
-fn story_of(setting: Setting, now: F64) -> Story {
+fn story_of(setting: Setting, now: F64, is_old: Bool = false) -> Story {
   has_waited = setting.setter is :walker(number) and number != setting.stone
-  origin = if has_waited { "It had waited in the heap. " } else { "" }
+  origin = if is_old {
+    "It was set before, and taken down. "
+  } else if has_waited {
+    "It had waited in the heap. "
+  } else {
+    ""
+  }
+
   Story {
     title: "Set by {name_of(setting.setter)}, {age(now - setting.time)}",
     detail: "{origin}{choice(setting.seats_tried, setting.seat.wedge is not none)}",

@@ -28,6 +28,8 @@ test "a stone's story says who set it, when, and how it came by its seat" {
   expect story_of(wedged, 399.0).title == "Set by Bram, not a day ago"
   expect story_of(wedged, 399.0).detail
     == "It had waited in the heap. The only seat found, with a wedge."
+  expect story_of(wedged, 399.0, is_old: true).detail
+    == "It was set before, and taken down. The only seat found, with a wedge."
 }
 
 test "work that stops with a breach in it isn't called finished" {

@@ -5,6 +5,7 @@ import ../craft/outline { Outline }
 import ../craft/scoring
 import ../craft/skyline { Skyline }
 import ../craft/spans { Span, free_parts, whole_plot }
+import ../rules/pose { Pose }
 import ../rules/seat { Seat }
 import ../rules/shape { Point, Shape }
 import ../rules/structure { Bearing }
@@ -24,13 +25,18 @@ pub fn Attempt.seat(self) -> read Seat { @chosen }
 // The story of a stone in the structure. `time` is when it was set, in seconds.
 pub data Setting { stone: StoneId, seat: Seat, seats_tried: Int, setter: Person, time: F64 }
 
-// `misses` counts the stones that have been turned down since one was last set.
+// What an old stone, which is one that has come down, keeps of its earlier seats: how many seconds
+// it spent in them, and how it lay when its moss began.
+pub data Past { seconds: F64, first_pose: Pose }
+
+// `misses` counts the stones that have been turned down since the work last changed.
 pub type Yard {
   pub readonly works: Works = Works(),
   pub readonly wanted: Outline,
   pub readonly sky: Skyline,
   pub readonly settings: List<Setting> = [],
   pub readonly hearths: List<Int> = [],
+  pub readonly pasts: Map<StoneId, Past> = Map(),
   misses: Int = 0,
 }
   // The skyline that seats are scored against is never out of date.
@@ -98,11 +104,21 @@ pub fn Yard.take_from_heap(edit self, person: Person, stone: StoneId) -> Bool {
   @works.take_from_heap(person, stone)
 }
 
-// If the heap is too full, this person takes the stone that has waited longest, and keeps it.
+pub fn Yard.is_old(self, stone: StoneId) -> Bool { @pasts.has(stone) }
+
+pub fn Yard.old_in_heap(self) -> List<StoneId> { @works.heap.filter(stone => @is_old(stone)) }
+pub fn Yard.new_in_heap(self) -> List<StoneId> { @works.heap.filter(stone => not @is_old(stone)) }
+
+// If the heap has too many new stones, this person takes the one that has waited longest, and keeps
+// it.
 pub fn Yard.relieve_heap(edit self, person: Person) {
   claim others_keep_theirs(old @works, @works, person)
+  claim if @works.held_by(person) is some(stone) and @is_old(stone) {
+    old @works.held_by(person) == stone
+  }
 
-  if @works.heap.size > heap.capacity { _ = @take_from_heap(person, @works.heap[0]) }
+  waiting = @new_in_heap()
+  if waiting.size > heap.capacity { _ = @take_from_heap(person, waiting[0]) }
 }
 
 // Tries a stone within the spans. There's no attempt if the rules allow none of its seats.
@@ -194,9 +210,9 @@ spec fn Yard.is_best(self, attempt: Attempt, place: Seat) -> Bool {
     }
 }
 
-// The least score that a walker will settle for. It falls as the heap grows, and as the work
-// stalls.
-pub fn Yard.standard(self) -> Int { max(45 - 3 * @works.heap.size - 6 * @misses, -150) }
+// The least score that a walker will settle for. It falls as new stones fill the heap, and as the
+// work stalls.
+pub fn Yard.standard(self) -> Int { max(45 - 3 * @new_in_heap().size - 6 * @misses, -150) }
 
 // The same as `try_stone`, but only if the best seat is up to the standard.
 pub fn Yard.find_good_seat(self, stone: StoneId, spans: [Span]) -> Attempt? {
@@ -280,11 +296,11 @@ pub fn Yard.keep_marks(edit self, kept: [StoneId]) {
 
 // Returns false, and changes nothing, unless the person's hands are free and the stone may be
 // lifted.
-pub fn Yard.lift(edit self, person: Person, stone: StoneId) -> Bool {
+pub fn Yard.lift(edit self, person: Person, stone: StoneId, time: F64) -> Bool {
   spec was = old self
   claim if not result { identical(self, was) }
   claim if result {
-    @works.held_by(person) == stone and any k in 0..was.settings.size {
+    @works.held_by(person) == stone and @is_old(stone) and any k in 0..was.settings.size {
       was.settings[k].stone == stone
         and was.works.laid[k].is_marked
         and identical(@settings, was.settings.without(k))
@@ -294,8 +310,15 @@ pub fn Yard.lift(edit self, person: Person, stone: StoneId) -> Bool {
   claim others_keep_theirs(was.works, @works, person) and @works.heap == was.works.heap
 
   k = @works.lift(person, stone) else return false
-  _ = @settings.remove(k)
+  setting = @settings.remove(k)
+  @pasts[stone] = @past_of(setting, time)
   @sky = Skyline(@works.structure.pieces, @wanted)
   @take_stock()
   true
+}
+
+// The past that a stone would have if it came down at that time.
+pub fn Yard.past_of(self, setting: Setting, time: F64) -> Past {
+  earlier = @pasts.get(setting.stone) else Past { seconds: 0.0, first_pose: setting.seat.pose }
+  Past { ..earlier, seconds: earlier.seconds + (time - setting.time) }
 }

@@ -142,10 +142,47 @@ test "whichever stones of a finished pass are marked or lifted, the marks are th
     for stone in rng.sample(marked, min(marked.size, 4)) {
       is_free = marks_by_the_book(yard.settings, [stone]) == [stone]
       others = yard.settings.filter(setting => not is_free or setting.stone != stone)
-      expect yard.lift(:viewer, stone) == is_free and yard.settings == others
+      expect yard.lift(:viewer, stone, 0.0) == is_free and yard.settings == others
       yard.put_on_heap(:viewer)
     }
   }
 
   expect yard.settings.size < 160
+}
+
+// Sets the stone that the viewer holds, and takes it down again.
+fn Yard.set_and_lift(edit self, set_at: F64, lifted_at: F64) -> Seat {
+  stone = @works.held_by(:viewer) else panic("no stone")
+  attempt = @try_stone(stone, [
+    Span { left: if @is_old(stone) { 3000 } else { 1000 }, right: 4000 },
+  ]) else panic("no seat")
+  expect @set(:viewer, attempt, set_at)
+  @mark([stone])
+  expect @lift(:viewer, stone, lifted_at)
+  attempt.seat()
+}
+
+test "an old stone remembers only the time that it has spent set, and how it first lay" {
+  var yard = Yard(wall_with_a_door())
+  yard.bring(:viewer, block(-150, -50, 300, 100))
+  expect not yard.is_old(0)
+  (first, second) = (yard.set_and_lift(-100.0, 50.0), yard.set_and_lift(1000.0, 1007.0))
+  expect first.pose != second.pose
+  expect yard.pasts.get(0) == Past { seconds: 157.0, first_pose: first.pose }
+}
+
+test "old stones don't count toward the heap's 16, aren't carried on, and don't lower the standard" {
+  var yard = Yard(wall_with_a_door())
+  for stone in 0..37 {
+    expect yard.standard() == 45 - 3 * max(stone - 20, 0)
+    yard.relieve_heap(:walker(1))
+    yard.bring(:viewer, block(-150, -50, 300, 100))
+    if stone < 20 { _ = yard.set_and_lift(0.0, 1.0) }
+    yard.put_on_heap(:viewer)
+  }
+
+  expect yard.works.heap.size == 37
+  yard.relieve_heap(:walker(1))
+  yard.relieve_heap(:walker(2))
+  expect yard.works.held_by(:walker(1)) == 20 and yard.works.held_by(:walker(2)) is none
 }
