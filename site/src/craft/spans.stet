@@ -3,6 +3,8 @@ import ./outline
 
 pub data Span { left: Int, right: Int }
 
+pub fn Span.has(self, x: Int) -> Bool { @left <= x <= @right }
+
 pub const whole_plot = Span { left: 0, right: outline.plot_width }
 
 // What's left of a span when the taken ones are cut out of it.

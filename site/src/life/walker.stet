@@ -1,13 +1,13 @@
 // One passerby, from the moment that they come over the pass until they've gone down the far side.
 import random { Rng }
-import shading { Vec2, exp, mix, sign, vec2 }
-import ../craft/spans { Span, free_parts, whole_plot }
+import shading { Vec2, exp, mix, sign, smoothstep, vec2 }
+import ../craft/spans { Span }
 import ../rules/seat { Seat }
 import ../rules/works { Person }
 import ./heap
 import ./placement { Placement }
 import ./trial { Trial }
-import ./yard { Yard }
+import ./yard { Setting, Yard }
 
 // Walkers come out of the mist this many meters from the middle of the plot.
 pub const middle: F32 = 5
@@ -19,6 +19,8 @@ pub type Errand =
   | going_to_seat(Trial)
   | seating(Trial)
   | admiring
+  | going_to_lift(Setting)
+  | lifting(Setting)
   | going_to_heap
   | rummaging(tries_left: Int)
   | leaving
@@ -56,6 +58,11 @@ pub fn Walker.trial(self) -> read Trial? {
   }
 }
 
+// The stretch of the work that they have their eye on.
+pub fn Walker.span(self) -> Span? {
+  if @errand is :going_to_lift(target) { target.span() } else { @trial()?.span() }
+}
+
 pub fn Walker.is_gone(self) -> Bool { @errand is :leaving and (@at.x - middle).abs() >= farthest }
 
 // The outline has changed, so the seat that they had in mind may be outside it.
@@ -71,6 +78,11 @@ pub fn Walker.offer(self) -> Seat? {
 // Where they hold their stone, if they have one.
 pub fn Walker.grip(self) -> Placement {
   if @errand is :seating(plan) { return plan.placement(@clock) }
+  if @errand is :lifting(target) {
+    seated = Placement.of_pose(target.seat.pose)
+    return Placement { ..seated, at: seated.at + vec2(0, smoothstep(0.2, 0.8, @clock) * 0.33) }
+  }
+
   Placement {
     at: @at + vec2(@facing * (0.27 + @pace * 0.08), @climb + 0.86),
     angle: @facing * 0.15,
@@ -86,11 +98,18 @@ pub fn Walker.step(
   seconds: F32,
   edit rng: Rng,
 ) {
-  // A walker sets a stone only in the seat that their trial ended in.
-  claim yard.settings.size == old yard.settings.size
-    or (old @errand is :seating(plan)
-      and yard.settings.last() is some(latest)
-      and latest.seat.is_same_as(plan.attempt.seat()))
+  // A walker sets a stone only in the seat that their trial ended in, and lifts only the one that
+  // they went for.
+  claim identical(yard.settings, old yard.settings) or match old @errand {
+    :seating(plan) =>
+      yard.settings.last() is some(latest) and latest.seat.is_same_as(plan.attempt.seat())
+    :going_to_lift(target) => yard.works.held_by(@person()) == target.stone
+    else => false
+  }
+
+  if @errand is :going_to_lift(target) and not yard.works.marked().has(target.stone) {
+    return @begin(lift_or(:going_to_heap, yard, taken))
+  }
 
   if not @move(seconds) { return }
   @clock += seconds
@@ -104,11 +123,23 @@ pub fn Walker.step(
     }
     :admiring if @clock > 0.6 => {
       is_on_the_way = (heap.foot.x - @at.x) * @heading > -1
-      @begin(if is_on_the_way and yard.works.heap.size > 3 { :going_to_heap } else { :leaving })
+      onward: Errand = if is_on_the_way and yard.works.heap.size > 3 {
+        :going_to_heap
+      } else {
+        :leaving
+      }
+
+      @begin(lift_or(onward, yard, taken))
     }
+    :going_to_lift(target) if @clock > 0.5 => @begin(
+      if yard.lift(@person(), target.stone, time) { :lifting(target) } else { :going_to_heap }
+    )
+    :lifting(_) if @clock > 1 => @begin(:going_to_heap)
     :going_to_heap => {
+      // One trip is their share of the taking down, so that building goes on meanwhile.
+      has_done_a_share = yard.works.held_by(@person()) is some(stone) and yard.is_old(stone)
       yard.put_on_heap(@person())
-      @begin(:rummaging(3))
+      @begin(if has_done_a_share { :rummaging(3) } else { lift_or(:rummaging(3), yard, taken) })
     }
     :rummaging(tries_left) if @clock > 0.35 => @rummage(edit yard, taken, tries_left, edit rng)
     else => {}
@@ -121,7 +152,7 @@ fn Walker.begin(edit self, take errand: Errand) { (@errand, @clock) = (errand, 0
 
 fn Walker.look(edit self, edit yard: Yard, taken: [Span], waits_left: Int) {
   stone = yard.works.held_by(@person()) else panic("a walker came to the work with no stone")
-  if yard.find_good_seat(stone, free_parts(whole_plot, taken)) is some(attempt) {
+  if yard.find_good_seat(stone, yard.free_spans(taken)) is some(attempt) {
     @begin(:going_to_seat(Trial(attempt)))
   } else if waits_left > 0 and yard.is_crowded(taken) {
     @begin(:looking(waits_left - 1))
@@ -142,6 +173,11 @@ fn change_of_plan(plan: Trial, yard: Yard, taken: [Span]) -> Errand? {
   if is_free { :going_to_seat(Trial(attempt)) } else { :looking(3) }
 }
 
+// For someone whose hands are free.
+fn lift_or(take otherwise: Errand, yard: Yard, taken: [Span]) -> Errand {
+  if yard.next_to_lift(taken) is some(target) { :going_to_lift(target) } else { otherwise }
+}
+
 // A stone that had no seat when it came may have one by now.
 fn Walker.rummage(edit self, edit yard: Yard, taken: [Span], tries_left: Int, edit rng: Rng) {
   if tries_left == 0 {
@@ -150,7 +186,7 @@ fn Walker.rummage(edit self, edit yard: Yard, taken: [Span], tries_left: Int, ed
   }
 
   stone = rng.choice(yard.works.heap) else return @begin(:leaving)
-  if yard.find_good_seat(stone, free_parts(whole_plot, taken)) is some(attempt)
+  if yard.find_good_seat(stone, yard.free_spans(taken)) is some(attempt)
       and yard.take_from_heap(@person(), stone) {
     @begin(:going_to_seat(Trial(attempt)))
   } else {
@@ -171,15 +207,9 @@ fn Walker.stance(self) -> Stance {
       facing: @heading,
     }
     :looking(_) | :admiring => Stance { at: @at, facing: sign(@facing) }
-    :going_to_seat(plan) | :seating(plan) => {
-      seat = plan.goal().at
-      Stance {
-        at: vec2(seat.x - @heading * 0.52, -0.14 - quirk(@number, 0) * 0.06),
-        facing: @heading,
-        climb: if seat.y > 1.25 { seat.y - 0.8 } else { 0 },
-        stoop: shading.smoothstep(0.8, 0, seat.y),
-      }
-    }
+    :going_to_seat(plan) | :seating(plan) => @stance_to_reach(plan.goal().at)
+    :going_to_lift(target) | :lifting(target) =>
+      @stance_to_reach(Placement.of_pose(target.seat.pose).at)
     :going_to_heap | :rummaging(_) => Stance {
       at: vec2(
         heap.foot.x - @heading * (0.5 + quirk(@number, 2) * 0.9),
@@ -192,6 +222,15 @@ fn Walker.stance(self) -> Stance {
       at: vec2(middle + @heading * (farthest + 1), lane(@number)),
       facing: @heading,
     }
+  }
+}
+
+fn Walker.stance_to_reach(self, seat: Vec2) -> Stance {
+  Stance {
+    at: vec2(seat.x - @heading * 0.52, -0.14 - quirk(@number, 0) * 0.06),
+    facing: @heading,
+    climb: if seat.y > 1.25 { seat.y - 0.8 } else { 0 },
+    stoop: smoothstep(0.8, 0, seat.y),
   }
 }
 

@@ -2,6 +2,7 @@ import random
 import ../craft/quarry
 import ../craft/sample_outlines { wall_with_a_door }
 import ../craft/scoring
+import ../craft/spans { free_parts, whole_plot }
 import ../rules/samples { block }
 import ./yard { Attempt }
 

@@ -47,8 +47,17 @@ pub fn World.new(seed: Int) -> World {
 pub fn World.change_outline(edit self, wanted: Outline) {
   @yard.change_outline(wanted)
   for edit passer in @walkers { passer.think_again() }
-  @next_arrival = min(@next_arrival, @time + 1.0)
+  @call_walkers()
 }
+
+pub fn World.mark(edit self, stones: [StoneId]) {
+  @yard.mark(stones)
+  @call_walkers()
+}
+
+pub fn World.keep_marks(edit self, kept: [StoneId]) { @yard.keep_marks(kept) }
+
+fn World.call_walkers(edit self) { @next_arrival = min(@next_arrival, @time + 1.0) }
 
 pub fn World.is_on_the_pass(self, person: Person) -> Bool {
   person == :viewer or @walkers.any(passer => passer.person() == person)
@@ -120,9 +129,9 @@ fn World.advance(edit self, seconds: F64) {
   @move_loose_stones(F32(seconds))
 }
 
-fn World.taken_spans(self) -> List<Span> { @walkers.filter_map(passer => passer.trial()?.span()) }
+fn World.taken_spans(self) -> List<Span> { @walkers.filter_map(passer => passer.span()) }
 
-// The path is quieter when there's nothing to build.
+// The path is quieter when there's nothing to build or take down.
 fn World.admit_walkers(edit self) {
   busy = @walkers.count(passer => passer.errand is not :leaving)
   if @time < @next_arrival or busy >= most_busy_walkers { return }

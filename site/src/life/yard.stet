@@ -25,6 +25,11 @@ pub fn Attempt.seat(self) -> read Seat { @chosen }
 // The story of a stone in the structure. `time` is when it was set, in seconds.
 pub data Setting { stone: StoneId, seat: Seat, seats_tried: Int, setter: Person, time: F64 }
 
+pub fn Setting.span(self) -> Span {
+  bounds = @seat.stone.shape.bounds()
+  Span { left: bounds.left, right: bounds.right }
+}
+
 // What an old stone, which is one that has come down, keeps of its earlier seats: how many seconds
 // it spent in them, and how it lay when its moss began.
 pub data Past { seconds: F64, first_pose: Pose }
@@ -235,7 +240,8 @@ pub fn Yard.note_miss(edit self, taken: [Span]) {
 }
 
 pub fn Yard.has_stopped(self) -> Bool {
-  @misses >= misses_when_stopped or @sky.columns.all(column => column.room == 0)
+  (@misses >= misses_when_stopped or @sky.columns.all(column => column.room == 0))
+    and not @works.has_marks()
 }
 
 pub fn Yard.is_finished(self) -> Bool { @has_stopped() and not @sky.has_breach() }
@@ -292,6 +298,28 @@ pub fn Yard.mark(edit self, chosen: [StoneId]) {
 pub fn Yard.keep_marks(edit self, kept: [StoneId]) {
   @works.keep_marks(kept)
   @misses = 0
+}
+
+pub fn Yard.marked_settings(self) -> List<Setting> {
+  var found = List<Setting>()
+  for k, setting in @settings {
+    if @works.laid[k].is_marked { found.push(setting) }
+  }
+
+  found
+}
+
+// Where a walker looks for a seat: not where others are at work, nor on what's to come down.
+pub fn Yard.free_spans(self, taken: [Span]) -> List<Span> {
+  free_parts(whole_plot, taken + @marked_settings().map(setting => setting.span()))
+}
+
+// The highest stone that may be lifted, of those whose middles nobody has their eye on.
+pub fn Yard.next_to_lift(self, taken: [Span]) -> Setting? {
+  @marked_settings()
+    .filter(setting => taken.all(span => not span.has(setting.seat.stone.shape.center_x())))
+    .sorted_by(setting => -setting.seat.pose.y)
+    .first_where(setting => @works.can_lift(setting.stone))
 }
 
 // Returns false, and changes nothing, unless the person's hands are free and the stone may be

@@ -170,6 +170,10 @@ pub fn Works.keep_marks(edit self, kept: [StoneId]) {
   @laid = marks.with_marks(@laid, @marked().filter(stone => kept.has(stone)))
 }
 
+pub fn Works.can_lift(self, stone: StoneId) -> Bool {
+  @laid.find_where(entry => entry.stone == stone) is some(k) and marks.can_lift(@laid, k)
+}
+
 // Takes a stone out of the structure, into a person's hands, and returns its position among those
 // that were laid. Its wedge goes back to the scree.
 pub fn Works.lift(edit self, person: Person, stone: StoneId) -> Size? {

@@ -1,0 +1,162 @@
+// The walkers take down what's marked. Finished pass 3 is the ticket's.
+import shading { vec2 }
+import ../craft/outline { Outline }
+import ../rules/shape { point }
+import ../rules/works { StoneId }
+import ./heap
+import ./placement { Placement }
+import ./report { Report, Tally }
+import ./sample_passes { finished_pass, tick, work_until_stopped }
+import ./viewer { Viewer }
+import ./world { World }
+
+fn mark_at(edit world: World, x: Int, y: Int) {
+  world.mark([world.yard.setting_at(point(x, y))?.stone else panic("no stone there")])
+}
+
+fn tally_of(world: World) -> Tally { Report.of_world(world, Viewer()).tally }
+
+fn stones_gone_for(world: World) -> List<StoneId> {
+  world.walkers.filter_map(passer => if passer.errand is :going_to_lift(target) {
+    target.stone
+  } else {
+    none
+  })
+}
+
+// Takes one step, checks what must hold on every step, and returns the stones that were lifted.
+fn watch_a_step(edit world: World) -> List<StoneId> {
+  (marked, gone_for) = (world.yard.marked_settings(), stones_gone_for(world))
+  world.step(tick)
+  expect Set.of(stones_gone_for(world)).size == stones_gone_for(world).size
+
+  works = world.yard.works
+  expect works.hands.all(
+    (person, stone) => world.is_on_the_pass(person) or not world.yard.is_old(stone)
+  )
+  lifted = marked.filter(setting => not works.laid.any(entry => entry.stone == setting.stone))
+  for setting in lifted {
+    // It's seen to leave its seat, in the hands of someone who went to it, and can reach it.
+    seat = Placement.of_pose(setting.seat.pose).at
+    lifter = world.walkers.first_where(passer => works.held_by(passer.person()) == setting.stone)
+      else panic("nobody has it")
+    expect gone_for.has(setting.stone) and world.loose.get(setting.stone)?.at == seat
+    expect (lifter.at + vec2(0, lifter.climb + 0.5) - seat).length() < 1.1
+  }
+
+  lifted.map(setting => setting.stone)
+}
+
+fn strip(edit world: World) -> List<StoneId> {
+  var lifted = List<StoneId>()
+  while world.yard.works.has_marks() { lifted.append(watch_a_step(edit world)) }
+  lifted
+}
+
+// The area of the pieces whose middles are between those two x's.
+fn stonework_between(world: World, left: Int, right: Int) -> Int {
+  world.yard.works.structure.pieces
+    .filter(piece => left < piece.shape.center_x() < right)
+    .sum(piece => piece.shape.area())
+}
+
+test "a stone at the foot of the wall comes down after the 16 above it, and the gap is built up again" {
+  set_time_limit(5m)
+  var world = finished_pass(3), lifted = List<StoneId>()
+  (start, whole) = (world.time, stonework_between(world, 2500, 5800))
+  mark_at(edit world, 4150, 100)
+  marked = world.yard.works.marked()
+  others = world.yard.settings.filter(setting => not marked.has(setting.stone))
+  expect marked.size == 17 and marked.has(21) and others.size == 162
+
+  var lifts_alone = 0
+  while world.yard.works.has_marks() {
+    before = tally_of(world)
+    now_lifted = watch_a_step(edit world)
+    lifted.append(now_lifted)
+
+    // Someone else may bring, set or drop a stone in the same step.
+    after = tally_of(world)
+    if now_lifted.size == 1
+        and after == Tally { ..before, set: before.set - 1, in_hands: before.in_hands + 1 } {
+      lifts_alone += 1
+    }
+  }
+
+  expect world.time - start < 300.0 and lifts_alone >= 15
+  expect lifted.sorted() == marked.sorted() and lifted.last() == 21
+
+  work_until_stopped(edit world)
+  expect world.yard.settings[..162] == others
+  expect world.yard.is_finished() and stonework_between(world, 2500, 5800) * 100 > whole * 95
+}
+
+test "stones that lose their marks are left, though someone was on the way, and the gap is built up" {
+  set_time_limit(5m)
+  var world = finished_pass(3), lifted = List<StoneId>()
+  mark_at(edit world, 4150, 100)
+  holes = world.yard.marked_settings()
+  while lifted.size < 5 or stones_gone_for(world).is_empty() {
+    lifted.append(watch_a_step(edit world))
+  }
+
+  expect lifted.size == 5
+
+  standing = copy world.yard.settings
+  world.keep_marks([])
+  expect world.yard.settings == standing and not world.yard.works.has_marks()
+  world.step(tick)
+  expect stones_gone_for(world) == []
+
+  work_until_stopped(edit world)
+  expect world.yard.settings[..standing.size] == standing
+  expect holes.count(hole => standing.has(hole)) == 12
+  emptied = holes.filter(hole => lifted.has(hole.stone)).sum(hole => hole.seat.stone.shape.area())
+  rebuilt = world.yard.settings[standing.size..]
+    .filter(setting => 2500 < setting.seat.pose.x < 5800)
+    .sum(setting => setting.seat.stone.shape.area())
+  expect rebuilt * 100 > emptied * 75 and world.yard.is_finished()
+}
+
+test "with no outline, a whole cairn comes down, and its stones wait in the heap" {
+  set_time_limit(5m)
+  var world = finished_pass(3)
+  others = world.yard.settings.filter(setting => setting.seat.pose.x > 2200)
+  cairn = world.yard.settings.filter(setting => setting.seat.pose.x < 2200)
+  world.change_outline(Outline())
+  world.mark(cairn.filter(setting => setting.seat.pose.y < 200).map(setting => setting.stone))
+  expect strip(edit world).size == 39 and cairn.any(setting => setting.seat.wedge is not none)
+
+  pasts = copy world.yard.pasts
+  for _ in 0..12_000 { _ = watch_a_step(edit world) }
+  expect world.yard.old_in_heap().sorted() == cairn.map(setting => setting.stone).sorted()
+  expect world.yard.pasts == pasts and heap.capacity <= world.yard.new_in_heap().size <= 17
+  expect world.yard.settings == others
+  expect world.yard.works.structure.pieces == others.flat_map(setting => setting.seat.pieces())
+}
+
+test "the fire goes out when its roof is gone, and is lit again under the new one" {
+  set_time_limit(5m)
+  var world = finished_pass(3)
+  mark_at(edit world, 8000, 1400)
+  expect world.yard.works.marked().size == 29
+  while world.yard.works.has_marks() {
+    expect world.yard.hearths.size == 1
+    _ = watch_a_step(edit world)
+  }
+
+  expect world.yard.hearths == []
+  work_until_stopped(edit world)
+  expect world.yard.hearths.size == 1
+}
+
+test "building goes on while stones come down, and never on one that's marked" {
+  set_time_limit(5m)
+  var world = World(3)
+  world.mark(
+    world.yard.settings.filter(setting => setting.seat.pose.x < 5000).map(setting => setting.stone)
+  )
+  marked = world.yard.works.marked()
+  expect strip(edit world).sorted() == marked.sorted()
+  expect world.yard.settings.count(setting => setting.time > 0.0) > 10
+}
