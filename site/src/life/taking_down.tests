@@ -1,5 +1,6 @@
 // The walkers take down what's marked. Finished pass 3 is the ticket's.
 import shading { vec2 }
+import ../craft/designs { Design }
 import ../craft/outline { Outline }
 import ../rules/shape { point }
 import ../rules/works { StoneId }
@@ -159,4 +160,23 @@ test "building goes on while stones come down, and never on one that's marked" {
   marked = world.yard.works.marked()
   expect strip(edit world).sorted() == marked.sorted()
   expect world.yard.settings.count(setting => setting.time > 0.0) > 10
+}
+
+test "a new cairn is built of the old one's stones, and the new ones don't pile up meanwhile" {
+  set_time_limit(5m)
+  var world = finished_pass(3), wanted = Outline()
+  world.change_outline(wanted)
+  world.mark(
+    world.yard.settings.filter(setting => setting.seat.pose.x < 2200).map(setting => setting.stone)
+  )
+  _ = strip(edit world)
+
+  Design.cairn.plan(1150).add_to(edit wanted)
+  world.change_outline(wanted)
+  while world.yard.settings.size < 160 {
+    _ = watch_a_step(edit world)
+    expect world.yard.new_in_heap().size <= 22
+  }
+
+  expect world.yard.settings[140..].count(setting => world.yard.is_old(setting.stone)) >= 16
 }

@@ -3,11 +3,11 @@ import random { Rng }
 import shading { Vec2, exp, mix, sign, smoothstep, vec2 }
 import ../craft/spans { Span }
 import ../rules/seat { Seat }
-import ../rules/works { Person }
+import ../rules/works { Person, StoneId }
 import ./heap
 import ./placement { Placement }
 import ./trial { Trial }
-import ./yard { Setting, Yard }
+import ./yard { Attempt, Setting, Yard }
 
 // Walkers come out of the mist this many meters from the middle of the plot.
 pub const middle: F32 = 5
@@ -18,7 +18,7 @@ pub type Errand =
   | looking(waits_left: Int)
   | going_to_seat(Trial)
   | seating(Trial)
-  | admiring
+  | admiring(StoneId)
   | going_to_lift(Setting)
   | lifting(Setting)
   | going_to_heap
@@ -115,22 +115,14 @@ pub fn Walker.step(
   @clock += seconds
   match @errand {
     :arriving => @begin(:looking(3))
-    :looking(waits_left) if @clock > 0.3 => @look(edit yard, taken, waits_left)
+    :looking(waits_left) if @clock > 0.3 => @look(edit yard, taken, waits_left, edit rng)
     :going_to_seat(plan) => @begin(change_of_plan(plan, yard, taken) else :seating(plan))
     :seating(plan) if @clock > plan.seconds() => {
       if change_of_plan(plan, yard, taken) is some(errand) { return @begin(errand) }
-      @begin(if yard.set(@person(), plan.attempt, time) { :admiring } else { :looking(3) })
+      is_set = yard.set(@person(), plan.attempt, time)
+      @begin(if is_set { :admiring(plan.attempt.stone) } else { :looking(3) })
     }
-    :admiring if @clock > 0.6 => {
-      is_on_the_way = (heap.foot.x - @at.x) * @heading > -1
-      onward: Errand = if is_on_the_way and yard.works.heap.size > 3 {
-        :going_to_heap
-      } else {
-        :leaving
-      }
-
-      @begin(lift_or(onward, yard, taken))
-    }
+    :admiring(stone) if @clock > 0.6 => @begin(lift_or(@errand_after(stone, yard), yard, taken))
     :going_to_lift(target) if @clock > 0.5 => @begin(
       if yard.lift(@person(), target.stone, time) { :lifting(target) } else { :going_to_heap }
     )
@@ -150,15 +142,18 @@ fn Walker.begin(edit self, take errand: Errand) { (@errand, @clock) = (errand, 0
 
 // ## Deciding
 
-fn Walker.look(edit self, edit yard: Yard, taken: [Span], waits_left: Int) {
+fn Walker.look(edit self, edit yard: Yard, taken: [Span], waits_left: Int, edit rng: Rng) {
   stone = yard.works.held_by(@person()) else panic("a walker came to the work with no stone")
-  if yard.find_good_seat(stone, yard.free_spans(taken)) is some(attempt) {
+  if not yard.is_old(stone) and try_old_stones(yard, taken, edit rng) is not none {
+    // Their own stone can wait, since there's a place for an old one.
+    @begin(:going_to_heap)
+  } else if yard.find_good_seat(stone, yard.free_spans(taken)) is some(attempt) {
     @begin(:going_to_seat(Trial(attempt)))
   } else if waits_left > 0 and yard.is_crowded(taken) {
     @begin(:looking(waits_left - 1))
     @clock = -2
   } else {
-    yard.note_miss(taken)
+    if not yard.is_old(stone) { yard.note_miss(taken) }
     @begin(:going_to_heap)
   }
 }
@@ -173,6 +168,17 @@ fn change_of_plan(plan: Trial, yard: Yard, taken: [Span]) -> Errand? {
   if is_free { :going_to_seat(Trial(attempt)) } else { :looking(3) }
 }
 
+// Someone who has set an old stone left their own on the heap, so they always go back. There may
+// be another old one to set, or one too many new ones.
+fn Walker.errand_after(self, just_set: StoneId, yard: Yard) -> Errand {
+  is_on_the_way = (heap.foot.x - @at.x) * @heading > -1
+  if yard.is_old(just_set) or (is_on_the_way and yard.works.heap.size > 3) {
+    :going_to_heap
+  } else {
+    :leaving
+  }
+}
+
 // For someone whose hands are free.
 fn lift_or(take otherwise: Errand, yard: Yard, taken: [Span]) -> Errand {
   if yard.next_to_lift(taken) is some(target) { :going_to_lift(target) } else { otherwise }
@@ -185,14 +191,28 @@ fn Walker.rummage(edit self, edit yard: Yard, taken: [Span], tries_left: Int, ed
     return @begin(:leaving)
   }
 
-  stone = rng.choice(yard.works.heap) else return @begin(:leaving)
-  if yard.find_good_seat(stone, yard.free_spans(taken)) is some(attempt)
-      and yard.take_from_heap(@person(), stone) {
+  var found = try_old_stones(yard, taken, edit rng)
+  if found is none {
+    stone = rng.choice(yard.new_in_heap()) else return @begin(:leaving)
+    found = yard.find_good_seat(stone, yard.free_spans(taken))
+  }
+
+  if found is some(attempt) and yard.take_from_heap(@person(), attempt.stone) {
     @begin(:going_to_seat(Trial(attempt)))
   } else {
     yard.note_miss(taken)
     @begin(:rummaging(tries_left - 1))
   }
+}
+
+// Looks over a few of the old stones in the heap. One that has no good seat isn't a miss.
+fn try_old_stones(yard: Yard, taken: [Span], edit rng: Rng) -> Attempt? {
+  waiting = yard.old_in_heap()
+  for stone in rng.sample(waiting, min(waiting.size, 3)) {
+    if yard.find_good_seat(stone, yard.free_spans(taken)) is some(attempt) { return attempt }
+  }
+
+  none
 }
 
 // ## Moving
@@ -206,7 +226,7 @@ fn Walker.stance(self) -> Stance {
       at: vec2(middle - @heading * (3 + quirk(@number, 1) * 1.8), lane(@number)),
       facing: @heading,
     }
-    :looking(_) | :admiring => Stance { at: @at, facing: sign(@facing) }
+    :looking(_) | :admiring(_) => Stance { at: @at, facing: sign(@facing) }
     :going_to_seat(plan) | :seating(plan) => @stance_to_reach(plan.goal().at)
     :going_to_lift(target) | :lifting(target) =>
       @stance_to_reach(Placement.of_pose(target.seat.pose).at)
