@@ -12,8 +12,9 @@ table Control | label: Str | keys: Str | icon: Drawing      | tip: Str {
   wall        | "Wall"     | "4"       | icons.brick_wall   | "Outline a wall"
   shelter     | "Shelter"  | "5"       | icons.house        | "Outline a shelter"
   stone       | "Stone"    | "6"       | icons.hand         | "Add a stone yourself"
-  undo        | "Undo"     | "z"       | icons.undo_2       | "Undo a change to the outline"
-  wipe        | "Wipe"     | "w"       | icons.eraser       | "Wipe the outline, and leave the stones"
+  take_down   | "Take down" | "7"      | icons.pickaxe      | "Mark stones to come down"
+  undo        | "Undo"     | "z"       | icons.undo_2       | "Undo a marking, or a change to the outline"
+  wipe        | "Wipe"     | "w"       | icons.eraser       | "Wipe the outline and marks, and leave the stones"
   speed       | "Speed"    | "f"       | icons.fast_forward | "Change the speed"
   new_pass    | "New"      | "n"       | icons.mountain     | "Walk on to an empty pass"
 }
@@ -25,6 +26,7 @@ table tool_of(control: Control) -> Tool? {
   :wall    => Tool.stamp(:wall)
   :shelter => Tool.stamp(:shelter)
   :stone   => Tool.hand
+  :take_down => Tool.take_down
   else     => none
 }
 

@@ -19,7 +19,7 @@ pub view Heading(tally: Tally, advice: Str) {
     <p role="status">{advice}</p>
     <small id="keys">
       "Arrows move the crosshair, finely with Shift. Space clicks, or begins and ends a line. "
-      "Escape cancels, and + and - zoom."
+      "To take down one stone, press it twice. Escape cancels, and + and - zoom."
     </small>
   </header>
 }

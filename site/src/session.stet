@@ -115,7 +115,7 @@ fn point_with(cross: Crosshair) {
 fn use_tool(edit cross: Crosshair) {
   point_with(cross)
   if not cross.is_down { send(:press) }
-  cross.is_down = not cross.is_down and @tool is :sketch | :opening
+  cross.is_down = not cross.is_down and @tool is :sketch | :opening | :take_down
   if not cross.is_down { send(:release) }
 }
 

@@ -21,6 +21,20 @@ pub data Outline { depths: List<F64> } where depths.size == columns * rows
 
 pub fn Outline.new() -> Outline { Outline { depths: List.filled(columns * rows, -far) } }
 
+// All of the plot but an opening. It's made on every frame of a stroke, so the crossings that are
+// too far from the opening to matter aren't measured.
+pub fn Outline.around(opening: Shape) -> Outline {
+  bounds = opening.bounds()
+  Outline {
+    depths: List.filled_by(columns * rows, k => {
+      at = crossing(k)
+      is_near = F64(bounds.left - spacing) <= at.x <= F64(bounds.right + spacing)
+        and F64(bounds.bottom - spacing) <= at.y <= F64(bounds.top + spacing)
+      if is_near { -depth_in(opening.corners, at) } else { far }
+    }),
+  }
+}
+
 pub fn Outline.is_empty(self) -> Bool { @depths.all(depth => depth <= 0.0) }
 
 // Adds as much of a polygon as is in the plot.

@@ -68,3 +68,18 @@ test "no part of a stone that's held is well inside an opening, whatever their s
     if not are_apart(stone, heart) { expect not wall.holds(stone) }
   }
 }
+
+test "the plot around an opening holds just the stones that a wall with that opening does" (
+  seed: u32,
+) {
+  var rng = random.new(seed), wall = Outline()
+  opening = Pose { angle: rng.below(3600), x: 2500, y: 1700 }.applied_to(quarry.any_stone(edit rng))
+  wall.add(block(500, -400, 4000, 3800).corners)
+  wall.cut(opening.corners)
+  rest = Outline.around(opening)
+  for _ in 0..200 {
+    (x, y) = (rng.between(2000, 3000), rng.between(1200, 2200))
+    stone = Pose { angle: rng.below(3600), x, y }.applied_to(quarry.any_stone(edit rng))
+    expect rest.holds(stone) == wall.holds(stone)
+  }
+}

@@ -49,15 +49,32 @@ spec fn has_left(person: Person, world: World) -> Bool {
 }
 
 fn advice(site: Yard, you: Viewer) -> Text {
+  (marked, more) = (site.works.marked().size, you.would_mark(site).size)
+  left = if marked == 0 {
+    ""
+  } else {
+    "{marked.with_noun("stone is", "stones are")} to come down. "
+  }
+
+  if more == 0 { return left + hint(site, you) }
+  if marked == 0 {
+    "This would mark {more.with_noun("stone", "stones")}."
+  } else {
+    "{left}This would mark {more} more."
+  }
+}
+
+fn hint(site: Yard, you: Viewer) -> Text {
   is_holding = site.works.held_by(:viewer) is not none
   match you.tool {
     :sketch if site.wanted.is_empty() => "Draw the shape that you'd like to see built."
     :sketch if site.is_finished() =>
       "Little more will fit. Sketch something higher, or something new."
-    :sketch if site.has_stopped() =>
-      "The walkers can't fill what's left. Try a stone there yourself, or sketch something new."
+    :sketch | :opening | :take_down if site.has_stopped() and not site.is_finished() =>
+      "The walkers can't fill what's left. Take some stones down there, and they'll try again."
     :sketch => "Draw a line in the air, and the walkers will build up to it."
-    :opening => "Draw an arch for a doorway, or a loop for a window, where no stone is set yet."
+    :opening => "Draw an arch for a doorway, or a loop for a window. Stones in its way come down."
+    :take_down => "Click a stone to take it down, or draw a line through several."
     :stamp(design) => "Click where the {design.name} should stand."
     :hand if you.offer is not none => "This seat will hold. Click or let go to set the stone."
     :hand if is_holding =>

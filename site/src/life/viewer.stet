@@ -4,13 +4,20 @@ import ../craft/designs { Design, Plan }
 import ../craft/outline { Outline }
 import ../craft/sketch
 import ../rules/shape { Point }
+import ../rules/works { StoneId }
 import ./placement { Placement, meters }
 import ./world { World }
-import ./yard { Attempt }
+import ./yard { Attempt, Yard }
 
-pub type Tool = sketch | opening | stamp(Design) | hand
+pub type Tool = sketch | opening | stamp(Design) | hand | take_down
 
 pub type Gesture = choose(Tool) | point(Point) | press | release | leave | undo | wipe
+
+// What the viewer had asked for before a step. Undo goes back to that, as far as it can without
+// marking a stone.
+data Wishes { wanted: Outline, marked: List<StoneId> }
+
+fn wishes_in(site: Yard) -> Wishes { Wishes { wanted: site.wanted, marked: site.works.marked() } }
 
 // `stroke` is empty unless the pointer is down. `offer` is what would become of the stone in
 // the viewer's hand.
@@ -20,7 +27,7 @@ pub type Viewer {
   pub readonly offer: Attempt? = none,
   has_just_picked_up: Bool = false,
   stroke: List<Point> = [],
-  outlines: History<Outline> = History<Outline>.new(max_steps: 30),
+  steps: History<Wishes> = History<Wishes>.new(max_steps: 30),
 }
 
 pub fn Viewer.new() -> Viewer { Viewer {} }
@@ -38,10 +45,15 @@ pub fn Viewer.act(edit self, gesture: Gesture, edit world: World) {
       @stroke = []
     }
     :undo => {
-      var wanted = copy world.yard.wanted
-      if @outlines.undo(edit wanted) { world.change_outline(wanted) }
+      var wishes = wishes_in(world.yard)
+      if not @steps.undo(edit wishes) { return }
+      if wishes.wanted != world.yard.wanted { world.change_outline(wishes.wanted) }
+      world.keep_marks(wishes.marked)
     }
-    :wipe => @change_outline(Outline(), edit world)
+    :wipe => {
+      @ask_for(Outline(), [], edit world)
+      world.keep_marks([])
+    }
   }
 }
 
@@ -58,8 +70,25 @@ pub fn Viewer.draft(self) -> Plan {
     :sketch => Plan { solid: sketch.area_to_build(@stroke) }
     :opening => Plan { opening: sketch.area_to_open(@stroke) }
     :stamp(design) => @pointer.map(at => design.plan(at.x)) else Plan {}
-    :hand => Plan {}
+    :hand | :take_down => Plan {}
   }
+}
+
+// The line that Take down is drawing, right up to the pointer. Before a press, it's just that
+// point.
+pub fn Viewer.chalk_line(self) -> List<Point> {
+  if @tool == :take_down and @pointer is some(at) { @stroke + [at] } else { [] }
+}
+
+// The stones that would be newly marked if the pointer were let go now.
+pub fn Viewer.would_mark(self, site: Yard) -> List<StoneId> {
+  site.works.would_add(
+    if @tool == :opening {
+      site.stones_in(@draft().opening)
+    } else {
+      site.stones_touched_by(@chalk_line())
+    }
+  )
 }
 
 fn Viewer.press(edit self, edit world: World) {
@@ -77,16 +106,18 @@ fn Viewer.release(edit self, edit world: World) {
   } else {
     var wanted = copy world.yard.wanted
     @draft().add_to(edit wanted)
-    @change_outline(wanted, edit world)
+    @ask_for(wanted, @would_mark(world.yard), edit world)
   }
 
   @stroke = []
 }
 
-fn Viewer.change_outline(edit self, wanted: Outline, edit world: World) {
-  if wanted == world.yard.wanted { return }
-  @outlines.record(world.yard.wanted)
-  world.change_outline(wanted)
+// Changes the outline and adds the marks as one step, unless that changes nothing.
+fn Viewer.ask_for(edit self, wanted: Outline, new_marks: [StoneId], edit world: World) {
+  is_new_outline = wanted != world.yard.wanted
+  if is_new_outline or not new_marks.is_empty() { @steps.record(wishes_in(world.yard)) }
+  if is_new_outline { world.change_outline(wanted) }
+  if not new_marks.is_empty() { world.mark(new_marks) }
 }
 
 // ## Carrying a stone

@@ -2,6 +2,7 @@ import random { Rng }
 import ../rules/seat { Seat }
 import ../rules/shape { point }
 import ../rules/works { Person }
+import ./sample_passes { finished_pass }
 
 fn Viewer.drag(edit self, tool: Tool, places: [(Int, Int)], edit world: World) {
   @act(:choose(tool), edit world)
@@ -124,6 +125,8 @@ fn Viewer.fidget(edit self, edit world: World, edit rng: Rng) {
     :hand,
     :hand,
     :hand,
+    :take_down,
+    :take_down,
   ]
   if rng.chance(0.1) { @act(:choose(tools[rng.below(tools.size)]), edit world) }
   @act(:point(point(rng.between(-1000, 11_000), rng.between(-2000, 4000))), edit world)
@@ -159,9 +162,11 @@ test "whatever the viewer does, a walker's stone goes where it was tried, and no
       if passer.trial() is some(plan) { planned[passer.person()] = plan.attempt.seat() }
     }
 
-    already_set = world.yard.settings.size
+    (before, marked) = (copy world.yard.settings, world.yard.works.marked())
     world.step(0.5)
-    for setting in world.yard.settings[already_set..] {
+    expect before.all(setting => marked.has(setting.stone) or world.yard.settings.has(setting))
+    expect world.yard.works.marked().all(stone => marked.has(stone))
+    for setting in world.yard.settings.filter(setting => not before.has(setting)) {
       expect planned.get(setting.setter) is some(plan) and plan.is_same_as(setting.seat)
       expect is_fairly_wedged(setting.seat)
     }
@@ -171,4 +176,92 @@ test "whatever the viewer does, a walker's stone goes where it was tried, and no
     held = present.filter_map(person => ledger.held_by(person))
     expect world.loose.keys().sorted() == (ledger.heap + held).sorted()
   }
+}
+
+// ## Marking
+
+// What Take down would mark, with the pointer there.
+fn Viewer.hover(edit self, x: Int, y: Int, edit world: World) -> List<StoneId> {
+  @act(:choose(:take_down), edit world)
+  @act(:point(point(x, y)), edit world)
+  @would_mark(world.yard)
+}
+
+test "a click marks what it showed that it would, and one that marks nothing new is no step" {
+  set_time_limit(2m)
+  var world = finished_pass(3), you = Viewer()
+  wanted = copy world.yard.wanted
+  expect you.hover(4150, 1050, edit world) == [180]
+  expect you.hover(4150, 650, edit world) == [174, 186, 150, 180]
+  expect you.hover(4150, 3000, edit world) == [] and not world.yard.works.has_marks()
+
+  for y in [1050, 650, 3000, 650] { you.drag(:take_down, [(4150, y)], edit world) }
+  expect world.yard.works.marked() == [174, 186, 150, 180] and world.yard.wanted == wanted
+  you.act(:undo, edit world)
+  expect world.yard.works.marked() == [180]
+  you.act(:undo, edit world)
+  expect world.yard.works.marked() == [] and not you.steps.can_undo()
+}
+
+test "a line marks the stones that it crosses between its points, and up to its very end" {
+  var world = World(3), you = Viewer()
+  first = world.yard.settings.min_by(setting => setting.span().left) else panic("no stones")
+  corner = first.seat.stone.shape.corners.min_by(at => at.x) else panic("no corners")
+  for reach in [-1, 0] {
+    you.drag(:take_down, [(corner.x - 60, corner.y), (corner.x + reach, corner.y)], edit world)
+    expect world.yard.works.marked().has(first.stone) == (reach == 0)
+  }
+
+  you.drag(:take_down, [(0, 60), (2300, 60)], edit world)
+  expect world.yard.settings.all(
+    setting => world.yard.works.marked().has(setting.stone) == (setting.seat.pose.x < 2300)
+  )
+}
+
+test "an opening marks a stone that reaches farther into it than the outline allows, and is undone as one step" {
+  var world = World.bare(1), you = Viewer()
+  you.drag(:stamp(:wall), [(5000, 0)], edit world)
+  you.drag(:hand, [(8000, -1200), (5000, 600)], edit world)
+  (wall, reach) = (copy world.yard.wanted, each(24, 25, 26))
+  edge = world.yard.settings[0].span().right - reach
+  you.drag(:opening, [(edge, 900), (edge + 600, 900)], edit world)
+  is_marked = world.yard.works.has_marks()
+  expect world.yard.wanted != wall
+  expect is_marked != world.yard.wanted.holds(world.yard.settings[0].seat.stone.shape)
+
+  // At just 25 mm, the outline's own check goes by how its floats round.
+  expect reach == 25 or is_marked == (reach > 25)
+  you.act(:undo, edit world)
+  expect world.yard.wanted == wall and not world.yard.works.has_marks()
+}
+
+test "Wipe clears the marks and leaves the stones, and Undo brings back only the outline" {
+  var world = World(3), you = Viewer()
+  (wanted, settings) = (copy world.yard.wanted, copy world.yard.settings)
+  you.drag(:take_down, [(0, 60), (2300, 60)], edit world)
+  you.act(:wipe, edit world)
+  expect world.yard.wanted.is_empty() and not world.yard.works.has_marks()
+
+  // With no outline to change, an opening is still a step, and a wipe isn't.
+  you.drag(:opening, [(3000, 900), (3600, 900)], edit world)
+  expect world.yard.works.has_marks()
+  you.act(:wipe, edit world)
+  for is_back in [false, true, true] {
+    you.act(:undo, edit world)
+    expect (world.yard.wanted == wanted) == is_back and not world.yard.works.has_marks()
+  }
+
+  expect world.yard.settings == settings
+}
+
+test "markings and changes of outline share the same 30 steps" {
+  var world = World(3), you = Viewer()
+  you.drag(:take_down, [(0, 60), (2300, 60)], edit world)
+  sketches = each(29, 30)
+  for k in 0..sketches {
+    you.drag(:sketch, [(3000, 1500 + k * 50), (4000, 1500 + k * 50)], edit world)
+  }
+
+  for _ in 0..40 { you.act(:undo, edit world) }
+  expect world.yard.works.has_marks() == (sketches == 30)
 }

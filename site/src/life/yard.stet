@@ -296,6 +296,7 @@ pub fn Yard.mark(edit self, chosen: [StoneId]) {
 }
 
 pub fn Yard.keep_marks(edit self, kept: [StoneId]) {
+  if not @works.has_marks() { return }
   @works.keep_marks(kept)
   @misses = 0
 }
@@ -349,4 +350,15 @@ pub fn Yard.lift(edit self, person: Person, stone: StoneId, time: F64) -> Bool {
 pub fn Yard.past_of(self, setting: Setting, time: F64) -> Past {
   earlier = @pasts.get(setting.stone) else Past { seconds: 0.0, first_pose: setting.seat.pose }
   Past { ..earlier, seconds: earlier.seconds + (time - setting.time) }
+}
+
+pub fn Yard.stones_touched_by(self, line: [Point]) -> List<StoneId> {
+  @works.laid.filter(entry => entry.seat.stone.shape.is_touched_by(line)).map(entry => entry.stone)
+}
+
+// The stones that reach into an opening by more than an outline allows.
+pub fn Yard.stones_in(self, opening: [Point]) -> List<StoneId> {
+  if opening.is_empty() { return [] }
+  rest = Outline.around(Shape { corners: opening })
+  @works.laid.filter(entry => not rest.holds(entry.seat.stone.shape)).map(entry => entry.stone)
 }

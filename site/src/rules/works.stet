@@ -156,6 +156,13 @@ pub fn Works.mark(edit self, chosen: [StoneId]) {
   @laid = marks.with_marks(@laid, @marked() + chosen)
 }
 
+// The stones that `mark` would add to the marked ones.
+pub fn Works.would_add(self, chosen: [StoneId]) -> List<StoneId> {
+  if chosen.is_empty() { return [] }
+  already = @marked()
+  marked_stones(marks.with_marks(@laid, already + chosen)).filter(stone => not already.has(stone))
+}
+
 // Rubs out every mark but those on the kept stones, and the ones that theirs spread to.
 pub fn Works.keep_marks(edit self, kept: [StoneId]) {
   claim identical(self, Works { ..old self, laid: @laid }) and are_same_stones(old @laid, @laid)
