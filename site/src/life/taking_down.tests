@@ -1,19 +1,18 @@
 // The walkers take down what's marked. Finished pass 3 is the ticket's.
 import shading { vec2 }
+import ../craft/contact
 import ../craft/designs { Design }
 import ../craft/outline { Outline }
-import ../rules/shape { point }
+import ../craft/spans { Span }
+import ../rules/samples { block }
+import ../rules/shape { Shape, are_apart, point }
 import ../rules/works { StoneId }
 import ./heap
 import ./placement { Placement }
 import ./report { Report, Tally }
-import ./sample_passes { finished_pass, tick, work_until_stopped }
+import ./sample_passes { drag, finished_pass, percent_built, tick, work_until_stopped }
 import ./viewer { Viewer }
 import ./world { World }
-
-fn mark_at(edit world: World, x: Int, y: Int) {
-  world.mark([world.yard.setting_at(point(x, y))?.stone else panic("no stone there")])
-}
 
 fn tally_of(world: World) -> Tally { Report.of_world(world, Viewer()).tally }
 
@@ -63,9 +62,9 @@ fn stonework_between(world: World, left: Int, right: Int) -> Int {
 
 test "a stone at the foot of the wall comes down after the 16 above it, and the gap is built up again" {
   set_time_limit(5m)
-  var world = finished_pass(3), lifted = List<StoneId>()
+  var world = finished_pass(3), you = Viewer(), lifted = List<StoneId>()
   (start, whole) = (world.time, stonework_between(world, 2500, 5800))
-  mark_at(edit world, 4150, 100)
+  drag(edit you, :take_down, [(4150, 100)], edit world)
   marked = world.yard.works.marked()
   others = world.yard.settings.filter(setting => not marked.has(setting.stone))
   expect marked.size == 17 and marked.has(21) and others.size == 162
@@ -94,8 +93,8 @@ test "a stone at the foot of the wall comes down after the 16 above it, and the 
 
 test "stones that lose their marks are left, though someone was on the way, and the gap is built up" {
   set_time_limit(5m)
-  var world = finished_pass(3), lifted = List<StoneId>()
-  mark_at(edit world, 4150, 100)
+  var world = finished_pass(3), you = Viewer(), lifted = List<StoneId>()
+  drag(edit you, :take_down, [(4150, 100)], edit world)
   holes = world.yard.marked_settings()
   while lifted.size < 5 or stones_gone_for(world).is_empty() {
     lifted.append(watch_a_step(edit world))
@@ -104,7 +103,7 @@ test "stones that lose their marks are left, though someone was on the way, and 
   expect lifted.size == 5
 
   standing = copy world.yard.settings
-  world.keep_marks([])
+  you.act(:undo, edit world)
   expect world.yard.settings == standing and not world.yard.works.has_marks()
   world.step(tick)
   expect stones_gone_for(world) == []
@@ -121,11 +120,11 @@ test "stones that lose their marks are left, though someone was on the way, and 
 
 test "with no outline, a whole cairn comes down, and its stones wait in the heap" {
   set_time_limit(5m)
-  var world = finished_pass(3)
+  var world = finished_pass(3), you = Viewer()
   others = world.yard.settings.filter(setting => setting.seat.pose.x > 2200)
   cairn = world.yard.settings.filter(setting => setting.seat.pose.x < 2200)
-  world.change_outline(Outline())
-  world.mark(cairn.filter(setting => setting.seat.pose.y < 200).map(setting => setting.stone))
+  you.act(:wipe, edit world)
+  drag(edit you, :take_down, [(300, 60), (2000, 60)], edit world)
   expect strip(edit world).size == 39 and cairn.any(setting => setting.seat.wedge is not none)
 
   pasts = copy world.yard.pasts
@@ -138,8 +137,8 @@ test "with no outline, a whole cairn comes down, and its stones wait in the heap
 
 test "the fire goes out when its roof is gone, and is lit again under the new one" {
   set_time_limit(5m)
-  var world = finished_pass(3)
-  mark_at(edit world, 8000, 1400)
+  var world = finished_pass(3), you = Viewer()
+  drag(edit you, :take_down, [(8000, 1400)], edit world)
   expect world.yard.works.marked().size == 29
   while world.yard.works.has_marks() {
     expect world.yard.hearths.size == 1
@@ -179,4 +178,59 @@ test "a new cairn is built of the old one's stones, and the new ones don't pile 
   }
 
   expect world.yard.settings[140..].count(setting => world.yard.is_old(setting.stone)) >= 16
+}
+
+test "a doorway that's drawn over a finished wall is cleared, and roofed, mostly with the old stones" {
+  set_time_limit(10m)
+  var world = World.bare(each(0, 1, 2)), you = Viewer()
+  drag(edit you, :sketch, [(2500, 2500), (7500, 2500)], edit world)
+  work_until_stopped(edit world)
+  expect world.yard.is_finished()
+
+  start = world.time
+  drag(edit you, :opening, [(4600, 1700), (5400, 1700)], edit world)
+  came_down = world.yard.works.marked()
+  work_until_stopped(edit world)
+  expect world.time - start < 45.0 * 60.0 and percent_built(world.yard) >= 80
+
+  // The outline's check may be up to 75 mm out at a corner.
+  pieces = world.yard.works.structure.pieces
+  expect pieces.all(piece => are_apart(piece.shape, block(4676, 0, 648, 1624)))
+  expect every x in 4600..=5400 { contact.height_at(pieces, x) > 1700.0 }
+
+  set_again = world.yard.settings.filter(setting => came_down.has(setting.stone))
+  expect set_again.size * 2 >= came_down.size > 50
+  for setting in copy world.yard.settings {
+    you.act(:point(point(setting.seat.pose.x, setting.seat.pose.y)), edit world)
+    story = Report.of_world(world, you).story else panic("no story")
+    expect story.detail.starts_with("It was set before") == came_down.has(setting.stone)
+  }
+}
+
+// From the leftmost to the rightmost place where over half a meter is still to be built.
+fn breach_in(world: World) -> Span? {
+  columns = world.yard.sky.columns
+  Span {
+    left: (try columns.find_where(column => column.room > 500)) * 10,
+    right: (try columns.find_last_where(column => column.room > 500)) * 10,
+  }
+}
+
+test "the breach in pass 32's roof is mended by taking some down there, as the advice suggests" {
+  set_time_limit(10m)
+  var world = finished_pass(32), you = Viewer()
+  expect breach_in(world) is some(gap) and gap.left < 8600 and gap.right > 8400
+  var line: List<(Int, Int)> = [(8200, 2050), (8750, 2050)]
+  for _ in 0..3 {
+    expect Report.of_world(world, you).advice.contains("Take some stones down there")
+    drag(edit you, :take_down, line, edit world)
+    you.act(:leave, edit world)
+    work_until_stopped(edit world)
+    if world.yard.is_finished() { break }
+    gap = breach_in(world) else panic("no breach")
+    y = world.yard.sky.columns[(gap.left + gap.right) / 20].top + 100
+    line = [(gap.left - 200, y), (gap.right + 200, y)]
+  }
+
+  expect world.yard.is_finished()
 }

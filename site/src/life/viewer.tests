@@ -5,13 +5,7 @@ import ../rules/works { Person }
 import ./sample_passes { finished_pass }
 
 fn Viewer.drag(edit self, tool: Tool, places: [(Int, Int)], edit world: World) {
-  @act(:choose(tool), edit world)
-  for k, (x, y) in places {
-    @act(:point(point(x, y)), edit world)
-    if k == 0 { @act(:press, edit world) }
-  }
-
-  @act(:release, edit world)
+  sample_passes.drag(edit self, tool, places, edit world)
 }
 
 fn is_wanted(world: World, x: Int, y: Int) -> Bool { world.yard.wanted.depth_at(x, y) > 0.0 }

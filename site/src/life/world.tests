@@ -4,21 +4,15 @@ import ../craft/scoring
 import ../craft/skyline { Skyline }
 import ../craft/sample_outlines { wall_with_a_door }
 import ../rules/samples { block }
-import ../rules/shape { Bounds, point }
+import ../rules/shape { Bounds, Shape, point }
 import ../rules/structure { Bearing }
-import ./sample_passes { finished_pass, tick }
+import ./sample_passes { finished_pass, percent_built, tick }
 
 fn sketched(design: Design, seed: Int) -> World {
   var world = World.bare(seed), wanted = Outline()
   design.plan(5000).add_to(edit wanted)
   world.change_outline(wanted)
   world
-}
-
-// The percentage of the outline that's stone.
-fn percent_built(yard: Yard) -> Int {
-  wanted = yard.wanted.depths.count(depth => depth > 0.0) * outline.spacing * outline.spacing
-  yard.works.structure.pieces.sum(piece => piece.shape.area()) * 100 / wanted
 }
 
 // A shallower gap is a stone missing from the top, or a sliver down a steep flank.
@@ -229,4 +223,35 @@ test "walkers and the viewer stand a stone on end in a cleft, but not at the end
   set = world.yard.settings.filter(setting => setting.stone == stone)
   expect set.map(setting => setting.seat.stone.shape.bounds().height() > 290)
     == (if is_cleft { [true] } else { [] })
+}
+
+// The viewer tries a new stone between those two x's, and sets it if they can.
+fn World.build_by_hand(edit self, stone: Shape, left: Int, right: Int) -> Bool {
+  @yard.bring(:viewer, stone)
+  attempt = @yard.try_stone(@yard.works.stones.size - 1, [Span { left, right }]) else return false
+  @yard.set(:viewer, attempt, @time)
+}
+
+test "a stone on end is marked with its side, and lifted first, and nobody builds on either" {
+  var world = World.bare(1), wanted = Outline()
+  wanted.add(block(2600, -400, 1400, 1400).corners)
+  world.change_outline(wanted)
+  expect world.build_by_hand(block(0, 0, 600, 300), 2600, 3210)
+  expect world.build_by_hand(block(0, 0, 650, 300), 3350, 4010)
+  expect world.build_by_hand(block(-150, -55, 300, 110), 3200, 3350)
+  (right, on_end) = (copy world.yard.settings[1], world.yard.settings[2].seat.stone.shape.bounds())
+  expect on_end.height() > 290 and on_end.bottom < 5
+
+  world.mark([0])
+  expect world.yard.works.marked() == [0, 2]
+  expect not world.build_by_hand(block(-150, -50, 300, 100), 2600, 3210)
+  expect world.try_near(2900) is none and world.try_near(3700) is not none
+
+  // If anyone did set a stone on them, it would be marked, or the block would never come down.
+  while not world.yard.is_old(0) {
+    expect world.yard.works.marked() == (if world.yard.is_old(2) { [0] } else { [0, 2] })
+    world.step(tick)
+  }
+
+  expect world.yard.is_old(2) and world.yard.settings[0] == right
 }
