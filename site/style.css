@@ -20,9 +20,10 @@ canvas:focus-visible ~ .heading #keys { display: block; }
   position: fixed; inset: auto 12px 12px; display: flex; flex-wrap: wrap; gap: 6px;
   justify-content: end; pointer-events: none;
 }
-.toolbar .panel { display: flex; gap: 2px; padding: 4px; pointer-events: auto; }
+.toolbar .panel { display: flex; min-width: 0; gap: 2px; padding: 4px; pointer-events: auto; }
 .toolbar button {
-  flex-direction: column; gap: 3px; width: 52px; height: 48px; padding: 0;
+  flex-direction: column; gap: 3px; width: 52px; min-width: min-content; height: 48px; padding: 0 2px;
+  flex-shrink: 1; white-space: nowrap;
   font-size: 11px; color: inherit; border-radius: 8px;
 }
 .toolbar button svg { width: 18px; height: 18px; margin: 0; }

@@ -6,6 +6,7 @@ import ./craft/contact
 import ./life/heap
 import ./life/placement { Placement }
 import ./life/world { World }
+import ./life/yard { Setting }
 import ./scene/air { Air }
 import ./scene/camera { Camera }
 import ./scene/chalk { chalk_color }
@@ -393,3 +394,36 @@ test "after ten minutes, all five figures can be read on a phone, held either wa
     }
   }
 }
+
+// ## Taking down
+
+fn middle_of(setting: Setting) -> Vec2 { Placement.of_pose(setting.seat.pose).at }
+
+// No walker has yet come as far as the wall, to stand in front of it.
+test "the stones that a line would mark are edged in red, and then each carries a cross" {
+  set_time_limit(10m)
+  (tab, settings) = (open_pass(), World(seed).yard.settings)
+  tab.click("Wipe")
+  tab.click("Take down")
+  point_at(tab, vec2(2.4, 0.06))
+  tab.pointer_down()
+  point_at(tab, vec2(5.9, 0.06))
+  tab.resize(1120, 700)
+  develop(tab)
+  expect tab.is_visible("This would mark {settings.count(is_in_wall)} stones.")
+  for setting in settings {
+    corner = setting.seat.stone.shape.corners.max_by(at => at.y) else panic("no corners")
+    if corner.y < 100 { continue }
+    is_edged = looks_like(large_color(tab, placement.meters(corner)), chalk.cut_color)
+    expect is_edged == is_in_wall(setting)
+  }
+
+  tab.pointer_up()
+  develop(tab)
+  expect tab.has_text(css(".heading p"), "{settings.count(is_in_wall)} stones are to come down.")
+  for setting in settings {
+    expect looks_like(large_color(tab, middle_of(setting)), chalk.mark_color) == is_in_wall(setting)
+  }
+}
+
+fn is_in_wall(setting: Setting) -> Bool { 2300 < setting.seat.pose.x < 6000 }

@@ -5,29 +5,29 @@ import widgets/shortcuts { Command }
 import ./life/viewer { Tool }
 import ./session
 
-table Control | label: Str | keys: Str | icon: Drawing      | tip: Str {
-  sketch      | "Sketch"   | "1"       | icons.pencil       | "Draw a shape to build"
-  opening     | "Opening"  | "2"       | icons.door_open    | "Cut a door or a window"
-  cairn       | "Cairn"    | "3"       | icons.triangle     | "Outline a cairn"
-  wall        | "Wall"     | "4"       | icons.brick_wall   | "Outline a wall"
-  shelter     | "Shelter"  | "5"       | icons.house        | "Outline a shelter"
-  stone       | "Stone"    | "6"       | icons.hand         | "Add a stone yourself"
-  take_down   | "Take down" | "7"      | icons.pickaxe      | "Mark stones to come down"
-  undo        | "Undo"     | "z"       | icons.undo_2       | "Undo a marking, or a change to the outline"
-  wipe        | "Wipe"     | "w"       | icons.eraser       | "Wipe the outline and marks, and leave the stones"
-  speed       | "Speed"    | "f"       | icons.fast_forward | "Change the speed"
-  new_pass    | "New"      | "n"       | icons.mountain     | "Walk on to an empty pass"
+table Control | label: Str  | keys: Str | icon: Drawing      | tip: Str {
+  sketch      | "Sketch"    | "1"       | icons.pencil       | "Draw a shape to build"
+  opening     | "Opening"   | "2"       | icons.door_open    | "Cut a door or a window"
+  cairn       | "Cairn"     | "3"       | icons.triangle     | "Outline a cairn"
+  wall        | "Wall"      | "4"       | icons.brick_wall   | "Outline a wall"
+  shelter     | "Shelter"   | "5"       | icons.house        | "Outline a shelter"
+  stone       | "Stone"     | "6"       | icons.hand         | "Add a stone yourself"
+  take_down   | "Take down" | "7"       | icons.pickaxe      | "Mark stones to come down"
+  undo        | "Undo"      | "z"       | icons.undo_2       | "Undo a marking, or a change to the outline"
+  wipe        | "Wipe"      | "w"       | icons.eraser       | "Wipe the outline and marks, and leave the stones"
+  speed       | "Speed"     | "f"       | icons.fast_forward | "Change the speed"
+  new_pass    | "New"       | "n"       | icons.mountain     | "Walk on to an empty pass"
 }
 
 table tool_of(control: Control) -> Tool? {
-  :sketch  => Tool.sketch
-  :opening => Tool.opening
-  :cairn   => Tool.stamp(:cairn)
-  :wall    => Tool.stamp(:wall)
-  :shelter => Tool.stamp(:shelter)
-  :stone   => Tool.hand
+  :sketch    => Tool.sketch
+  :opening   => Tool.opening
+  :cairn     => Tool.stamp(:cairn)
+  :wall      => Tool.stamp(:wall)
+  :shelter   => Tool.stamp(:shelter)
+  :stone     => Tool.hand
   :take_down => Tool.take_down
-  else     => none
+  else       => none
 }
 
 var listener = shortcuts.Listener()

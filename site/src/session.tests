@@ -268,3 +268,41 @@ test "the keys reach the note on the tally" {
   expect tab.is_focused(css(".heading dl div", showing: "carried on"))
   expect tab.is_visible("This counts the stones that were carried on when the heap was full.")
 }
+
+// ## Taking down
+
+test "a finger marks a stone or a line of them, but not while it moves the view" {
+  set_time_limit(10m)
+  tab = open_pass()
+  tab.click("Take down")
+  for how in ViewMove.all {
+    move_view(tab, how, 240.0, 238.0)
+    expect not advice(tab).contains("to come down")
+    zoom_out(tab)
+  }
+
+  for to in [240.0, 300.0] {
+    site = World(seed).yard
+    line = [shape.point(4200, 90), shape.point((to * 20.0).to_int_clamped() - 600, 90)]
+    drag_one_finger(tab, (240.0, 238.0), (to, 238.0))
+    count = site.works.would_add(site.stones_touched_by(line)).size
+    expect advice(tab).starts_with("{count} stones are to come down.")
+    tab.click("Undo")
+    expect not advice(tab).contains("to come down")
+  }
+}
+
+test "the keys draw a Take down line, and one that's broken off marks nothing" {
+  set_time_limit(10m)
+  tab = open_pass()
+  press_all(tab, "7 tab")
+  press_arrow(tab, "down", 9)
+  for ending in ["escape", "space"] {
+    tab.press("space")
+    press_arrow(tab, "left", 4)
+    expect advice(tab).starts_with("This would mark")
+    tab.press(ending)
+    expect advice(tab).contains("stones are to come down") == (ending == "space")
+    if ending == "escape" { press_arrow(tab, "down", 9) }
+  }
+}

@@ -49,7 +49,9 @@ pub fn are_apart(a: Shape, b: Shape) -> Bool { a.shuts_out(b) or b.shuts_out(a) 
 
 // Whether any of a line through those points is in the shape. A single point counts as a line.
 pub fn Shape.is_touched_by(self, line: [Point]) -> Bool {
-  any k in 0..line.size { not are_apart(self, Shape { corners: [line[max(k - 1, 0)], line[k]] }) }
+  any k in 0..line.size {
+    not are_apart(self, Shape { corners: [line[max(k - 1, 0)], line[k]] })
+  }
 }
 
 // Whether an edge of this shape's underside parts it from `other`, or else one of the other's top.

@@ -1,18 +1,23 @@
-// The marks that are drawn on the air: the outline, the sketch that's under way, and the workings
-// of a seat.
+// The marks that are drawn on the air: the outline, the sketch that's under way, the marks on
+// stones, and the workings of a seat.
 import gpu
 import graphics { Grid }
-import shading { Rgb, Rgba, Vec2, abs, exp, fract, mix, noise, rgb, smoothstep, transparent, vec2 }
+import shading {
+  Rgb, Rgba, Vec2, abs, black, exp, fract, mix, noise, rgb, smoothstep, transparent, vec2,
+}
 import ../craft/designs { Plan }
 import ../craft/outline { Outline, columns, rows, spacing }
 import ../life/placement { meters }
+import ../rules/marks { Laid }
 import ../rules/seat { Seat }
 import ../rules/shape { Point, point }
+import ../rules/works { StoneId }
 import ./air { Air }
 import ./strokes { Stroke, dot, line, taper }
 
 pub const chalk_color = rgb(1, 0.9, 0.62)
 pub const cut_color = rgb(1, 0.3, 0.15)
+pub const mark_color = rgb(1, 1, 0.95)
 pub const support_color = rgb(0.1, 0.95, 0.85)
 
 // The outline's depths, in meters.
@@ -44,6 +49,37 @@ pub fn draft(plan: Plan, air: Air) -> List<Stroke> {
 pub fn traced(corners: [Point], radius: F32, color: Rgb) -> List<Stroke> {
   places = corners.map(corner => meters(Point { ..corner, y: max(corner.y, 0) }))
   List.filled_by(places.size, k => line(places[k], places[(k + 1) % places.size], radius, color))
+}
+
+// The line that Take down is drawing, and an edge round each stone that it would mark.
+pub fn would_mark(stroke: [Point], stones: [StoneId], laid: [Laid], air: Air) -> List<Stroke> {
+  radius = air.pixel * 1.3
+  var parts = List<Stroke>()
+  for entry in laid {
+    if not stones.has(entry.stone) { continue }
+    parts.append(traced(entry.seat.stone.shape.corners, radius, cut_color))
+  }
+
+  for k in 1..stroke.size {
+    parts.push(line(meters(stroke[k - 1]), meters(stroke[k]), radius, chalk_color))
+  }
+
+  parts
+}
+
+// A cross on each marked stone. A dark fringe lets it show on pale rock.
+pub fn crosses(laid: [Laid], air: Air) -> List<Stroke> {
+  radius = max(air.pixel * 0.9, 0.011)
+  var parts = List<Stroke>()
+  for entry in laid {
+    if not entry.is_marked { continue }
+    at = meters(point(entry.seat.pose.x, entry.seat.pose.y))
+    arms = [vec2(1, 1), vec2(1, -1)].map(way => way * max(air.pixel * 2.2, 0.045))
+    parts.append(arms.map(arm => line(at - arm, at + arm, radius * 1.9, black).faded(0.55)))
+    parts.append(arms.map(arm => line(at - arm, at + arm, radius, mark_color)))
+  }
+
+  parts
 }
 
 // Shows a seat's two supports, and a plumb line that falls between them from the center of weight.
