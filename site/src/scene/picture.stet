@@ -122,12 +122,8 @@ fn draw_viewer(edit pass: RenderPass, you: Viewer, world: World, air: Air) {
 }
 
 fn loose_sprite(world: World, stone: StoneId?) -> Sprite? {
-  id = try stone
-  place = try world.loose.get(id)
-  Sprite {
-    ..Sprite(id, world.yard.works.stones[id], place, 0),
-    opacity: figures.presence(place.at.x),
-  }
+  sprite = try stones.loose(world, try stone)
+  Sprite { ..sprite, opacity: figures.presence(sprite.place.at.x) }
 }
 
 fn draw_stones(edit pass: RenderPass, sprites: gpu.Buffer<Sprite>, air: Air) {

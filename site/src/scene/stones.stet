@@ -5,8 +5,8 @@ import shading {
 }
 import ../craft/quarry { most_corners }
 import ../life/placement { Placement, meters }
-import ../life/world { day_seconds }
-import ../life/yard { Yard }
+import ../life/world { World, day_seconds }
+import ../life/yard { Past, Yard }
 import ../rules/shape { Shape }
 import ../rules/works { StoneId }
 import ./air { Air, clouds }
@@ -22,14 +22,16 @@ pub table Rock | color: Rgb {
 
 pub fn rock_of(stone: StoneId) -> Rock { Rock.all[(random(stone) * 6).to_int_clamped(0, 5)] }
 
-// How far the moss has got, from 0 to 1, on a stone that was set that many seconds ago.
+// How far the moss has got, from 0 to 1, on a stone that has been set for that many seconds in all.
 pub fn moss_after(seconds: F64) -> F32 { 1 - exp(F32(-seconds / (day_seconds * 3.0))) }
 
 // The corners are in meters, and a shape that has fewer repeats its last. `seed` is from 0 to 1.
+// The moss has the pattern of the place where it began, which is `home`.
 pub data Sprite {
   corners: [Vec2; most_corners],
   quad: Quad,
   place: Placement,
+  home: Placement,
   color: Rgb,
   seed: F32,
   moss: F32,
@@ -50,31 +52,47 @@ pub fn Sprite.new(stone: StoneId, shape: Shape, place: Placement, moss: F32) -> 
   if place.face < 0 { corners.reverse() }
   seed = random(stone + 500_000)
   quad = Quad.rectangle((low + high) / 2, high - low + margin * 2, 0)
-  Sprite { corners, quad, place, color: rock_of(stone).color * (0.85 + seed * 0.3), seed, moss }
+  color = rock_of(stone).color * (0.85 + seed * 0.3)
+  Sprite { corners, quad, place, home: place, color, seed, moss }
+}
+
+// A stone that has been set has the moss that grew on it then, wherever it is now.
+fn with_past(stone: StoneId, shape: Shape, place: Placement, past: Past?) -> Sprite {
+  grown = past else return Sprite(stone, shape, place, 0)
+  Sprite {
+    ..Sprite(stone, shape, place, moss_after(grown.seconds)),
+    home: Placement.of_pose(grown.first_pose),
+  }
 }
 
 // The stones and wedges of the structure.
 pub fn laid(yard: Yard, time: F64) -> List<Sprite> {
   var sprites = List<Sprite>()
   for setting in yard.settings {
-    moss = moss_after(time - setting.time)
     if setting.seat.wedge is some(wedge) {
+      moss = moss_after(time - setting.time)
       sprites.push(
         Sprite(setting.stone + 1, wedge.shape, Placement { at: Vec2.zero() }, moss * 0.5)
       )
     }
 
     sprites.push(
-      Sprite(
+      with_past(
         setting.stone,
         yard.works.stones[setting.stone],
         Placement.of_pose(setting.seat.pose),
-        moss,
+        yard.past_of(setting, time),
       )
     )
   }
 
   sprites
+}
+
+// A stone that's in the heap or in someone's hands, if it's in sight.
+pub fn loose(world: World, stone: StoneId) -> Sprite? {
+  place = try world.loose.get(stone)
+  with_past(stone, world.yard.works.stones[stone], place, world.yard.pasts.get(stone))
 }
 
 // `distance` is to the stone's edge, and is negative inside. `outward` points through the nearest
@@ -102,10 +120,18 @@ fn Sprite.relief(self, at: Vec2, wobble: F32) -> Relief {
   found
 }
 
+// Which of the stone's points is drawn at a place, and where that point was when the moss began.
+fn Sprite.on_stone(self, at: Vec2) -> Vec2 {
+  (at - @place.at).rotate(direction(-@place.angle)) / vec2(@place.apparent_face(), 1)
+}
+
+fn Sprite.at_home(self, at: Vec2) -> Vec2 {
+  @home.at + (@on_stone(at) * vec2(@home.apparent_face(), 1)).rotate(direction(@home.angle))
+}
+
 pub fn Sprite.color_at(self, at: Vec2, air: Air) -> Rgba? {
   // The grain belongs to the stone, and turns with it.
-  grain =
-    (at - @place.at).rotate(direction(-@place.angle)) / vec2(@place.apparent_face(), 1) + @seed * 40
+  grain = @on_stone(at) + @seed * 40
   mottle = clouds(grain * 11)
   relief = @relief(at, (mottle - 0.5) * 0.03)
   if relief.distance > air.pixel { return none }
@@ -116,7 +142,7 @@ pub fn Sprite.color_at(self, at: Vec2, air: Air) -> Rgba? {
   toward_light = vec2((air.sun.x - 5) * 0.13 * (1 - air.night), 0.85)
   exposure = 0.42 + relief.lean.dot(toward_light) * 0.8
   rim = 1 - smoothstep(-0.006 - air.pixel * 0.6, 0, relief.distance) * 0.5
-  lit = air.light_at(at, @overgrown(bare, at, relief), exposure)
+  lit = air.light_at(at, @overgrown(bare, @at_home(at), relief), exposure)
   (lit * rim).with_alpha(air.coverage(relief.distance) * @opacity)
 }
 

@@ -1,4 +1,5 @@
-import ../life/world { World }
+import ../craft/outline { Outline }
+import ../rules/shape { point }
 
 test "each piece of the structure has one sprite, whose corners are within a millimeter of its own" {
   yard = World(7).yard
@@ -40,4 +41,38 @@ test "wherever a stone of the heap is drawn, that's the one that a press takes" 
   }
 
   expect presses > 100
+}
+
+fn set_sprite(world: World, stone: StoneId) -> Sprite? {
+  setting = try world.yard.settings.first_where(other => other.stone == stone)
+  laid(world.yard, world.time)
+    .first_where(sprite => sprite.place == Placement.of_pose(setting.seat.pose))
+}
+
+test "an old stone keeps its moss and its pattern, and the moss grows only while it's set" {
+  set_time_limit(2m)
+  var world = World(3)
+  wanted = copy world.yard.wanted
+  first = copy world.yard.settings[0]
+  world.change_outline(Outline())
+  world.mark([first.stone])
+  while not world.yard.is_old(first.stone) { world.step(0.05) }
+  seconds_set = world.time - first.time
+
+  world.step(600.0)
+  in_heap = loose(world, first.stone) else panic("not in sight")
+  expect in_heap.moss == moss_after(seconds_set) and in_heap.moss > 0.8
+  expect world.yard.new_in_heap().all(stone => loose(world, stone)?.moss == 0)
+
+  world.change_outline(wanted)
+  while set_sprite(world, first.stone) is none { world.step(0.05) }
+  world.step(100.0)
+  set_again = set_sprite(world, first.stone) else panic("not set")
+  expect (set_again.moss - moss_after(seconds_set + 100.0)).abs() < 0.0001
+
+  spot = point(40, 20)
+  began_at = Placement.of_pose(first.seat.pose).locate(spot)
+  for sprite in [in_heap, set_again] {
+    expect (sprite.at_home(sprite.place.locate(spot)) - began_at).length() < 0.001
+  }
 }
