@@ -353,7 +353,7 @@ test "on a phone on its side, a stone can be taken from the middle of the heap" 
 test "the toolbar covers neither the plot nor the heap, on a phone, a tablet or a desk" {
   set_time_limit(5m)
   tab = open_pass()
-  places = List.filled_by(heap.capacity, slot => heap.place(slot, 0).at)
+  places = List.filled_by(heap.most_shown, slot => heap.place(slot, 0).at)
     + List.filled_by(21, k => vec2(F32(k) / 2, 0))
   for (short, long) in [(320, 640), (331, 667), (390, 844), (500, 800), (768, 1024), (900, 1440)] {
     for (width, height) in [(short, long), (long, short)] {

@@ -259,3 +259,23 @@ test "markings and changes of outline share the same 30 steps" {
   for _ in 0..40 { you.act(:undo, edit world) }
   expect world.yard.works.has_marks() == (sketches == 30)
 }
+
+test "an old stone can be taken by hand from the far end of the heap, and set again" {
+  set_time_limit(2m)
+  var world = finished_pass(3), you = Viewer()
+  you.act(:wipe, edit world)
+  you.drag(:take_down, [(300, 60), (2000, 60)], edit world)
+  world.step(600.0)
+  farthest = world.yard.old_in_heap().min_by(
+    stone => world.loose.get(stone).map(place => placement.millimeters(place.at).x)
+      else panic("lost")
+  ) else panic("no old stones")
+  at = placement.millimeters(world.loose.get(farthest)?.at else panic("lost"))
+  expect at.x < 1200
+
+  you.drag(:stamp(:cairn), [(1150, 0)], edit world)
+  you.drag(:hand, [(at.x, at.y), (1150, 500)], edit world)
+  expect world.yard.settings.last() is some(latest)
+    and latest.stone == farthest
+    and latest.setter == :viewer
+}

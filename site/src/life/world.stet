@@ -80,7 +80,7 @@ fn World.heap_stone_at(self, at: Vec2) -> StoneId? {
   stones = @heap_from_back_to_front()
   shown =
     stones.last_where(stone => @yard.works.stones[stone].covers(@lying(stone).point_under(at)))
-  if shown is not none or not heap.contains(at) { return shown }
+  if shown is not none or not heap.contains(at, spread: @layout.spread()) { return shown }
   stones.min_by(stone => ((@lying(stone).at - at).length() * 1000).to_int_clamped())
 }
 

@@ -37,7 +37,7 @@ pub fn draw(world: World, you: Viewer, camera: Camera, canvas: HTMLCanvasElement
     }
 
     draw_heap(edit pass, world, air)
-    draw_strokes(edit pass, wildlife.meadow(air), air)
+    draw_strokes(edit pass, wildlife.meadow(world.layout.spread(), air), air)
     pass.fill_with_alpha(:alpha, pixel => land.veil(pixel.position_2d(), air))
     draw_viewer(edit pass, you, world, air)
   })
@@ -95,7 +95,8 @@ fn draw_walker(edit pass: RenderPass, passer: Walker, world: World, air: Air) {
 }
 
 fn draw_heap(edit pass: RenderPass, world: World, air: Air) {
-  pass.fill_with_alpha(:alpha, pixel => scree.color_at(pixel.position_2d(), air))
+  spread = world.layout.spread()
+  pass.fill_with_alpha(:alpha, pixel => scree.color_at(pixel.position_2d(), spread, air))
   sprites = world.heap_from_back_to_front().filter_map(stone => loose_sprite(world, stone))
   draw_stones(edit pass, gpu.Buffer.of(sprites), air)
 }

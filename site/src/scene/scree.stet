@@ -3,15 +3,15 @@ import shading { Rgba, Vec2, floor, fract, noise, rgb, smoothstep, transparent, 
 import ../life/heap
 import ./air { Air }
 
-pub fn color_at(at: Vec2, air: Air) -> Rgba {
-  if distance_out(at) > 1.4 { return transparent }
+pub fn color_at(at: Vec2, spread: F32, air: Air) -> Rgba {
+  if distance_out(at, spread) > 1.4 { return transparent }
   (chip, luck) = nearest_chip(at * chips_a_meter)
   center = chip / chips_a_meter
   within = at * chips_a_meter - chip
 
   // Toward the edge the chips thin out, and the turf shows between them.
-  if distance_out(center) > 0.8 + luck * 0.28 {
-    return rgb(0, 0, 0).with_alpha(smoothstep(1.25, 0.8, distance_out(at)) * 0.5)
+  if distance_out(center, spread) > 0.8 + luck * 0.28 {
+    return rgb(0, 0, 0).with_alpha(smoothstep(1.25, 0.8, distance_out(at, spread)) * 0.5)
   }
 
   color =
@@ -22,8 +22,8 @@ pub fn color_at(at: Vec2, air: Air) -> Rgba {
 const chips_a_meter = vec2(11, 20)
 
 // This is 0 at the middle of the bank's foot, and 1 at its edge.
-fn distance_out(at: Vec2) -> F32 {
-  offset = (at - heap.foot) / heap.reach
+fn distance_out(at: Vec2, spread: F32) -> F32 {
+  offset = heap.on_bank(at, spread)
   vec2(offset.x, max(offset.y, offset.y * -4)).length()
 }
 

@@ -29,16 +29,18 @@ pub fn verge(air: Air) -> List<Stroke> {
   parts
 }
 
-// All that's in front of the path.
-pub fn meadow(air: Air) -> List<Stroke> {
+// All that's in front of the path. The lamb keeps off the heap's bank, however far that has spread.
+pub fn meadow(spread: F32, air: Air) -> List<Stroke> {
   var parts = List<Stroke>()
   for k in 400..540 {
     nearness = F32(k - 400) / 140
     root = vec2(random(k) * 14 - 2, -0.95 - nearness * 1.3 - nearness.powi(8) * 5)
-    if not heap.contains(root) { parts.append(tuft(root, 0.13 + nearness * 0.2, k, air)) }
+    if not heap.contains(root, spread: spread) {
+      parts.append(tuft(root, 0.13 + nearness * 0.2, k, air))
+    }
   }
 
-  parts + sheep(ewe_place, -1, air) + sheep(vec2(0.6, -1.75), 0.85, air)
+  parts + sheep(ewe_place, -1, air) + sheep(vec2(min(0.6, 1.4 - spread), -1.75), 0.85, air)
 }
 
 pub const ewe_place = vec2(9.75, -1.42)
