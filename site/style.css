@@ -11,7 +11,7 @@ canvas:focus-visible { outline-offset: -3px; }
 }
 .crosshair.down { background: #ecd9a4; }
 #keys { display: none; margin-top: 6px; font-size: 11px; line-height: 1.35; color: #cdd4d4; }
-canvas:focus-visible ~ .heading #keys { display: block; }
+canvas:focus-visible ~ .notices #keys { display: block; }
 .no-gpu { position: fixed; top: 45%; left: 50%; translate: -50%; }
 
 .panel { color: #f1eee6; background: rgb(20 27 30 / 0.74); border-radius: 12px; }
@@ -29,18 +29,23 @@ canvas:focus-visible ~ .heading #keys { display: block; }
 .toolbar button svg { width: 18px; height: 18px; margin: 0; }
 .toolbar button[aria-pressed="true"] { color: #1b2226; background: #ecd9a4; }
 
-.heading, .story { position: fixed; top: 12px; width: 290px; padding: 10px 14px; pointer-events: none; }
-.heading { left: 12px; min-width: min-content; }
+.notices {
+  position: fixed; inset: 12px 12px auto; display: flex; justify-content: space-between;
+  align-items: start; gap: 8px; pointer-events: none;
+}
+.heading, .story { width: 290px; min-width: min-content; padding: 10px 14px; }
 .heading [data-tip] { pointer-events: auto; }
-.story { right: 12px; }
 .panel h1, .panel h2 { margin: 0; font: 20px/1.3 Georgia, "Times New Roman", serif; letter-spacing: 0; }
 .panel h2 { font-size: 17px; }
 .panel p { margin: 0; font-size: 13px; line-height: 1.35; color: #ecd9a4; }
 
 .figures { display: flex; justify-content: space-between; gap: 12px; margin: 6px 0; white-space: nowrap; }
-.figures div { display: flex; flex-direction: column-reverse; }
+.figures div { display: flex; flex-direction: column; }
 .figures dt { font-size: 11px; color: #cdd4d4; }
-.figures dd { margin: 0; font-size: 17px; line-height: 1.2; font-variant-numeric: tabular-nums; }
+.figures dd { order: -1; margin: 0; font-size: 17px; line-height: 1.2; font-variant-numeric: tabular-nums; }
+.figures dd.band { order: 0; font-size: 11px; font-weight: 600; }
+.band.poor { color: #ffb59e; }
+.band.good { color: #b9e3a0; }
 
 /* The heap lies left of the middle. */
 @media (min-width: 621px) {
@@ -48,15 +53,15 @@ canvas:focus-visible ~ .heading #keys { display: block; }
 }
 
 @media (max-width: 620px) {
-  .heading, .story { left: 12px; right: 12px; width: auto; }
-  .story { top: 150px; }
+  .notices { flex-direction: column; align-items: stretch; }
+  .heading, .story { width: auto; }
   .toolbar { justify-content: center; }
 }
 
 /* A phone on its side has little height, and the stonework needs it. */
 @media (max-height: 480px) {
-  .heading, .story { top: 6px; width: 240px; padding: 4px 10px; }
-  .story { left: auto; }
+  .notices { top: 6px; flex-direction: row; align-items: start; }
+  .heading, .story { width: 240px; padding: 4px 10px; }
   .panel h1, .panel h2, .figures dd { font-size: 14px; }
   .panel p { font-size: 11px; }
   .figures { margin: 0; }

@@ -37,8 +37,10 @@ view Page() {
         style.top="{aim.down * 100.0}%"
       ></div>
     }
-    <notices.Heading tally={session.latest.tally} advice={session.latest.advice}/>
-    if session.latest.story is some(story) { <notices.StoryCard story={story}/> }
+    <div class="notices">
+      <notices.Heading tally={session.latest.tally} advice={session.latest.advice}/>
+      if session.latest.story is some(story) { <notices.StoryCard story={story}/> }
+    </div>
     <controls.Toolbar/>
     <dialog.ConfirmDialog/>
     <tooltips.Tooltips/>

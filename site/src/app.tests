@@ -191,7 +191,9 @@ test "pointing at a stone tells its story, and marks its center of weight" {
   expect tab.has_text(css(".story h2"), ", {(first.time / -300.0).floor().to_fixed(0)} days ago")
   expect tab.has_text(css(".story p"), "The best of {first.seats_tried} seats")
   expect tab.texts(css(".story dt")) == ["score", "contacts", "gaps", "joint", "level"]
-  expect tab.texts(css(".story dd")) == points.map(count => "{count}")
+  expect tab.texts(css(".story dd:not(.band)")) == points.map(count => "{count}")
+  expect points[1..] == [23, 6, 33, -16]
+  expect tab.texts(css(".story .band")) == ["fair", "good", "fair", "fair"]
   expect looks_like(color(tab, center), chalk.cut_color)
 }
 

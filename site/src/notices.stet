@@ -1,5 +1,5 @@
 // The words on the page.
-import ./life/report { Story, Tally }
+import ./life/report { Band, Part, Story, Tally }
 
 pub view Heading(tally: Tally, advice: Str) {
   <header class="panel heading">
@@ -18,8 +18,8 @@ pub view Heading(tally: Tally, advice: Str) {
     </dl>
     <p role="status">{advice}</p>
     <small id="keys">
-      "Arrows move the crosshair, finely with Shift. Space clicks, or begins and ends a line. "
-      "To take down one stone, press it twice. Escape cancels, and + and - zoom."
+      "Arrows move the crosshair, finely with Shift. Space clicks (twice to take down), or begins "
+      "and ends a line. Escape cancels, and + and - zoom."
     </small>
   </header>
 }
@@ -29,13 +29,18 @@ pub view StoryCard(story: Story) {
     <h2>{story.title}</h2>
     <dl class="figures">
       <Figure label="score" number={story.merit.score()}/>
-      <Figure label="contacts" number={story.merit.firmness}/>
-      <Figure label="gaps" number={story.merit.closeness}/>
-      <Figure label="joint" number={story.merit.bond}/>
-      <Figure label="level" number={story.merit.coursing}/>
+      for part in Part.all {
+        <Figure label={part.name} number={part.points(story.merit)} band={part.band(story.merit)}/>
+      }
     </dl>
     <p>{story.detail}</p>
   </aside>
 }
 
-view Figure(label: Str, number: Int, ...div) {<div ...><dt>{label}</dt><dd>"{number}"</dd></div>}
+view Figure(label: Str, number: Int, band: Band? = none, ...div) {
+  <div ...>
+    <dt>{label}</dt>
+    <dd>"{number}"</dd>
+    if band is some(word) { <dd class="band {word.name}">{word.name}</dd> }
+  </div>
+}

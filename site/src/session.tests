@@ -1,6 +1,6 @@
 // Moving the view must never use the tool. The tests of that also use the tool on purpose, to show
 // that they would have noticed.
-import test_tabs { BrowserTab, css, open_blank_tab, wait }
+import test_tabs { BoundingBox, BrowserTab, becomes_true, css, open_blank_tab, role, wait }
 import ./rules/shape
 
 with test_tabs
@@ -305,4 +305,60 @@ test "the keys draw a Take down line, and one that's broken off marks nothing" {
     expect advice(tab).contains("stones are to come down") == (ending == "space")
     if ending == "escape" { press_arrow(tab, "down", 9) }
   }
+}
+
+// The page's frames are 250 ms apart, so at ten times the speed it takes the ticket's steps of 50
+// ms.
+test "with only a keyboard, the shelter's lintel is marked, and it all fits a phone held either way" {
+  set_time_limit(10m)
+  tab = open_blank_tab()
+  tab.resize(560, 350)
+  tab.set_frame_rate(4)
+  tab.visit("/?pass=3")
+
+  // Asking about the layout moves the test to Chromium, where the crosshair has its true place.
+  expect tab.bounding_box(canvas()).width == 560.0
+  press_all(tab, "f f")
+  expect becomes_true(60s, () => advice(tab).starts_with("Little more will fit."))
+  press_all(tab, "f 7 tab")
+  press_arrow(tab, "right", 21)
+  press_all(tab, "shift+right shift+right shift+up")
+  wait(250ms)
+  expect advice(tab) == "This would mark 29 stones."
+  press_all(tab, "space space")
+  wait(250ms)
+  expect advice(tab).starts_with("29 stones are to come down.")
+
+  phones = [(390, 844), (844, 390), (320, 640), (640, 320)]
+  for (width, height) in phones {
+    tab.resize(width, height)
+    window = BoundingBox { x: 0.0, y: 0.0, width: F64(width), height: F64(height) }
+    panels = tab.bounding_boxes(css(".panel"))
+    expect panels.size == 4 and tab.count(css(".story .band")) == 4
+    for k, panel in panels {
+      expect is_within(panel, window) and panels[..k].all(other => not other.overlaps(panel))
+    }
+
+    story = tab.bounding_box(css(".story"))
+    expect tab.bounding_boxes(css(".story :is(h2, dt, dd, p)"))
+      .all(words => is_within(words, story))
+    expect not tab.overflows_horizontally(css(".panel, .story *, .toolbar button"))
+  }
+
+  for (width, height) in phones {
+    tab.resize(width, height)
+    for label in ["Sketch", "Opening", "Cairn", "Wall", "Shelter", "Stone", "Take down"] {
+      box = tab.bounding_box(label)
+      expect is_within(box, tab.bounding_box(role(:group, "Tools"))) and box.width >= 24.0
+      tab.click(label)
+      expect tab.attribute(label, "aria-pressed") == "true"
+    }
+  }
+}
+
+fn is_within(inner: BoundingBox, outer: BoundingBox) -> Bool {
+  outer.x <= inner.x
+    and outer.y <= inner.y
+    and inner.x + inner.width <= outer.x + outer.width
+    and inner.y + inner.height <= outer.y + outer.height
 }

@@ -17,6 +17,30 @@ pub data Tally {
 // What there is to know about one stone's seat.
 pub data Story { title: Text, detail: Text, merit: Merit }
 
+// The four parts of a score, with the least points that are called fair, and good.
+pub table Part | fair: Int | good: Int {
+  contacts | 15 | 25
+  gaps | -30 | 0
+  joint | 15 | 45
+  level | -35 | -10
+}
+
+pub fn Part.points(self, merit: Merit) -> Int {
+  match self {
+    :contacts => merit.firmness
+    :gaps => merit.closeness
+    :joint => merit.bond
+    :level => merit.coursing
+  }
+}
+
+pub type Band = poor | fair | good
+
+pub fn Part.band(self, merit: Merit) -> Band {
+  points = @points(merit)
+  if points >= @good { :good } else if points >= @fair { :fair } else { :poor }
+}
+
 pub data Report { tally: Tally = Tally {}, advice: Text = "", story: Story? = none }
 
 pub fn Report.of_world(world: World, you: Viewer) -> Report {

@@ -93,3 +93,15 @@ test "the advice says how many stones would be marked, and how many are left, wh
   while not world.yard.is_old(180) { world.step(0.05) }
   expect advice(world.yard, you).starts_with("3 stones are to come down.")
 }
+
+// These are the edges of the bands in README.md.
+test "each part of a score is called poor, fair or good" {
+  (merit, band) = each(
+    (Merit { firmness: 14, closeness: -31, bond: 14, coursing: -36 }, Band.poor),
+    (Merit { firmness: 15, closeness: -30, bond: 15, coursing: -35 }, Band.fair),
+    (Merit { firmness: 24, closeness: -1, bond: 44, coursing: -11 }, Band.fair),
+    (Merit { firmness: 25, closeness: 0, bond: 45, coursing: -10 }, Band.good),
+  )
+
+  expect Part.all.all(part => part.band(merit) == band)
+}
