@@ -159,6 +159,7 @@ pub fn play(canvas: HTMLCanvasElement) {
     // A hidden tab gets no frames, so the gap is limited.
     world.step(min(now - last_frame, 250.0) / 1000.0 * F64(@speed))
     last_frame = now
+    you.look_ahead(world.yard)
     @latest = Report.of_world(world, you)
     @lens.resize(F64(canvas.client_width), F64(canvas.client_height))
     if @has_gpu == true {

@@ -19,10 +19,10 @@ pub data Story { title: Text, detail: Text, merit: Merit }
 
 // The four parts of a score, with the least points that are called fair, and good.
 pub table Part | fair: Int | good: Int {
-  contacts | 15 | 25
-  gaps | -30 | 0
-  joint | 15 | 45
-  level | -35 | -10
+  contacts     | 15        | 25
+  gaps         | -30       | 0
+  joint        | 15        | 45
+  level        | -35       | -10
 }
 
 pub fn Part.points(self, merit: Merit) -> Int {
@@ -73,7 +73,7 @@ spec fn has_left(person: Person, world: World) -> Bool {
 }
 
 fn advice(site: Yard, you: Viewer) -> Text {
-  (marked, more) = (site.works.marked().size, you.would_mark(site).size)
+  (marked, more) = (site.works.marked().size, you.doomed.size)
   left = if marked == 0 {
     ""
   } else {

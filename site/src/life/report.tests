@@ -79,16 +79,21 @@ test "the heap's oldest stone is in hands until its walker leaves the pass, and 
   expect tally_of(world) == Tally { ..before, in_hands: before.in_hands - 1, carried_on: 1 }
 }
 
+fn make(gestures: [Gesture], edit you: Viewer, edit world: World) {
+  for gesture in gestures { you.act(gesture, edit world) }
+  you.look_ahead(world.yard)
+}
+
 test "the advice says how many stones would be marked, and how many are left, whatever the tool" {
   set_time_limit(2m)
   var world = finished_pass(3), you = Viewer()
   you.act(:choose(:take_down), edit world)
   expect advice(world.yard, you) == "Click a stone to take it down, or draw a line through several."
-  for gesture in [Gesture.point(point(4150, 1050)), :press] { you.act(gesture, edit world) }
+  make([:point(point(4150, 1050)), :press], edit you, edit world)
   expect advice(world.yard, you) == "This would mark 1 stone."
-  for gesture in [Gesture.release, :point(point(4150, 650))] { you.act(gesture, edit world) }
+  make([:release, :point(point(4150, 650))], edit you, edit world)
   expect advice(world.yard, you) == "1 stone is to come down. This would mark 3 more."
-  for gesture in [Gesture.press, :release, :choose(:stamp(:wall))] { you.act(gesture, edit world) }
+  make([:press, :release, :choose(:stamp(:wall))], edit you, edit world)
   expect advice(world.yard, you) == "4 stones are to come down. Click where the wall should stand."
   while not world.yard.is_old(180) { world.step(0.05) }
   expect advice(world.yard, you).starts_with("3 stones are to come down.")

@@ -20,11 +20,12 @@ data Wishes { wanted: Outline, marked: List<StoneId> }
 fn wishes_in(site: Yard) -> Wishes { Wishes { wanted: site.wanted, marked: site.works.marked() } }
 
 // `stroke` is empty unless the pointer is down. `offer` is what would become of the stone in
-// the viewer's hand.
+// the viewer's hand, and `doomed` has the stones that they would mark.
 pub type Viewer {
   pub readonly tool: Tool = :sketch,
   pub readonly pointer: Point? = none,
   pub readonly offer: Attempt? = none,
+  pub readonly doomed: List<StoneId> = [],
   has_just_picked_up: Bool = false,
   stroke: List<Point> = [],
   steps: History<Wishes> = History<Wishes>.new(max_steps: 30),
@@ -81,7 +82,7 @@ pub fn Viewer.chalk_line(self) -> List<Point> {
 }
 
 // The stones that would be newly marked if the pointer were let go now.
-pub fn Viewer.would_mark(self, site: Yard) -> List<StoneId> {
+fn Viewer.would_mark(self, site: Yard) -> List<StoneId> {
   site.works.would_add(
     if @tool == :opening {
       site.stones_in(@draft().opening)
@@ -90,6 +91,9 @@ pub fn Viewer.would_mark(self, site: Yard) -> List<StoneId> {
     }
   )
 }
+
+// This is slow on a full plot, so it's done once a frame, for both the advice and the picture.
+pub fn Viewer.look_ahead(edit self, site: Yard) { @doomed = @would_mark(site) }
 
 fn Viewer.press(edit self, edit world: World) {
   at = @pointer else return

@@ -107,15 +107,14 @@ fn draw_viewer(edit pass: RenderPass, you: Viewer, world: World, air: Air) {
   }
 
   draw_strokes(edit pass, chalk.draft(you.draft(), air), air)
-  doomed = you.would_mark(world.yard)
   draw_strokes(
     edit pass,
-    chalk.would_mark(you.chalk_line(), doomed, world.yard.works.laid, air),
+    chalk.would_mark(you.chalk_line(), you.doomed, world.yard.works.laid, air),
     air,
   )
   if you.offer is some(attempt) {
     draw_strokes(edit pass, chalk.workings(attempt.seat(), air), air)
-  } else if doomed.is_empty()
+  } else if you.doomed.is_empty()
       and you.pointer is some(at)
       and world.yard.setting_at(at) is some(setting) {
     draw_strokes(edit pass, chalk.workings(setting.seat, air), air)
