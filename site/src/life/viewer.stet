@@ -34,6 +34,14 @@ pub type Viewer {
 pub fn Viewer.new() -> Viewer { Viewer {} }
 
 pub fn Viewer.act(edit self, gesture: Gesture, edit world: World) {
+  // Undo and Wipe never mark a stone or move one, and Wipe leaves no mark.
+  spec was = old world.yard
+  claim if gesture is :undo | :wipe {
+    identical(world.yard.settings, was.settings) and every k, entry in world.yard.works.laid {
+      not entry.is_marked or (gesture is :undo and was.works.laid[k].is_marked)
+    }
+  }
+
   match gesture {
     :choose(tool) => @tool = tool
     :point(at) => @point_at(at)

@@ -5,10 +5,10 @@ import ../craft/outline { Outline }
 import ../craft/scoring
 import ../craft/skyline { Skyline }
 import ../craft/spans { Span, free_parts, whole_plot }
+import ../rules/marks { pieces_in }
 import ../rules/pose { Pose }
 import ../rules/seat { Seat }
 import ../rules/shape { Point, Shape }
-import ../rules/structure { Bearing }
 import ../rules/works { Person, StoneId, Works, others_keep_theirs }
 import ./heap
 
@@ -47,7 +47,7 @@ pub type Yard {
   // The skyline that seats are scored against is never out of date.
   claim @sky == Skyline(@works.structure.pieces, @wanted)
   // The picture and the stories come from the settings, which have just the structure's pieces.
-  claim @settings.flat_map(setting => pieces_of(setting.seat)) == @works.structure.pieces
+  claim @settings.flat_map(setting => pieces_in(setting.seat)) == @works.structure.pieces
   // Each names the stone that was laid there, and has the pose that puts it there.
   claim @settings.size == @works.laid.size and every k, setting in @settings {
     setting.stone == @works.laid[k].stone and setting.seat == @works.laid[k].seat
@@ -59,10 +59,6 @@ pub type Yard {
   // Nothing but `set` and `lift` moves a stone in or out, or touches a story, so their claims cover
   // every stone.
   claim every method except [set, lift] { identical(@settings, old @settings) }
-
-spec fn pieces_of(place: Seat) -> [Bearing] {
-  if place.wedge is some(wedge) { [wedge, place.stone] } else { [place.stone] }
-}
 
 pub fn Yard.new(wanted: Outline) -> Yard { Yard { wanted, sky: Skyline([], wanted) } }
 
@@ -177,7 +173,7 @@ fn Yard.contenders(self, attempt: Attempt) -> List<Seat> {
   claim every place in result {
     @is_open(place)
       and place.merit == scoring.merit(place, @sky)
-      and attempt.tried.any(tried => tried.is_same_as(place))
+      and attempt.tried.any(tried => tried.is_same_as(place) and @is_open(tried))
   }
 
   claim every tried in attempt.tried {
@@ -340,8 +336,14 @@ pub fn Yard.lift(edit self, person: Person, stone: StoneId, time: F64) -> Bool {
 
   k = @works.lift(person, stone) else return false
   setting = @settings.remove(k)
-  @pasts[stone] = @past_of(setting, time)
+  proof flat_map_same(
+    @settings,
+    other => pieces_in(other.seat),
+    @works.laid,
+    entry => pieces_in(entry.seat),
+  )
   @sky = Skyline(@works.structure.pieces, @wanted)
+  @pasts[stone] = @past_of(setting, time)
   @take_stock()
   true
 }

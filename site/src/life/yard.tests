@@ -3,7 +3,7 @@ import ../craft/contact
 import ../craft/designs
 import ../craft/sample_outlines { wall_with_a_door }
 import ../rules/samples { block }
-import ../rules/structure
+import ../rules/structure { Bearing }
 import ./history
 import ./sample_passes { finished_pass }
 

@@ -1,13 +1,23 @@
 // Which stones have to come down with the ones that are marked, and which may come down first.
 import ./seat { Seat }
 import ./shape { Shape }
-import ./structure { Bearing, is_flat_or_flanked, is_on_end }
+import ./structure { Bearing, Side, flanks, is_on_end }
 import ./works { StoneId }
 
 // A stone in the structure. If it's marked, it's to come down.
 pub data Laid { stone: StoneId, seat: Seat, is_marked: Bool = false }
 
-pub fn pieces_of(laid: [Laid]) -> List<Bearing> { laid.flat_map(entry => entry.seat.pieces()) }
+pub spec fn pieces_in(place: Seat) -> [Bearing] {
+  if place.wedge is some(wedge) { [wedge, place.stone] } else { [place.stone] }
+}
+
+pub spec fn pieces_of(laid: [Laid]) -> [Bearing] { laid.flat_map(entry => pieces_in(entry.seat)) }
+
+pub fn piece_count(laid: [Laid]) -> Int {
+  claim result == pieces_of(laid).size
+
+  laid.size + laid.count(entry => entry.seat.wedge is not none)
+}
 
 pub fn marked_stones(laid: [Laid]) -> List<StoneId> {
   laid.filter(entry => entry.is_marked).map(entry => entry.stone)
@@ -32,14 +42,31 @@ fn pins(later: Seat, earlier: Seat) -> Bool {
     or lies_above(later.stone.shape, earlier.stone.shape)
 }
 
+// Whether an earlier stone, or its wedge, is stonework on that side of a later one.
+fn is_side_of(later: Seat, earlier: Seat, side: Side) -> Bool {
+  flanks(earlier.stone.shape, later.stone.shape, side)
+    or (earlier.wedge is some(wedge) and flanks(wedge.shape, later.stone.shape, side))
+}
+
 // Whether the marks on the earlier stones spread to one in that seat.
 pub fn spread_to(place: Seat, earlier: [Laid]) -> Bool {
   earlier.any(entry => entry.is_marked and pins(place, entry.seat))
     or (is_on_end(place.stone.shape)
-      and not is_flat_or_flanked(
-        place.stone.shape,
-        pieces_of(earlier.filter(entry => not entry.is_marked)),
-      ))
+      and not (keeps_side(place, earlier, :left) and keeps_side(place, earlier, :right)))
+}
+
+fn keeps_side(place: Seat, earlier: [Laid], side: Side) -> Bool {
+  earlier.any(entry => not entry.is_marked and is_side_of(place, entry.seat, side))
+}
+
+// Whether every stone on end has earlier stonework on both sides.
+pub spec fn are_flanked(laid: [Laid]) -> Bool {
+  every k in 0..laid.size {
+    if is_on_end(laid[k].seat.stone.shape) {
+      (any j in 0..k { is_side_of(laid[k].seat, laid[j].seat, :left) })
+        and (any j in 0..k { is_side_of(laid[k].seat, laid[j].seat, :right) })
+    }
+  }
 }
 
 // Whether no stone is left unmarked that the marks spread to.
@@ -74,15 +101,19 @@ pub fn with_marks(laid: [Laid], chosen: [StoneId]) -> List<Laid> {
 pub fn can_lift(laid: [Laid], k: Size) -> Bool {
   require k < laid.size
 
-  laid[k].is_marked
-    and laid[k + 1..].all(later => not pins(later.seat, laid[k].seat))
-    and every later in k + 1..laid.size {
-      not is_on_end(laid[later].seat.stone.shape)
-        or is_flat_or_flanked(
-          laid[later].seat.stone.shape,
-          pieces_of(laid[..k] + laid[k + 1..later]),
-        )
-    }
+  laid[k].is_marked and every later in k + 1..laid.size {
+    not pins(laid[later].seat, laid[k].seat)
+      and (not is_on_end(laid[later].seat.stone.shape)
+        or (has_other_side(laid, later, k, :left) and has_other_side(laid, later, k, :right)))
+  }
+}
+
+fn has_other_side(laid: [Laid], later: Size, gone: Size, side: Side) -> Bool {
+  require later < laid.size
+
+  any j in 0..later {
+    j != gone and is_side_of(laid[later].seat, laid[j].seat, side)
+  }
 }
 
 // So the taking down is never stuck while a mark is left.
@@ -90,4 +121,69 @@ pub proof fn the_last_marked_stone_can_be_lifted(laid: [Laid], k: Size) {
   require have_spread(laid) and k < laid.size and laid[k].is_marked
   require every later in laid[k + 1..] { not later.is_marked }
   claim can_lift(laid, k)
+}
+
+// ## Lemmas
+
+pub proof fn same_stones_have_same_pieces(was: [Laid], now: [Laid]) {
+  require are_same_stones(was, now)
+  claim pieces_of(now) == pieces_of(was)
+
+  flat_map_same(was, entry => pieces_in(entry.seat), now, entry => pieces_in(entry.seat))
+}
+
+pub proof fn pieces_around(laid: [Laid], k: Size) {
+  require k < laid.size
+  claim pieces_of(laid) == pieces_of(laid[..k]) + pieces_in(laid[k].seat) + pieces_of(laid[k + 1..])
+  claim pieces_of(laid.without(k)) == pieces_of(laid[..k]) + pieces_of(laid[k + 1..])
+}
+
+pub proof fn lifting_leaves_supports(laid: [Laid], k: Size) {
+  require k < laid.size and can_lift(laid, k)
+  claim every later in pieces_of(laid[k + 1..]) {
+    every gone in pieces_in(laid[k].seat) { not later.rests_on(gone.shape) }
+  }
+}
+
+pub proof fn lifting_leaves_sides(laid: [Laid], k: Size) {
+  require k < laid.size and can_lift(laid, k) and are_flanked(laid)
+  claim are_flanked(laid.without(k))
+}
+
+pub proof fn lifting_marks_nothing(laid: [Laid], k: Size) {
+  require k < laid.size and laid[k].is_marked and have_spread(laid)
+  claim have_spread(laid.without(k))
+}
+
+proof fn fewer_marks_spread_less(was: [Laid], now: [Laid], place: Seat) {
+  require are_same_stones(was, now)
+  require every k in 0..now.size { was[k].is_marked or not now[k].is_marked }
+  claim spread_to(place, was) or not spread_to(place, now)
+}
+
+// Starting from stones that were marked, the marks reach none that weren't.
+pub proof fn respreading_marks_nothing(was: [Laid], now: [Laid], count: Size) {
+  require are_same_stones(was, now) and have_spread(was) and count <= now.size
+  require every k in 0..now.size {
+    if now[k].is_marked { was[k].is_marked or spread_to(now[k].seat, now[..k]) }
+  }
+
+  claim every k in 0..count { was[k].is_marked or not now[k].is_marked }
+  claim every k in 0..count { was[k].is_marked or not spread_to(now[k].seat, now[..k]) }
+
+  if count > 0 {
+    last = count - 1
+    respreading_marks_nothing(was, now, last)
+    fewer_marks_spread_less(was[..last], now[..last], now[last].seat)
+  }
+}
+
+pub proof fn setting_keeps_sides(laid: [Laid], entry: Laid) {
+  require are_flanked(laid) and not spread_to(entry.seat, laid)
+  claim are_flanked(laid + [entry])
+}
+
+pub proof fn marked_stones_are_marked(laid: [Laid]) {
+  require every id: StoneId { laid.count(entry => entry.stone == id) <= 1 }
+  claim every k in 0..laid.size { marked_stones(laid).has(laid[k].stone) == laid[k].is_marked }
 }

@@ -5,7 +5,7 @@ pub type Millimeters = Int where -100_000 <= it <= 100_000
 pub data Point { x: Millimeters, y: Millimeters }
 
 // A polygon, whose corners run counterclockwise.
-pub data Shape { corners: List<Point> }
+pub data Shape { corners: List<Point> } where corners.size > 0
 
 pub fn point(x: Millimeters, y: Millimeters) -> Point { Point { x, y } }
 
@@ -97,7 +97,7 @@ pub fn Shape.is_centered_between(self, left: Millimeters, right: Millimeters) ->
   balance.weight > 0 and left * balance.weight < balance.moment < right * balance.weight
 }
 
-pub data Bounds { left: Int, right: Int, bottom: Int, top: Int }
+pub data Bounds { left: Millimeters, right: Millimeters, bottom: Millimeters, top: Millimeters }
 
 pub fn Bounds.width(self) -> Int { @right - @left }
 pub fn Bounds.height(self) -> Int { @top - @bottom }

@@ -56,10 +56,9 @@ pub fn is_flat_or_flanked(stone: Shape, pieces: [Bearing]) -> Bool {
       and pieces.any(piece => rises_between(piece.shape, box.right, box.right + 100, box.top - 40))
   }
 
-  bounds = stone.bounds()
   not is_on_end(stone)
-    or (has_flank(bounds.left - side_reach, bounds.top, pieces)
-      and has_flank(bounds.right, bounds.top, pieces))
+    or (pieces.any(piece => flanks(piece.shape, stone, :left))
+      and pieces.any(piece => flanks(piece.shape, stone, :right)))
 }
 
 spec fn rises_between(piece: Shape, left: Int, right: Int, height: Int) -> Bool {
@@ -68,19 +67,46 @@ spec fn rises_between(piece: Shape, left: Int, right: Int, height: Int) -> Bool 
     and piece.corners.any(corner => corner.y >= height)
 }
 
-// Whether a piece reaches into the patch that has this top left corner. One that only passes
-// overhead, as a lintel does, is no flank.
-fn has_flank(left: Int, top: Int, pieces: [Bearing]) -> Bool {
+pub type Side = left | right
+
+// Whether a piece is stonework on that side of a stone.
+pub fn flanks(piece: Shape, stone: Shape, side: Side) -> Bool {
+  spec box = stone.bounds()
   claim if result {
-    pieces.any(piece => rises_between(piece.shape, left, left + 100, top - 40))
+    match side {
+      :left => rises_between(piece, box.left - 100, box.left, box.top - 40)
+      :right => rises_between(piece, box.right, box.right + 100, box.top - 40)
+    }
   }
 
+  bounds = stone.bounds()
+  reaches_patch(
+    piece,
+    if side == :left { bounds.left - side_reach } else { bounds.right },
+    bounds.top,
+  )
+}
+
+// Whether a piece reaches into the patch that has this top left corner. One that only passes
+// overhead, as a lintel does, is no flank. Like a support, a flank is never 50 meters away.
+fn reaches_patch(piece: Shape, left: Int, top: Int) -> Bool {
+  claim if result { rises_between(piece, left, left + 100, top - 40) }
+
+  if not (-50_000 <= left <= 50_000 and -50_000 <= top <= 50_000) { return false }
   (right, bottom) = (left + side_reach, top - top_reach)
   patch = Shape {
     corners: [point(left, bottom), point(right, bottom), point(right, top), point(left, top)],
   }
 
-  pieces.any(piece => not are_apart(patch, piece.shape))
+  prove every k in 0..4 {
+    are_apart(patch, piece)
+      or any corner in piece.corners { shape.side(patch.corners[k], patch.after(k), corner) >= 0 }
+  }
+
+  prove patch.after(0) == point(right, bottom)
+    and patch.after(1) == point(right, top)
+    and patch.after(3) == point(left, bottom)
+  not are_apart(patch, piece)
 }
 
 // The stones and wedges, in the order that they were set.

@@ -3,7 +3,7 @@
 import ./marks { Laid, are_same_stones, marked_stones, pieces_of }
 import ./seat { Seat }
 import ./shape { Shape }
-import ./structure { Structure, is_flat_or_flanked }
+import ./structure { Structure }
 
 // A stone is known by its position in `Works.stones`.
 pub type StoneId = Size
@@ -27,9 +27,7 @@ pub type Works {
   // The structure is made of the stones that are laid, and their wedges.
   claim pieces_of(@laid) == @structure.pieces
   // A stone that's on end has earlier stonework on both sides.
-  claim every k in 0..@laid.size {
-    is_flat_or_flanked(@laid[k].seat.stone.shape, pieces_of(@laid[..k]))
-  }
+  claim marks.are_flanked(@laid)
   // No unmarked stone needs a marked one, or lies above it.
   claim marks.have_spread(@laid)
   // No move changes a stone's shape, and only `lift` disturbs anything that has been set.
@@ -127,6 +125,7 @@ pub fn Works.set(edit self, person: Person, tried: [Seat]) -> Size? {
 
   stone = try @held_by(person)
   chosen = try seat.best(tried, @stones[stone], @structure.pieces)
+  proof marks.setting_keeps_sides(@laid, Laid { stone, seat: tried[chosen] })
   if tried[chosen].wedge is some(wedge) { @structure.add(wedge) }
   @structure.add(tried[chosen].stone)
   @laid.push(Laid { stone, seat: tried[chosen] })
@@ -154,6 +153,7 @@ pub fn Works.mark(edit self, chosen: [StoneId]) {
   }
 
   @laid = marks.with_marks(@laid, @marked() + chosen)
+  proof marks.same_stones_have_same_pieces(old @laid, @laid)
 }
 
 // The stones that `mark` would add to the marked ones.
@@ -174,7 +174,10 @@ pub fn Works.keep_marks(edit self, kept: [StoneId]) {
 
   claim if kept.is_empty() { not @has_marks() }
 
+  proof marks.marked_stones_are_marked(@laid)
   @laid = marks.with_marks(@laid, @marked().filter(stone => kept.has(stone)))
+  proof marks.same_stones_have_same_pieces(old @laid, @laid)
+  proof marks.respreading_marks_nothing(old @laid, @laid, @laid.size)
 }
 
 pub fn Works.can_lift(self, stone: StoneId) -> Bool {
@@ -202,7 +205,11 @@ pub fn Works.lift(edit self, person: Person, stone: StoneId) -> Size? {
   if @hands.has(person) { return none }
   k = try @laid.find_where(entry => entry.stone == stone)
   if not marks.can_lift(@laid, k) { return none }
-  first = pieces_of(@laid[..k]).size
+  proof marks.pieces_around(@laid, k)
+  proof marks.lifting_leaves_supports(@laid, k)
+  proof marks.lifting_leaves_sides(@laid, k)
+  proof marks.lifting_marks_nothing(@laid, k)
+  first = marks.piece_count(@laid[..k])
   @structure.remove(first, first + @laid[k].seat.pieces().size)
   _ = @laid.remove(k)
   @hands[person] = stone
