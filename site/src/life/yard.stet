@@ -186,6 +186,11 @@ fn Yard.contenders(self, attempt: Attempt) -> List<Seat> {
     result.first() == Seat { ..attempt.seat(), merit: scoring.merit(attempt.seat(), @sky) }
   }
 
+  // A seat's score has no bearing on whether it's open.
+  prove every tried in [attempt.seat()] + attempt.tried {
+    @is_open(Seat { ..tried, merit: scoring.merit(tried, @sky) }) == @is_open(tried)
+  }
+
   ([attempt.seat()] + attempt.tried)
     .filter(tried => @is_open(tried))
     .map(tried => Seat { ..tried, merit: scoring.merit(tried, @sky) })

@@ -128,8 +128,6 @@ pub proof fn the_last_marked_stone_can_be_lifted(laid: [Laid], k: Size) {
 pub proof fn same_stones_have_same_pieces(was: [Laid], now: [Laid]) {
   require are_same_stones(was, now)
   claim pieces_of(now) == pieces_of(was)
-
-  flat_map_same(was, entry => pieces_in(entry.seat), now, entry => pieces_in(entry.seat))
 }
 
 pub proof fn pieces_around(laid: [Laid], k: Size) {
@@ -155,12 +153,6 @@ pub proof fn lifting_marks_nothing(laid: [Laid], k: Size) {
   claim have_spread(laid.without(k))
 }
 
-proof fn fewer_marks_spread_less(was: [Laid], now: [Laid], place: Seat) {
-  require are_same_stones(was, now)
-  require every k in 0..now.size { was[k].is_marked or not now[k].is_marked }
-  claim spread_to(place, was) or not spread_to(place, now)
-}
-
 // Starting from stones that were marked, the marks reach none that weren't.
 pub proof fn respreading_marks_nothing(was: [Laid], now: [Laid], count: Size) {
   require are_same_stones(was, now) and have_spread(was) and count <= now.size
@@ -174,7 +166,6 @@ pub proof fn respreading_marks_nothing(was: [Laid], now: [Laid], count: Size) {
   if count > 0 {
     last = count - 1
     respreading_marks_nothing(was, now, last)
-    fewer_marks_spread_less(was[..last], now[..last], now[last].seat)
   }
 }
 

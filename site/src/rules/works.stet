@@ -205,6 +205,9 @@ pub fn Works.lift(edit self, person: Person, stone: StoneId) -> Size? {
   if @hands.has(person) { return none }
   k = try @laid.find_where(entry => entry.stone == stone)
   if not marks.can_lift(@laid, k) { return none }
+
+  // Its pieces lie together, no later piece rests on them, and the others keep their sides and
+  // marks.
   proof marks.pieces_around(@laid, k)
   proof marks.lifting_leaves_supports(@laid, k)
   proof marks.lifting_leaves_sides(@laid, k)
