@@ -229,6 +229,20 @@ test "an opening marks a stone that reaches farther into it than the outline all
   expect world.yard.wanted == wall and not world.yard.works.has_marks()
 }
 
+test "while an opening is drawn, it shows the stones that it will mark" {
+  var world = World(3), you = Viewer()
+  for gesture in [
+    Gesture.choose(:opening), :point(point(3800, 900)), :press, :point(point(4400, 900)),
+  ] {
+    you.act(gesture, edit world)
+  }
+
+  you.look_ahead(world.yard)
+  expect you.doomed.size > 3 and not world.yard.works.has_marks()
+  you.act(:release, edit world)
+  expect world.yard.works.marked() == you.doomed
+}
+
 test "Wipe clears the marks and leaves the stones, and Undo brings back only the outline" {
   var world = World(3), you = Viewer()
   (wanted, settings) = (copy world.yard.wanted, copy world.yard.settings)
