@@ -69,3 +69,8 @@ canvas:focus-visible ~ .notices #keys { display: block; }
   .toolbar button { width: 46px; height: 30px; min-height: 0; }
   .toolbar button svg { display: none; }
 }
+
+/* A second row would cover the path, where the toolbar is in the middle. */
+@media (max-width: 620px) and (max-height: 480px) {
+  .toolbar { flex-wrap: nowrap; }
+}

@@ -219,7 +219,7 @@ test "the keys sketch and cut, and a stroke that's broken off changes nothing" {
   press_all(tab, "2 up right space")
   press_arrow(tab, "left", 6)
   press_all(tab, "space 1")
-  expect advice(tab).starts_with("Draw the shape")
+  expect advice(tab) == "17 stones are to come down. Draw the shape that you'd like to see built."
 }
 
 test "the keys take a stone, put it on the heap, and set one" {
@@ -329,7 +329,7 @@ test "with only a keyboard, the shelter's lintel is marked, and it all fits a ph
   wait(250ms)
   expect advice(tab).starts_with("29 stones are to come down.")
 
-  phones = [(390, 844), (844, 390), (320, 640), (640, 320)]
+  phones = [(390, 844), (844, 390), (320, 640), (640, 320), (568, 320)]
   for (width, height) in phones {
     tab.resize(width, height)
     window = BoundingBox { x: 0.0, y: 0.0, width: F64(width), height: F64(height) }
