@@ -182,10 +182,11 @@ test "a new cairn is built of the old one's stones, and the new ones don't pile 
 
 test "a doorway that's drawn over a finished wall is cleared, and roofed, mostly with the old stones" {
   set_time_limit(10m)
-  var world = World.bare(each(0, 1, 2)), you = Viewer()
+  seed = each(0, 1, 2, 3)
+  var world = World.bare(seed), you = Viewer()
   drag(edit you, :sketch, [(2500, 2500), (7500, 2500)], edit world)
   work_until_stopped(edit world)
-  expect world.yard.is_finished()
+  expect world.yard.is_finished() and (seed != 3 or world.yard.settings.size == 183)
 
   start = world.time
   drag(edit you, :opening, [(4600, 1700), (5400, 1700)], edit world)
