@@ -3,10 +3,12 @@
 import shading { Rgb, Vec2, vec2 }
 import test_tabs { BrowserTab, TestColor, css, open_blank_tab, open_tab, wait }
 import ./craft/contact
+import ./craft/sketch
 import ./life/heap
 import ./life/placement { Placement }
 import ./life/world { World }
 import ./life/yard { Setting }
+import ./rules/shape { point }
 import ./scene/air { Air }
 import ./scene/camera { Camera }
 import ./scene/chalk { chalk_color }
@@ -425,6 +427,38 @@ test "the stones that a line would mark are edged in red, and then each carries 
   expect tab.has_text(css(".heading p"), "{settings.count(is_in_wall)} stones are to come down.")
   for setting in settings {
     expect looks_like(large_color(tab, middle_of(setting)), chalk.mark_color) == is_in_wall(setting)
+  }
+}
+
+test "an opening's preview and its count include the jambs, and each of those stones gets a cross" {
+  set_time_limit(10m)
+  (tab, site) = (open_pass(), World(seed).yard)
+  door = sketch.area_to_open([point(3900, 900), point(4400, 900)])
+  doomed = site.works.would_add(site.stones_in_way_of(door))
+  jambs = site.settings.filter(
+    setting => doomed.has(setting.stone)
+      and (setting.span().right < 3900 or setting.span().left > 4400)
+  )
+  expect jambs.any(setting => setting.seat.stone.shape.bounds().bottom < 20)
+
+  tab.click("Opening")
+  point_at(tab, vec2(3.9, 0.9))
+  tab.pointer_down()
+  point_at(tab, vec2(4.4, 0.9))
+  tab.resize(1120, 700)
+  develop(tab)
+  expect tab.is_visible("This would mark {doomed.size} stones.")
+  for setting in jambs {
+    corner = setting.seat.stone.shape.corners.max_by(at => at.y) else panic("no corners")
+    expect looks_like(large_color(tab, placement.meters(corner)), chalk.cut_color)
+  }
+
+  tab.pointer_up()
+  develop(tab)
+  expect tab.has_text(css(".heading p"), "{doomed.size} stones are to come down.")
+  for setting in site.settings.filter(is_in_wall) {
+    expect looks_like(large_color(tab, middle_of(setting)), chalk.mark_color)
+      == doomed.has(setting.stone)
   }
 }
 

@@ -93,7 +93,7 @@ pub fn Viewer.chalk_line(self) -> List<Point> {
 fn Viewer.would_mark(self, site: Yard) -> List<StoneId> {
   site.works.would_add(
     if @tool == :opening {
-      site.stones_in(@draft().opening)
+      site.stones_in_way_of(@draft().opening)
     } else {
       site.stones_touched_by(@chalk_line())
     }

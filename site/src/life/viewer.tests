@@ -243,6 +243,43 @@ test "while an opening is drawn, it shows the stones that it will mark" {
   expect world.yard.works.marked() == you.doomed
 }
 
+// Draws an opening, expects it to mark just what it showed, and returns the stones that are marked.
+fn Viewer.cut(edit self, from: Point, to: Point, edit world: World) -> List<StoneId> {
+  for gesture in [Gesture.choose(:opening), :point(from), :press, :point(to)] {
+    @act(gesture, edit world)
+  }
+
+  @look_ahead(world.yard)
+  @act(:release, edit world)
+  expect world.yard.works.marked() == @doomed
+  @doomed
+}
+
+test "an opening that reaches into no stone marks nothing, though there are jambs beside it" {
+  set_time_limit(2m)
+  var world = finished_pass(3), you = Viewer()
+  expect world.yard.settings.size == 179
+  expect you.cut(point(7850, 1000), point(8150, 1000), edit world) == []
+}
+
+test "an opening marks its jambs too, in one step, but not if they're outside the outline" {
+  set_time_limit(2m)
+  var world = finished_pass(3), you = Viewer()
+  (wanted, settings) = (copy world.yard.wanted, copy world.yard.settings)
+  with_jambs = you.cut(point(3900, 900), point(4400, 900), edit world)
+  you.act(:undo, edit world)
+  expect not world.yard.works.has_marks()
+  expect world.yard.wanted == wanted and world.yard.settings == settings
+
+  you.act(:wipe, edit world)
+  without = you.cut(point(3900, 900), point(4400, 900), edit world)
+  expect without == [
+    18, 21, 22, 32, 34, 58, 62, 108, 146, 148, 113, 154, 112, 136, 174, 160, 167, 173, 177, 172,
+    184, 187, 186, 150, 194, 180,
+  ]
+  expect with_jambs.size == 43 and without.all(stone => with_jambs.has(stone))
+}
+
 test "Wipe clears the marks and leaves the stones, and Undo brings back only the outline" {
   var world = World(3), you = Viewer()
   (wanted, settings) = (copy world.yard.wanted, copy world.yard.settings)

@@ -6,7 +6,8 @@ import ../craft/sample_outlines { wall_with_a_door }
 import ../rules/samples { block }
 import ../rules/shape { Bounds, Shape, point }
 import ../rules/structure { Bearing }
-import ./sample_passes { finished_pass, percent_built, tick }
+import ./sample_passes { drag, finished_pass, percent_built, tick }
+import ./viewer { Viewer }
 
 fn sketched(design: Design, seed: Int) -> World {
   var world = World.bare(seed), wanted = Outline()
@@ -67,12 +68,7 @@ test "left alone, the walkers finish the first outline without a breach" {
   expect percent_built(world.yard) >= 85 and world.yard.hearths.size == 1
 }
 
-// These figures are from before any stone could be taken down.
-test "with nothing marked, a pass is built stone for stone as it always was" {
-  set_time_limit(5m)
-  (seed, ticks, brought, checksum) =
-    each((3, 10_809, 244, 791_627_475), (32, 15_891, 340, 515_503_693))
-  world = finished_pass(seed)
+fn checksum_of(world: World) -> Int {
   var sum = 0
   for setting in world.yard.settings {
     pose = setting.seat.pose
@@ -81,8 +77,32 @@ test "with nothing marked, a pass is built stone for stone as it always was" {
     }
   }
 
+  sum
+}
+
+// These figures are from before any stone could be taken down.
+test "with nothing marked, a pass is built stone for stone as it always was" {
+  set_time_limit(5m)
+  (seed, ticks, brought, checksum) =
+    each((3, 10_809, 244, 791_627_475), (32, 15_891, 340, 515_503_693))
+  world = finished_pass(seed)
   expect (world.time / tick).round() == F64(ticks)
-  expect world.yard.works.stones.size == brought and sum == checksum
+  expect world.yard.works.stones.size == brought and checksum_of(world) == checksum
+}
+
+// These figures are from before an opening marked its jambs.
+test "a doorway that's drawn before any stone is set marks nothing, and is built as it always was" {
+  set_time_limit(5m)
+  var world = World.bare(3), you = Viewer()
+  drag(edit you, :sketch, [(2500, 2500), (7500, 2500)], edit world)
+  drag(edit you, :opening, [(4600, 1700), (5400, 1700)], edit world)
+  while not world.yard.has_stopped() {
+    expect not world.yard.works.has_marks()
+    world.step(tick)
+  }
+
+  expect (world.time / tick).round() == 15_514.0
+  expect world.yard.works.stones.size == 235 and checksum_of(world) == 735_162_887
 }
 
 test "each design gets built, within its outline, and a shelter gets its roof" {

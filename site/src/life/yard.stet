@@ -364,8 +364,26 @@ pub fn Yard.stones_touched_by(self, line: [Point]) -> List<StoneId> {
 }
 
 // The stones that reach into an opening by more than an outline allows.
-pub fn Yard.stones_in(self, opening: [Point]) -> List<StoneId> {
+fn Yard.stones_in(self, opening: [Point]) -> List<StoneId> {
   if opening.is_empty() { return [] }
   rest = Outline.around(Shape { corners: opening })
   @works.laid.filter(entry => not rest.holds(entry.seat.stone.shape)).map(entry => entry.stone)
+}
+
+// An opening clears this many millimeters to each side, which is room to lay an ordinary block. On
+// a narrower ledge, a jamb steps back as it rises, until no lintel can reach it.
+const jamb_width = 400
+
+// The stones that reach into an opening, and if there are any, those of its jambs. A stone that's
+// outside the outline is no jamb, since nothing would be built in its place.
+pub fn Yard.stones_in_way_of(self, opening: [Point]) -> List<StoneId> {
+  inside = @stones_in(opening)
+  if inside.is_empty() { return [] }
+  edge = opening + [opening[0]]
+  inside
+    + @works.laid
+      .filter(entry => not inside.has(entry.stone))
+      .filter(entry => entry.seat.stone.shape.widened(jamb_width).is_touched_by(edge))
+      .filter(entry => @wanted.holds(entry.seat.stone.shape))
+      .map(entry => entry.stone)
 }

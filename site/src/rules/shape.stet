@@ -117,6 +117,19 @@ pub fn Shape.moved(self, right: Int, up: Int) -> Shape {
   Shape { corners: @corners.map(corner => point(corner.x + right, corner.y + up)) }
 }
 
+// All that a convex shape would cover if it slid that far to the left, and to the right. Its right
+// side's edges go up, and its left side's go down. The result may repeat a corner.
+pub fn Shape.widened(self, reach: Int) -> Shape {
+  var corners = List<Point>()
+  for k, from in @corners {
+    to = @after(k)
+    shift = if to.y > from.y { reach } else { -reach }
+    corners.extend([point(from.x + shift, from.y), point(to.x + shift, to.y)])
+  }
+
+  Shape { corners }
+}
+
 // ## Why `are_apart` can be trusted
 
 // It looks only at corners, and yet no point at all is in both shapes.

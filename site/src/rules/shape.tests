@@ -28,6 +28,14 @@ test "two blocks are apart just when there's room between them" (x: i8, y: i8) {
   expect are_apart(block(0, 0, 60, 30), block(x, y, 20, 90)) == has_room
 }
 
+test "a widened shape reaches that far to each side at every height, and no higher or lower" {
+  wide = ramp.widened(40)
+  expect wide.bounds() == Bounds { left: -40, right: 340, bottom: 0, top: 100 }
+  expect wide.is_touched_by([point(190, 50)]) and not wide.is_touched_by([point(191, 50)])
+  expect wide.is_touched_by([point(-40, 70)]) and not wide.is_touched_by([point(-41, 70)])
+  expect not wide.is_touched_by([point(-90, 101), point(90, 101)])
+}
+
 test "shapes that cross aren't apart, though neither holds a corner of the other" {
   expect not are_apart(block(0, 40, 100, 20), block(40, 0, 20, 100))
 }
