@@ -377,6 +377,15 @@ const jamb_width = 400
 // The stones that reach into an opening, and if there are any, those of its jambs. A stone that's
 // outside the outline is no jamb, since nothing would be built in its place.
 pub fn Yard.stones_in_way_of(self, opening: [Point]) -> List<StoneId> {
+  spec reached = @stones_in(opening)
+  claim result.is_empty() == reached.is_empty()
+  claim every stone in reached { result.has(stone) }
+  claim every stone in result {
+    reached.has(stone) or any entry in @works.laid {
+      entry.stone == stone and @wanted.holds(entry.seat.stone.shape)
+    }
+  }
+
   inside = @stones_in(opening)
   if inside.is_empty() { return [] }
   edge = opening + [opening[0]]
