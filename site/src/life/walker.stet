@@ -108,7 +108,7 @@ pub fn Walker.step(
   }
 
   if @errand is :going_to_lift(target) and not yard.works.marked().has(target.stone) {
-    return @begin(lift_or(:going_to_heap, yard, taken))
+    return @begin(@lift_or(:going_to_heap, yard, taken))
   }
 
   if not @move(seconds) { return }
@@ -122,7 +122,7 @@ pub fn Walker.step(
       is_set = yard.set(@person(), plan.attempt, time)
       @begin(if is_set { :admiring(plan.attempt.stone) } else { :looking(3) })
     }
-    :admiring(stone) if @clock > 0.6 => @begin(lift_or(@errand_after(stone, yard), yard, taken))
+    :admiring(stone) if @clock > 0.6 => @begin(@lift_or(@errand_after(stone, yard), yard, taken))
     :going_to_lift(target) if @clock > 0.5 => @begin(
       if yard.lift(@person(), target.stone, time) { :lifting(target) } else { :going_to_heap }
     )
@@ -131,7 +131,7 @@ pub fn Walker.step(
       // One trip is their share of the taking down, so that building goes on meanwhile.
       has_done_a_share = yard.works.held_by(@person()) is some(stone) and yard.is_old(stone)
       yard.put_on_heap(@person())
-      @begin(if has_done_a_share { :rummaging(3) } else { lift_or(:rummaging(3), yard, taken) })
+      @begin(if has_done_a_share { :rummaging(3) } else { @lift_or(:rummaging(3), yard, taken) })
     }
     :rummaging(tries_left) if @clock > 0.35 => @rummage(edit yard, taken, tries_left, edit rng)
     else => {}
@@ -180,8 +180,8 @@ fn Walker.errand_after(self, just_set: StoneId, yard: Yard) -> Errand {
 }
 
 // For someone whose hands are free.
-fn lift_or(take otherwise: Errand, yard: Yard, taken: [Span]) -> Errand {
-  if yard.next_to_lift(taken) is some(target) { :going_to_lift(target) } else { otherwise }
+fn Walker.lift_or(self, take otherwise: Errand, yard: Yard, taken: [Span]) -> Errand {
+  if yard.next_to_lift(@person(), taken) is some(target) { :going_to_lift(target) } else { otherwise }
 }
 
 // A stone that had no seat when it came may have one by now.

@@ -316,23 +316,23 @@ pub fn Yard.free_spans(self, taken: [Span]) -> List<Span> {
   free_parts(whole_plot, taken + @marked_settings().map(setting => setting.span()))
 }
 
-// The highest stone that may be lifted, of those whose middles nobody has their eye on.
-pub fn Yard.next_to_lift(self, taken: [Span]) -> Setting? {
+// The highest marked stone that they may lift, of those whose middles nobody has their eye on.
+pub fn Yard.next_to_lift(self, person: Person, taken: [Span]) -> Setting? {
   @marked_settings()
     .filter(setting => taken.all(span => not span.has(setting.seat.stone.shape.center_x())))
     .sorted_by(setting => -setting.seat.pose.y)
-    .first_where(setting => @works.can_lift(setting.stone))
+    .first_where(setting => @works.can_lift(person, setting.stone))
 }
 
-// Returns false, and changes nothing, unless the person's hands are free and the stone may be
-// lifted.
+// Returns false, and changes nothing, unless the person's hands are free and they may lift the
+// stone.
 pub fn Yard.lift(edit self, person: Person, stone: StoneId, time: F64) -> Bool {
   spec was = old self
   claim if not result { identical(self, was) }
   claim if result {
     @works.held_by(person) == stone and @is_old(stone) and any k in 0..was.settings.size {
       was.settings[k].stone == stone
-        and was.works.laid[k].is_marked
+        and (person == :viewer or was.works.laid[k].is_marked)
         and identical(@settings, was.settings.without(k))
     }
   }

@@ -143,12 +143,60 @@ test "whichever stones of a finished pass are marked or lifted, the marks are th
     for stone in rng.sample(marked, min(marked.size, 4)) {
       is_free = marks_by_the_book(yard.settings, [stone]) == [stone]
       others = yard.settings.filter(setting => not is_free or setting.stone != stone)
-      expect yard.lift(:viewer, stone, 0.0) == is_free and yard.settings == others
-      yard.put_on_heap(:viewer)
+      expect yard.lift(:walker(-1), stone, 0.0) == is_free and yard.settings == others
+      yard.put_on_heap(:walker(-1))
     }
   }
 
   expect yard.settings.size < 160
+}
+
+// Whether the rules that must always hold would still do so with that stone gone. This goes by the
+// checks that a stone is set by.
+fn stands_without(gone: StoneId, settings: [Setting], marked: [StoneId]) -> Bool {
+  var standing = List<Bearing>(), unmarked = List<Bearing>()
+  for setting in settings.filter(other => other.stone != gone) {
+    is_marked = marked.has(setting.stone)
+    is_flanked = if is_marked {
+      structure.is_flat_or_flanked(setting.seat.stone.shape, standing)
+    } else {
+      structure.is_flat_or_flanked(setting.seat.stone.shape, unmarked)
+    }
+
+    if not is_flanked { return false }
+    for piece in setting.seat.pieces() {
+      if not piece.is_steady_on(standing) { return false }
+      standing.push(piece)
+      if not is_marked { unmarked.push(piece) }
+    }
+  }
+
+  true
+}
+
+test "the viewer can take just those stones of a finished pass that the rest can do without" {
+  set_time_limit(5m)
+  var yard = finished_pass(each(3, 32)).yard, rng = random.new(1), from_under = 0, refused = 0
+  for round in 0..4 {
+    yard.keep_marks([])
+    yard.mark(rng.sample(yard.settings, round * 3).map(setting => setting.stone))
+    for stone in yard.settings.map(setting => setting.stone) {
+      (before, marked) = (copy yard.settings, yard.works.marked())
+      is_free = stands_without(stone, before, marked)
+      if not is_free {
+        refused += 1
+      } else if marks_by_the_book(before, [stone]) != [stone] {
+        from_under += 1
+      }
+
+      expect yard.lift(:viewer, stone, 0.0) == is_free
+      expect yard.settings == before.filter(setting => not is_free or setting.stone != stone)
+      expect yard.works.marked() == marked.filter(other => not is_free or other != stone)
+      yard.put_on_heap(:viewer)
+    }
+  }
+
+  expect from_under >= 5 and refused > 100
 }
 
 // The x of each place where a polygon's edge is at that height.

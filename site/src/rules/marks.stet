@@ -35,11 +35,13 @@ fn bears(place: Seat, piece: Bearing) -> Bool {
   piece.rests_on(place.stone.shape) or (place.wedge is some(wedge) and piece.rests_on(wedge.shape))
 }
 
-// Whether a later stone rests on an earlier one, wedges and all, or lies above it.
+// Whether a later stone rests on an earlier one, wedges and all.
+fn rests_on(later: Seat, earlier: Seat) -> Bool {
+  bears(earlier, later.stone) or (later.wedge is some(wedge) and bears(earlier, wedge))
+}
+
 fn pins(later: Seat, earlier: Seat) -> Bool {
-  bears(earlier, later.stone)
-    or (later.wedge is some(wedge) and bears(earlier, wedge))
-    or lies_above(later.stone.shape, earlier.stone.shape)
+  rests_on(later, earlier) or lies_above(later.stone.shape, earlier.stone.shape)
 }
 
 // Whether an earlier stone, or its wedge, is stonework on that side of a later one.
@@ -97,22 +99,34 @@ pub fn with_marks(laid: [Laid], chosen: [StoneId]) -> List<Laid> {
   done
 }
 
+// Whether no other stone needs stone k, as a support or as a side.
+pub fn can_spare(laid: [Laid], k: Size) -> Bool {
+  require k < laid.size
+
+  every later in k + 1..laid.size {
+    not rests_on(laid[later].seat, laid[k].seat)
+      and (not is_on_end(laid[later].seat.stone.shape)
+        or (can_spare_side(laid, later, k, :left) and can_spare_side(laid, later, k, :right)))
+  }
+}
+
+// An unmarked stone on end can't make do with a marked side, since the mark would spread to it.
+fn can_spare_side(laid: [Laid], later: Size, gone: Size, side: Side) -> Bool {
+  require gone < later < laid.size
+
+  not is_side_of(laid[later].seat, laid[gone].seat, side) or any j in 0..later {
+    j != gone
+      and (laid[later].is_marked or not laid[j].is_marked)
+      and is_side_of(laid[later].seat, laid[j].seat, side)
+  }
+}
+
 // Whether stone k is marked, and no other stone needs it or lies above it.
 pub fn can_lift(laid: [Laid], k: Size) -> Bool {
   require k < laid.size
 
-  laid[k].is_marked and every later in k + 1..laid.size {
-    not pins(laid[later].seat, laid[k].seat)
-      and (not is_on_end(laid[later].seat.stone.shape)
-        or (has_other_side(laid, later, k, :left) and has_other_side(laid, later, k, :right)))
-  }
-}
-
-fn has_other_side(laid: [Laid], later: Size, gone: Size, side: Side) -> Bool {
-  require later < laid.size
-
-  any j in 0..later {
-    j != gone and is_side_of(laid[later].seat, laid[j].seat, side)
+  laid[k].is_marked and can_spare(laid, k) and every later in k + 1..laid.size {
+    not lies_above(laid[later].seat.stone.shape, laid[k].seat.stone.shape)
   }
 }
 
@@ -137,19 +151,19 @@ pub proof fn pieces_around(laid: [Laid], k: Size) {
 }
 
 pub proof fn lifting_leaves_supports(laid: [Laid], k: Size) {
-  require k < laid.size and can_lift(laid, k)
+  require k < laid.size and can_spare(laid, k)
   claim every later in pieces_of(laid[k + 1..]) {
     every gone in pieces_in(laid[k].seat) { not later.rests_on(gone.shape) }
   }
 }
 
 pub proof fn lifting_leaves_sides(laid: [Laid], k: Size) {
-  require k < laid.size and can_lift(laid, k) and are_flanked(laid)
+  require k < laid.size and can_spare(laid, k) and are_flanked(laid)
   claim are_flanked(laid.without(k))
 }
 
 pub proof fn lifting_marks_nothing(laid: [Laid], k: Size) {
-  require k < laid.size and laid[k].is_marked and have_spread(laid)
+  require k < laid.size and can_spare(laid, k) and have_spread(laid)
   claim have_spread(laid.without(k))
 }
 

@@ -99,17 +99,17 @@ test "rubbing out a mark frees the stones that it spread to, unless a kept mark 
   expect site.marked() == []
 }
 
-test "only a marked stone is lifted, into empty hands, from the top down, and its wedge goes too" {
+test "a walker lifts only a marked stone, into empty hands, from the top down, and its wedge goes too" {
   wedged = Seat { ..seat_at(0, 141, 400, 100), wedge: resting(370, 101, 90, 39) }
   seats = [seat_at(0, 0, 300, 140), seat_at(350, 0, 130, 100), wedged, seat_at(900, 0, 300, 100)]
   var site = built(seats)
-  expect site.lift(:viewer, 2) is none
+  expect site.lift(:walker(6), 2) is none
   site.mark([1])
-  expect site.lift(:viewer, 1) is none and site.lift(:viewer, 2) == 2
-  expect site.lift(:viewer, 1) is none and site.lift(:walker(7), 2) is none
+  expect site.lift(:walker(6), 1) is none and site.lift(:walker(6), 2) == 2
+  expect site.lift(:walker(6), 1) is none and site.lift(:walker(7), 2) is none
   expect site.lift(:walker(7), 1) == 1 and not site.has_marks()
   expect site.structure.pieces == [seats[0].stone, seats[3].stone]
-  expect site.held_by(:viewer) == 2 and site.held_by(:walker(7)) == 1
+  expect site.held_by(:walker(6)) == 2 and site.held_by(:walker(7)) == 1
 }
 
 test "a stone on end can spare one of two sides, and then keeps its mark while the other has one" {
@@ -128,4 +128,70 @@ test "a stone on end can spare one of two sides, and then keeps its mark while t
   expect site.lift(:walker(1), 1) == 1 and site.lift(:walker(2), 0) is none
   site.keep_marks([0])
   expect site.marked() == [0, 3]
+}
+
+// ## The viewer's own hand
+
+// The stones that the viewer could take, each from the works as they are.
+fn takeable(site: Works) -> List<StoneId> {
+  site.laid.map(entry => entry.stone).filter(stone => {
+    var trial = copy site
+    is_taken = trial.lift(:viewer, stone) is not none
+    expect is_taken == site.can_lift(:viewer, stone)
+    expect trial.marked() == site.marked().filter(other => not is_taken or other != stone)
+    is_taken
+  })
+}
+
+test "the viewer takes an unmarked stone, into an empty hand, and its wedge goes too" {
+  wedged = Seat { ..seat_at(0, 141, 400, 100), wedge: resting(370, 101, 90, 39) }
+  seats = [seat_at(0, 0, 300, 140), seat_at(350, 0, 130, 100), wedged, seat_at(900, 0, 300, 100)]
+  var site = built(seats)
+  expect site.lift(:viewer, 9) is none and site.lift(:viewer, 2) == 2
+  expect site.lift(:viewer, 3) is none and site.held_by(:viewer) == 2
+  expect site.structure.pieces == [seats[0].stone, seats[1].stone, seats[3].stone]
+}
+
+test "the viewer can't take a stone that bears a stone or a wedge, or whose wedge does, even if it's marked" {
+  wedged = Seat { ..seat_at(0, 141, 400, 100), wedge: resting(370, 101, 90, 39) }
+  var site = built([
+    seat_at(0, 0, 300, 140),
+    seat_at(350, 0, 130, 100),
+    seat_at(500, 0, 300, 140),
+    wedged,
+    seat_at(450, 141, 300, 100),
+  ])
+
+  expect takeable(site) == [4]
+  site.mark([0, 1, 2])
+  expect takeable(site) == [4]
+}
+
+test "the viewer can take a stone from under one that doesn't rest on it, though a walker can't" {
+  var site = built([
+    seat_at(0, 0, 300, 100),
+    seat_at(310, 0, 900, 800),
+    seat_on((310, 800), 100, 801, 700, 100),
+  ])
+
+  expect takeable(site) == [0, 2]
+  site.mark([0])
+  expect takeable(site) == [0, 2] and not site.can_lift(:walker(1), 0)
+}
+
+test "the viewer can't take the last side of a stone on end, or leave an unmarked one only a marked side" {
+  // Two small blocks stand in a row on its left, and both come within 100 mm of it.
+  var site = built([
+    seat_at(400, 0, 110, 100),
+    seat_at(520, 0, 70, 70),
+    seat_at(700, 0, 300, 100),
+    seat_at(600, 0, 90, 100),
+  ])
+
+  expect takeable(site) == [0, 1, 3]
+  site.mark([0])
+  expect takeable(site) == [0, 3]
+  site.mark([3])
+  expect takeable(site) == [0, 1, 3]
+  expect site.lift(:walker(1), 0) == 0 and takeable(site) == [3]
 }

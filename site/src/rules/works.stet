@@ -180,8 +180,15 @@ pub fn Works.keep_marks(edit self, kept: [StoneId]) {
   proof marks.respreading_marks_nothing(old @laid, @laid, @laid.size)
 }
 
-pub fn Works.can_lift(self, stone: StoneId) -> Bool {
-  @laid.find_where(entry => entry.stone == stone) is some(k) and marks.can_lift(@laid, k)
+// The viewer needs no mark, and can draw a stone out from under one that doesn't rest on it.
+fn may_lift(person: Person, laid: [Laid], k: Size) -> Bool {
+  require k < laid.size
+
+  if person == :viewer { marks.can_spare(laid, k) } else { marks.can_lift(laid, k) }
+}
+
+pub fn Works.can_lift(self, person: Person, stone: StoneId) -> Bool {
+  @laid.find_where(entry => entry.stone == stone) is some(k) and may_lift(person, @laid, k)
 }
 
 // Takes a stone out of the structure, into a person's hands, and returns its position among those
@@ -192,19 +199,19 @@ pub fn Works.lift(edit self, person: Person, stone: StoneId) -> Size? {
   claim @stones == was.stones and @heap == was.heap
   claim (result is not none)
     == (not was.hands.has(person)
-      and any k in 0..was.laid.size { was.laid[k].stone == stone and marks.can_lift(was.laid, k) })
+      and any k in 0..was.laid.size { was.laid[k].stone == stone and may_lift(person, was.laid, k) })
   claim match result {
     none => identical(self, was)
     some(k) => k < was.laid.size
       and was.laid[k].stone == stone
-      and was.laid[k].is_marked
+      and (person == :viewer or was.laid[k].is_marked)
       and @laid == was.laid.without(k)
       and @hands.get(person) == stone
   }
 
   if @hands.has(person) { return none }
   k = try @laid.find_where(entry => entry.stone == stone)
-  if not marks.can_lift(@laid, k) { return none }
+  if not may_lift(person, @laid, k) { return none }
 
   // Its pieces lie together, no later piece rests on them, and the others keep their sides and
   // marks.
