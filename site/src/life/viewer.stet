@@ -7,7 +7,7 @@ import ../rules/shape { Point }
 import ../rules/works { StoneId }
 import ./placement { Placement, meters }
 import ./world { World }
-import ./yard { Attempt, Yard }
+import ./yard { Attempt, Setting, Yard }
 
 pub type Tool = sketch | opening | stamp(Design) | hand | take_down
 
@@ -20,13 +20,15 @@ data Wishes { wanted: Outline, marked: List<StoneId> }
 fn wishes_in(site: Yard) -> Wishes { Wishes { wanted: site.wanted, marked: site.works.marked() } }
 
 // `stroke` is empty unless the pointer is down. `offer` is what would become of the stone in
-// the viewer's hand, and `doomed` has the stones that they would mark.
+// the viewer's hand, and `doomed` has the stones that they would mark. `grasped` is the set stone
+// that was in reach at the latest press.
 pub type Viewer {
   pub readonly tool: Tool = :sketch,
   pub readonly pointer: Point? = none,
   pub readonly offer: Attempt? = none,
   pub readonly doomed: List<StoneId> = [],
   has_just_picked_up: Bool = false,
+  grasped: StoneId? = none,
   stroke: List<Point> = [],
   steps: History<Wishes> = History<Wishes>.new(max_steps: 30),
 }
@@ -106,6 +108,7 @@ pub fn Viewer.look_ahead(edit self, site: Yard) { @doomed = @would_mark(site) }
 fn Viewer.press(edit self, edit world: World) {
   at = @pointer else return
   @stroke = [at]
+  @grasped = @in_reach(world.yard)?.stone
   @has_just_picked_up =
     @tool == :hand and is_on_turf(at) and world.yard.works.held_by(:viewer) is none
   if @has_just_picked_up { world.pick_up(meters(at)) }
@@ -136,6 +139,12 @@ fn Viewer.ask_for(edit self, wanted: Outline, new_marks: [StoneId], edit world: 
 
 fn is_on_turf(at: Point) -> Bool { at.y < -150 }
 
+// The set stone that they're pointing at, if they have the Stone tool and an empty hand.
+pub fn Viewer.in_reach(self, site: Yard) -> Setting? {
+  if @tool != :hand or site.works.held_by(:viewer) is not none { return none }
+  site.setting_at(try @pointer)
+}
+
 // The walkers change the work under a pointer that's still, so this is called on every frame.
 pub fn Viewer.carry(edit self, edit world: World) {
   if @tool != :hand { world.put_back() }
@@ -152,6 +161,8 @@ fn Viewer.let_go(edit self, edit world: World) {
   @carry(edit world)
   if @offer.take() is some(attempt) {
     world.set_by_hand(attempt)
+  } else if @in_reach(world.yard) is some(setting) and @grasped == setting.stone {
+    world.lift_by_hand(setting)
   } else if @pointer is some(at) and is_on_turf(at) and not @has_just_picked_up {
     world.put_back()
   }

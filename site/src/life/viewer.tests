@@ -133,6 +133,12 @@ fn Viewer.fidget(edit self, edit world: World, edit rng: Rng) {
   }
 
   @act(gesture, edit world)
+
+  // A press at random would seldom be let go of on the same stone.
+  if @tool == :hand and rng.chance(0.5) and rng.choice(world.yard.settings) is some(setting) {
+    @drag(:hand, [(setting.seat.pose.x, setting.seat.pose.y)], edit world)
+  }
+
   @carry(edit world)
 }
 

@@ -63,6 +63,10 @@ pub fn Walker.span(self) -> Span? {
   if @errand is :going_to_lift(target) { target.span() } else { @trial()?.span() }
 }
 
+pub fn Walker.has_gone_for(self, stone: StoneId) -> Bool {
+  @errand is :going_to_lift(target) and target.stone == stone
+}
+
 pub fn Walker.is_gone(self) -> Bool { @errand is :leaving and (@at.x - middle).abs() >= farthest }
 
 // The outline has changed, so the seat that they had in mind may be outside it.

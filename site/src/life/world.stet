@@ -10,7 +10,7 @@ import ./heap
 import ./history
 import ./placement { Placement }
 import ./walker { Walker }
-import ./yard { Attempt, Yard }
+import ./yard { Attempt, Setting, Yard }
 
 pub const day_seconds = 300.0
 const longest_step = 0.05
@@ -95,6 +95,22 @@ pub fn World.pick_up(edit self, at: Vec2) {
     @yard.relieve_heap(:viewer)
     @yard.bring(:viewer, quarry.any_stone(edit @rng))
   }
+}
+
+// Whether the viewer may pick a set stone up, or else what keeps it in its seat.
+pub type Standing = free | needed | spoken_for
+
+pub fn World.standing_of(self, stone: StoneId) -> Standing {
+  if @walkers.any(passer => passer.has_gone_for(stone)) { return :spoken_for }
+  if @yard.works.can_lift(:viewer, stone) { :free } else { :needed }
+}
+
+// Picks a set stone up, if it's free. It's seen to leave its seat.
+pub fn World.lift_by_hand(edit self, setting: Setting) {
+  if @standing_of(setting.stone) != :free { return }
+  if not @yard.lift(:viewer, setting.stone, @time) { return }
+  @loose[setting.stone] = Placement.of_pose(setting.seat.pose)
+  @call_walkers()
 }
 
 pub fn World.hold_at(edit self, grip: Placement) { @viewer_grip = grip }
