@@ -236,7 +236,10 @@ test "the keys take a stone, put it on the heap, and set one" {
   press_all(tab, "enter up up up")
   expect advice(tab).starts_with("This seat will hold.") and stones_set(tab) == before
   tab.press("enter")
-  expect advice(tab).starts_with("Take a stone") and stones_set(tab) != before
+
+  // The hand is empty again, and the crosshair is on the stone below.
+  expect advice(tab) == "You can't pick this stone up, since another needs it."
+  expect stones_set(tab) != before
 }
 
 test "the keys find the story that the mouse finds, zoom in on it, and pan at the window's edge" {

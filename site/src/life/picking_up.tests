@@ -1,4 +1,5 @@
 // The viewer picks set stones up again. Finished pass 3 is the ticket's.
+import random
 import ../rules/shape { point }
 import ../rules/works { StoneId }
 import ./placement { Placement }
@@ -136,7 +137,62 @@ test "with a stone in hand, a click on a set stone picks nothing up" {
   expect held(world) is not none and world.yard == before and world.yard.settings.size == 179
 }
 
+fn report_at(x: Int, y: Int, edit you: Viewer, edit world: World) -> Report {
+  you.act(:point(point(x, y)), edit world)
+  you.carry(edit world)
+  you.look_ahead(world.yard)
+  Report.of_world(world, you)
+}
+
+test "with the Stone tool and an empty hand, the advice is about the stone that's pointed at" {
+  set_time_limit(2m)
+  var world = finished_pass(3), you = Viewer()
+  with_sketch = report_at(4150, 1050, edit you, edit world)
+  expect with_sketch.advice.starts_with("Little more will fit.") and with_sketch.story is not none
+
+  you.act(:choose(:hand), edit world)
+  expect report_at(4150, 1050, edit you, edit world)
+    == Report { ..with_sketch, advice: "Click to pick this stone up." }
+  buried = report_at(4150, 100, edit you, edit world)
+  expect buried.advice == "You can't pick this stone up, since another needs it."
+  expect buried.story is not none
+  expect report_at(8000, 500, edit you, edit world).advice
+    == "Take a stone from the heap, pry a new one out of the turf, or pick up one that's set."
+
+  click(5000, -1500, edit you, edit world)
+  expect report_at(4150, 1050, edit you, edit world).advice.starts_with("Find it a seat")
+}
+
 // ## Among the walkers
+
+test "while the walkers take down and build, a click picks a stone up just if the advice said so" {
+  set_time_limit(5m)
+  var world = World(3), you = Viewer(), rng = random.new(1), heard = Set<Text>()
+  for round in 0..400 {
+    world.step(0.5)
+    if round % 40 == 0 {
+      drag(edit you, :take_down, [(rng.between(2600, 5700), 60)], edit world)
+    }
+
+    you.act(:choose(:hand), edit world)
+    (settings, marked) = (copy world.yard.settings, world.yard.works.marked())
+    target =
+      rng.choice(if round % 3 == 0 { settings } else { world.yard.marked_settings() }) else continue
+    (x, y) = (target.seat.pose.x, target.seat.pose.y)
+    advice = report_at(x, y, edit you, edit world).advice
+    heard.add(advice.split_text("to come down. ").list().last() else panic("no advice"))
+
+    click(x, y, edit you, edit world)
+    taken = held(world)
+    expect taken
+      == (if advice.ends_with("Click to pick this stone up.") { target.stone } else { none })
+    expect world.yard.settings == settings.filter(setting => taken != setting.stone)
+    expect world.yard.works.marked() == marked.filter(stone => taken != stone)
+    world.put_back()
+  }
+
+  expect heard.size == 3
+}
 
 test "a stone that a walker has gone to lift is theirs, even if the press came first" {
   set_time_limit(2m)
@@ -146,6 +202,8 @@ test "a stone that a walker has gone to lift is theirs, even if the press came f
   while not world.walkers.any(passer => passer.errand is :going_to_lift(_)) { world.step(tick) }
   you.act(:release, edit world)
   while not world.yard.is_old(top_stone) {
+    expect report_at(4150, 1050, edit you, edit world).advice
+      == "1 stone is to come down. You can't pick this stone up, since a walker has gone to lift it."
     click(4150, 1050, edit you, edit world)
     expect held(world) is none
     world.step(tick)

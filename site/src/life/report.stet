@@ -2,7 +2,7 @@
 import ../rules/seat { Merit }
 import ../rules/works { Person }
 import ./viewer { Viewer }
-import ./world { World, day_seconds }
+import ./world { Standing, World, day_seconds }
 import ./yard { Setting, Yard }
 
 // The stones that are `carried_on` are held by walkers who have left the pass.
@@ -54,6 +54,7 @@ pub fn Report.of_world(world: World, you: Viewer) -> Report {
   claim result.tally.carried_on == holders.count(person => has_left(person, world))
 
   ledger = world.yard.works
+  standing = you.in_reach(world.yard).map(setting => world.standing_of(setting.stone))
   in_hands = ledger.hands.keys().count(person => world.is_on_the_pass(person))
   Report {
     tally: Tally {
@@ -63,7 +64,7 @@ pub fn Report.of_world(world: World, you: Viewer) -> Report {
       in_hands,
       carried_on: ledger.hands.size - in_hands,
     },
-    advice: advice(world.yard, you),
+    advice: advice(world.yard, you, standing: standing),
     story: story(world, you),
   }
 }
@@ -72,7 +73,8 @@ spec fn has_left(person: Person, world: World) -> Bool {
   person is :walker(number) and every passer in world.walkers { passer.number != number }
 }
 
-fn advice(site: Yard, you: Viewer) -> Text {
+// `standing` is that of the set stone that's in the viewer's reach, if one is.
+fn advice(site: Yard, you: Viewer, standing: Standing? = none) -> Text {
   (marked, more) = (site.works.marked().size, you.doomed.size)
   left = if marked == 0 {
     ""
@@ -80,6 +82,7 @@ fn advice(site: Yard, you: Viewer) -> Text {
     "{marked.with_noun("stone is", "stones are")} to come down. "
   }
 
+  if standing is some(found) { return left + hint_on_stone(found) }
   if more == 0 { return left + hint(site, you) }
   if marked == 0 {
     "This would mark {more.with_noun("stone", "stones")}."
@@ -103,8 +106,14 @@ fn hint(site: Yard, you: Viewer) -> Text {
     :hand if you.offer is not none => "This seat will hold. Click or let go to set the stone."
     :hand if is_holding =>
       "Find it a seat within the outline, or click the turf to put it on the heap."
-    :hand => "Take a stone from the heap, or pry a new one out of the turf."
+    :hand => "Take a stone from the heap, pry a new one out of the turf, or pick up one that's set."
   }
+}
+
+table hint_on_stone(standing: Standing) -> Str {
+  :free       => "Click to pick this stone up."
+  :needed     => "You can't pick this stone up, since another needs it."
+  :spoken_for => "You can't pick this stone up, since a walker has gone to lift it."
 }
 
 fn story(world: World, you: Viewer) -> Story? {
