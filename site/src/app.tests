@@ -463,3 +463,27 @@ test "an opening's preview and its count include the jambs, and each of those st
 }
 
 fn is_in_wall(setting: Setting) -> Bool { 2300 < setting.seat.pose.x < 6000 }
+
+// ## Picking a set stone up
+
+fn is_brown(seen: TestColor) -> Bool { seen.r > seen.g and seen.r > seen.b + 15 }
+
+// This stone is at the top of the wall, with mist behind it.
+test "a stone that's picked up leaves its seat, and follows the pointer" {
+  set_time_limit(5m)
+  (tab, site, aloft) = (open_pass(), World(seed).yard, vec2(6.2, 3))
+  setting = site.setting_at(point(5480, 584)) else panic("no stone")
+  expect stones.rock_of(setting.stone) == :gritstone
+  tab.click("Wipe")
+  tab.click("Stone")
+  develop(tab)
+  expect is_brown(color(tab, middle_of(setting))) and not is_brown(color(tab, aloft))
+
+  point_at(tab, middle_of(setting))
+  tab.pointer_down()
+  tab.pointer_up()
+  point_at(tab, aloft)
+  develop(tab)
+  expect is_brown(color(tab, aloft)) and not is_brown(color(tab, middle_of(setting)))
+  expect tab.texts(css(".heading dd"))[1] == "{site.settings.size - 1}"
+}

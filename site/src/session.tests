@@ -359,6 +359,72 @@ test "with only a keyboard, the shelter's lintel is marked, and it all fits a ph
   }
 }
 
+// ## Picking a set stone up
+
+// The page's frames are 250 ms apart until the work stops, as in the test above.
+fn open_finished_pass() -> BrowserTab {
+  tab = open_blank_tab()
+  tab.add_gpu()
+  tab.resize(560, 350)
+  tab.set_frame_rate(4)
+  tab.set_gpu_drawing(false)
+  tab.visit("/?pass=3")
+  press_all(tab, "f f")
+  expect becomes_true(60s, () => advice(tab).starts_with("Little more will fit."))
+  tab.press("f")
+  tab.set_frame_rate(20)
+  wait(250ms)
+  tab
+}
+
+fn is_holding(tab: BrowserTab) -> Bool {
+  tab.point_at(canvas(), 280.0, 255.0)
+  advice(tab).starts_with("Find it a seat")
+}
+
+test "a tap picks a set stone up, but a pan, a pinch or a press that's let go elsewhere doesn't" {
+  set_time_limit(10m)
+  (tab, x, y) = (open_finished_pass(), 237.5, 190.0)
+  tab.click("Stone")
+  for how in ViewMove.all {
+    move_view(tab, how, x, y)
+    zoom_out(tab)
+    expect not is_holding(tab) and stones_set(tab) == "179"
+  }
+
+  // This pinch begins and ends with the first finger on the stone.
+  tab.finger_down(canvas(), x, y)
+  tab.finger_down(canvas(), x + 40.0, y, finger: 2)
+  tab.finger_move(canvas(), x + 70.0, y, finger: 2)
+  tab.finger_up(finger: 2)
+  tab.finger_up()
+  zoom_out(tab)
+  drag_one_finger(tab, (x, y), (x, 142.5))
+  drag_one_finger(tab, (430.0, 217.5), (430.0, 217.5))
+  expect not is_holding(tab) and stones_set(tab) == "179"
+
+  tab.point_at(canvas(), x, y)
+  expect advice(tab) == "Click to pick this stone up." and tab.count(css(".story")) == 1
+  drag_one_finger(tab, (x, y), (x + 2.0, y))
+  expect is_holding(tab) and stones_set(tab) == "178"
+}
+
+test "one press of Enter or Space picks up the cairn's top stone, and Sketch puts it on the heap" {
+  set_time_limit(10m)
+  tab = open_finished_pass()
+  press_all(tab, "w 6 tab")
+  press_arrow(tab, "left", 27)
+  press_all(tab, "up up up up shift+left shift+up")
+  expect advice(tab) == "Click to pick this stone up."
+  tab.press(each("enter", "space"))
+  expect advice(tab).starts_with("Find it a seat") and stones_set(tab) == "178"
+
+  in_heap = tab.texts(css(".heading dd"))[2].to_int() else panic("not a count")
+  tab.press("1")
+  next_frame()
+  expect tab.texts(css(".heading dd"))[2] == "{in_heap + 1}"
+}
+
 fn is_within(inner: BoundingBox, outer: BoundingBox) -> Bool {
   outer.x <= inner.x
     and outer.y <= inner.y
