@@ -6,7 +6,7 @@ import ../craft/sketch
 import ../rules/shape { Point }
 import ../rules/works { StoneId }
 import ./placement { Placement, meters }
-import ./world { World }
+import ./world { World, is_lifted_by_hand }
 import ./yard { Attempt, Setting, Yard }
 
 pub type Tool = sketch | opening | stamp(Design) | hand | take_down
@@ -44,6 +44,10 @@ pub fn Viewer.act(edit self, gesture: Gesture, edit world: World) {
     }
   }
 
+  // No gesture takes a stone out of the structure, but for a click on that very stone.
+  claim keeps_every_stone(was, world.yard)
+    or (gesture is :release and picks_up(old self, old world, world))
+
   match gesture {
     :choose(tool) => @tool = tool
     :point(at) => @point_at(at)
@@ -66,6 +70,22 @@ pub fn Viewer.act(edit self, gesture: Gesture, edit world: World) {
       world.keep_marks([])
     }
   }
+}
+
+spec fn keeps_every_stone(was: Yard, now: Yard) -> Bool {
+  now.settings.size >= was.settings.size
+    and identical(now.settings[..was.settings.size], was.settings)
+}
+
+// Whether the stone that was both pressed on and under the pointer has gone to the viewer's hand.
+spec fn picks_up(you: Viewer, was: World, now: World) -> Bool {
+  you.tool == :hand
+    and you.pointer is some(at)
+    and you.grasped is some(stone)
+    and was.yard.settings.any(
+      setting => setting.stone == stone and setting.seat.stone.shape.covers(at)
+    )
+    and is_lifted_by_hand(stone, was, now)
 }
 
 fn Viewer.point_at(edit self, at: Point) {
@@ -115,6 +135,8 @@ fn Viewer.press(edit self, edit world: World) {
 }
 
 fn Viewer.release(edit self, edit world: World) {
+  claim keeps_every_stone(old world.yard, world.yard) or picks_up(old self, old world, world)
+
   if @stroke.is_empty() { return }
   if @tool == :hand {
     @let_go(edit world)
@@ -158,6 +180,9 @@ pub fn Viewer.carry(edit self, edit world: World) {
 
 // A stone can be dragged to its seat, or picked up by one click and set by another.
 fn Viewer.let_go(edit self, edit world: World) {
+  proved require @tool == :hand
+  claim keeps_every_stone(old world.yard, world.yard) or picks_up(old self, old world, world)
+
   @carry(edit world)
   if @offer.take() is some(attempt) {
     world.set_by_hand(attempt)

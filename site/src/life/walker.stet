@@ -185,7 +185,11 @@ fn Walker.errand_after(self, just_set: StoneId, yard: Yard) -> Errand {
 
 // For someone whose hands are free.
 fn Walker.lift_or(self, take otherwise: Errand, yard: Yard, taken: [Span]) -> Errand {
-  if yard.next_to_lift(@person(), taken) is some(target) { :going_to_lift(target) } else { otherwise }
+  if yard.next_to_lift(@person(), taken) is some(target) {
+    :going_to_lift(target)
+  } else {
+    otherwise
+  }
 }
 
 // A stone that had no seat when it came may have one by now.

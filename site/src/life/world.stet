@@ -107,10 +107,30 @@ pub fn World.standing_of(self, stone: StoneId) -> Standing {
 
 // Picks a set stone up, if it's free. It's seen to leave its seat.
 pub fn World.lift_by_hand(edit self, setting: Setting) {
+  claim if old @standing_of(setting.stone) == :free and old @yard.works.held_by(:viewer) is none {
+    is_lifted_by_hand(setting.stone, old self, self)
+  } else {
+    identical(self, old self)
+  }
+
   if @standing_of(setting.stone) != :free { return }
   if not @yard.lift(:viewer, setting.stone, @time) { return }
   @loose[setting.stone] = Placement.of_pose(setting.seat.pose)
   @call_walkers()
+}
+
+// Whether a stone that no walker had gone for is now an old stone in the viewer's hand, and every
+// other has kept its seat, its story, and its mark or lack of one.
+pub spec fn is_lifted_by_hand(stone: StoneId, was: World, now: World) -> Bool {
+  was.walkers.all(passer => not (passer.errand is :going_to_lift(target) and target.stone == stone))
+    and was.yard.works.held_by(:viewer) is none
+    and now.yard.works.held_by(:viewer) == stone
+    and now.yard.is_old(stone)
+    and any k in 0..was.yard.settings.size {
+      was.yard.settings[k].stone == stone
+        and identical(now.yard.settings, was.yard.settings.without(k))
+        and now.yard.works.laid == was.yard.works.laid.without(k)
+    }
 }
 
 pub fn World.hold_at(edit self, grip: Placement) { @viewer_grip = grip }

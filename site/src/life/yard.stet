@@ -328,12 +328,14 @@ pub fn Yard.next_to_lift(self, person: Person, taken: [Span]) -> Setting? {
 // stone.
 pub fn Yard.lift(edit self, person: Person, stone: StoneId, time: F64) -> Bool {
   spec was = old self
+  claim result == (was.works.held_by(person) is none and was.works.can_lift(person, stone))
   claim if not result { identical(self, was) }
   claim if result {
     @works.held_by(person) == stone and @is_old(stone) and any k in 0..was.settings.size {
       was.settings[k].stone == stone
         and (person == :viewer or was.works.laid[k].is_marked)
         and identical(@settings, was.settings.without(k))
+        and @works.laid == was.works.laid.without(k)
     }
   }
 

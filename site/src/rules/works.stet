@@ -198,8 +198,10 @@ pub fn Works.lift(edit self, person: Person, stone: StoneId) -> Size? {
   claim others_keep_theirs(was, self, person)
   claim @stones == was.stones and @heap == was.heap
   claim (result is not none)
-    == (not was.hands.has(person)
-      and any k in 0..was.laid.size { was.laid[k].stone == stone and may_lift(person, was.laid, k) })
+    == (not was.hands.has(person) and any k in 0..was.laid.size {
+      was.laid[k].stone == stone and may_lift(person, was.laid, k)
+    })
+
   claim match result {
     none => identical(self, was)
     some(k) => k < was.laid.size
