@@ -64,3 +64,81 @@ It doesn't name these.
   up, as a pinch on a touch screen does.
 - An outline that's too thin for any stone, such as a line from (5000, 0) to (5100, 2000) on an empty
   pass, gets the advice "Take some stones down there", with none set.
+
+## 2027-01-08, a second review, of 34b05f4
+The code is the same, so the four bugs above still stand, and the numbers go on from them. "The wall"
+is a sketch at y = 2500 from x = 2500 to 7500, on an empty pass with seed 3. It stops with 183 stones.
+
+### What I tried
+- Strokes as a hand draws them: loops that overshoot or fall short, lines that are gone over twice,
+  low lines, and arches whose feet miss the ground. Also an arcade, a window over a door, designs that
+  overlap or run off the plot, and changing my mind after a doorway was roofed.
+- The built page in Chromium, with no GPU, against a native build. Their tallies agreed on 40 passes
+  left alone, and after each of 180 random strokes and Undos in 12 sessions.
+- 80 hours of one pass's time on that page, at 10×, with 31,465 stones brought. There was no error,
+  and it ended with 18 MB of script memory, and 0.4 ms for a frame without its drawing.
+- Fires on passes 100 to 199, which each ended with just one, and the counts of seats in 1,264 stories.
+- Shortcuts before anything has the focus and after the dialog, the dialog opening in a stroke, strokes
+  that run onto the panels, a resize under the crosshair, and the story in 13 sizes of window.
+  I took pictures by day and by night in a test's tab.
+
+### Bugs, worst first
+**5. A window whose loop overshoots its start is cut down to the ground.** On the finished wall, draw an
+Opening through (4700, 1700), (5300, 1700), (5300, 1200), (4700, 1200), (4700, 1700) and (5050, 1700).
+- It should be the same window as without the last point, which marks 48 stones. The advice says to draw
+  "a loop for a window", and this loop is closed, with no part below y = 1200.
+- It marks 117, and cuts a slot 350 mm wide from the sill to the ground. The walkers strip the wall to
+  its foot, and build it again with that slot. Stray chalk lines are left in the opening.
+- A round one does it too. Draw a circle of radius 350 about (5000, 1700), counterclockwise from 45°.
+  One turn marks 45 stones, and a sixth of a turn more marks 148.
+- The preview does show the larger count, but the slot is in the same red as the edges of all those
+  stones, and is hard to see.
+
+**6. A shape that's gone over twice in one stroke isn't built.** On an empty pass with seed 3, sketch
+through (3000, 0), (4000, 1500) and (5000, 0), and back through (4000, 1600) to (2900, 0).
+- It should be a cairn. README.md says to sketch a line or a shape, and the walkers build up to it. The
+  first three points alone get 22 stones, and all five get 33 if the feet are at y = 300.
+- The outline is only the sliver between the two lines. No stone is set, and after 54 s the advice is
+  "Little more will fit." Going back over exactly the same points gives no outline at all.
+- So it is with a doorway. On the finished wall, an Opening through (4600, 0), (4600, 1700),
+  (5400, 1700) and (5400, 0) marks 148 stones. If it goes on back through (5430, 1730), (4570, 1730) and
+  (4570, 0), it marks none, and no door is made.
+
+**7. In a low, narrow window, a stone's story runs off the screen.** Open `/?pass=3` at 360 by 400, as on
+half of a phone's screen, and point at (4150, 100).
+- README.md says that a story fits a phone.
+- The card lies from 286 to 496 px, so about two thirds of it is cut off, and the page doesn't scroll.
+  It's in the same place at 320 by 454, 412 by 420 and 480 by 320.
+
+**8. After a resize, the keys act on another stone than the one that's shown.** Open `/?pass=3` at 1120
+by 700. Press Tab, 7, Down 9 times and Left 10 times, and widen the window to 1600. Press Enter twice.
+- A click should mark what its preview showed, and README.md says that the advice agrees with the click.
+- Until the first Enter, it has the story of Pavel's stone, and "This would mark 5 stones." It then goes
+  over to Farid's, and marks 7.
+- With the Stone tool, there's no second press to warn you. Open `/?pass=7` at 1120 by 700. Press W, Tab,
+  6, Shift+Left 36 times and Shift+Down 19 times, and narrow the window to 560. The advice is "Click to
+  pick this stone up", and Enter picks nothing up.
+
+**9. A sketch just off the plot uses up an Undo.** Wipe, place a Wall at x = 5000, sketch at y = 1000 from
+x = 10100 to 10500, and press Undo.
+- The sketch adds nothing to the outline, and README.md says that a stroke that changes nothing is no
+  step. So the Wall should go.
+- Nothing is seen to happen until a second Undo.
+
+### For the owner to decide
+README.md says that a hole under other stones stays open, and isn't counted as a breach.
+- So a roofed doorway can't be walled up, and the page doesn't say why. On finished pass 3, place a Wall
+  at x = 8000. Or cut a door in the wall, at y = 1700 from x = 4600 to 5400, let it be roofed, and Undo.
+  The doorway is within the outline, yet stays empty with its fire lit, and Sketch's advice is "Little
+  more will fit." In the second case, 33 old stones are left in the heap.
+
+It doesn't name these.
+- Anything below y = 250 counts as the ground. A sketch from x = 3000 to 7000 gets 13 stones at y = 260,
+  and at y = 240 it's ignored without a word.
+- A tall arch has to come down that far, but a squat one needn't. Before the wall is built, draw an
+  Opening 800 mm wide with both feet at y = 300. It's a doorway if its top is at 1700, and a window with
+  a sill and no fire if it's at 2000.
+- On a touch screen, a story goes as soon as the finger lifts, so a tap only flashes it.
+- Z undoes, but Ctrl+Z does nothing.
+- "The best of 36 seats" counts seats that the rules refuse by the time the stone is set. On pass 0,
+  stone 186 at (8650, 2185) says so, and 8 were allowed. Over passes 0 to 9, the counts are 3% too high.
