@@ -54,3 +54,39 @@ test "a round window marks the same 45 stones, however much farther it's gone ro
     expect is_wanted(world, 5150, 600) and not is_wanted(world, 5150, 1700)
   }
 }
+
+test "a cairn that's gone back over is built" {
+  set_time_limit(5m)
+  cairn: Stroke = [(3000, 0), (4000, 1500), (5000, 0)]
+  var world = after(:sketch, cairn + [(4000, 1600), (2900, 0)], World.bare(3))
+  expect is_wanted(world, 4000, 100) and is_wanted(world, 4000, 1200)
+  work_until_stopped(edit world)
+  expect world.yard.settings.size >= 16
+
+  once = after(:sketch, cairn, World.bare(3)).yard.wanted
+  expect after(:sketch, there_and_back(cairn), World.bare(3)).yard.wanted == once
+}
+
+test "a doorway that's gone back over marks the same 148 stones" {
+  set_time_limit(5m)
+  wall = finished_wall()
+  door: Stroke = [(4600, 0), (4600, 1700), (5400, 1700), (5400, 0)]
+  marked = after(:opening, door, wall).yard.works.marked()
+  expect marked.size == 148
+  for stroke in [there_and_back(door), door + [(5430, 1730), (4570, 1730), (4570, 0)]] {
+    expect after(:opening, stroke, wall).yard.works.marked() == marked
+  }
+}
+
+test "a hollow arch stays hollow, and a leaning tower leans, drawn once or gone back over" {
+  arch: Stroke = [
+    (3000, 0), (3000, 2000), (5000, 2000), (5000, 0), (4400, 0), (4400, 1500), (3600, 1500),
+    (3600, 0),
+  ]
+  tower: Stroke = [(3000, 0), (5500, 3400), (7500, 3400), (4500, 0)]
+  is_once = each(true, false)
+  hollow = after(:sketch, if is_once { arch } else { there_and_back(arch) }, World.bare(3))
+  expect is_wanted(hollow, 3300, 700) and not is_wanted(hollow, 4000, 700)
+  leaning = after(:sketch, if is_once { tower } else { there_and_back(tower) }, World.bare(3))
+  expect is_wanted(leaning, 6500, 3000) and not is_wanted(leaning, 6500, 500)
+}
