@@ -1,8 +1,6 @@
 // Works out what area a freehand stroke means.
 import ../rules/shape { Point, point }
-
-// A line that comes this close to the ground is taken to have reached it.
-const near_ground = 250
+import ./retracing { drawn_once, is_grounded, strays_from }
 
 // An area's base goes below the ground, so that its edge doesn't run along the first course.
 pub const underground = -400
@@ -10,18 +8,22 @@ pub const underground = -400
 // The area to build in. Nothing can stand in the air, so unless the stroke encloses something that
 // stands on the ground, it means everything below it.
 pub fn area_to_build(stroke: [Point]) -> List<Point> {
-  [first, .., last] = stroke else return []
-  if is_loop(stroke) and stroke.any(is_grounded) { return stroke.map(sunk) }
-  if is_grounded(first) and is_grounded(last) { return down_to_ground(stroke) }
-  down_to_ground(crest(stroke))
+  once = drawn_once(stroke).points
+  [first, .., last] = once else return []
+
+  // Close shading only ever goes over its own line, and yet it gets somewhere.
+  if strays_from(once, stroke) { return down_to_ground(crest(stroke)) }
+  if is_loop(once) and once.any(is_grounded) { return once.map(sunk) }
+  if is_grounded(first) and is_grounded(last) { return down_to_ground(once) }
+  down_to_ground(crest(once))
 }
 
 // The area to leave open: a window if the stroke is a loop, and otherwise a doorway.
 pub fn area_to_open(stroke: [Point]) -> List<Point> {
-  if is_loop(stroke) { stroke.map(sunk) } else { down_to_ground(stroke) }
+  once = drawn_once(stroke)
+  if once.is_closed or is_loop(once.points) { return once.points.map(sunk) }
+  down_to_ground(once.points)
 }
-
-fn is_grounded(at: Point) -> Bool { at.y < near_ground }
 
 fn sunk(at: Point) -> Point {
   if is_grounded(at) { point(at.x, underground) } else { at }
