@@ -1,5 +1,5 @@
 // The toolbar, in each size of window that README.md gives.
-import test_tabs { BrowserTab, css, open_blank_tab, wait }
+import test_tabs { BoundingBox, BrowserTab, css, open_blank_tab, wait }
 
 with test_tabs
 
@@ -35,4 +35,42 @@ test "on a small screen, Take down and Stone choose their tools, and leave the o
   }
 
   expect tab.is_visible("Draw a line in the air, and the walkers will build up to it.")
+}
+
+// These are the least sizes, those on each side of a change in the layout, and some between.
+fn window_sizes() -> List<(Int, Int)> {
+  widths = [320, 360, 412, 479, 480, 568, 620, 621, 700, 890, 1120, 2400]
+  heights = [320, 360, 400, 454, 480, 481, 553, 700, 1400]
+  widths
+    .flat_map(width => heights.map(height => (width, height)))
+    .filter(((width, height)) => width >= 480 or height >= 400)
+}
+
+fn is_within(inner: BoundingBox, outer: BoundingBox) -> Bool {
+  outer.x <= inner.x
+    and outer.y <= inner.y
+    and inner.x + inner.width <= outer.x + outer.width
+    and inner.y + inner.height <= outer.y + outer.height
+}
+
+test "at every size, each button is on the screen, holds its label, and is clear of the others" {
+  set_time_limit(10m)
+  tab = open_pass(1120, 700)
+
+  // The speed's label is widest at 10×.
+  tab.click("1×")
+  tab.click("3×")
+  for (width, height) in window_sizes() {
+    tab.resize(width, height)
+    window = BoundingBox { x: 0.0, y: 0.0, width: F64(width), height: F64(height) }
+    (buttons, panels) =
+      (tab.bounding_boxes(css(".toolbar button")), tab.bounding_boxes(css(".toolbar .panel")))
+    expect buttons.size == 11 and panels.all(panel => is_within(panel, window))
+    expect not tab.overflows_horizontally(css(".toolbar button"))
+    for k, button in buttons {
+      expect panels.any(panel => is_within(button, panel))
+      expect button.width >= 24.0 and button.height >= 24.0
+      expect buttons[..k].all(other => not other.overlaps(button))
+    }
+  }
 }
