@@ -70,7 +70,7 @@ canvas:focus-visible ~ .notices #keys { display: block; }
   .toolbar button svg { display: none; }
 }
 
-/* A second row would cover the path, where the toolbar is in the middle. */
-@media (max-width: 620px) and (max-height: 480px) {
+/* A second row would take height from the picture, so there's one wherever the buttons fit. */
+@media (479px < width <= 620px) and (max-height: 480px) {
   .toolbar { flex-wrap: nowrap; }
 }
