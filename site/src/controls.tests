@@ -1,5 +1,9 @@
 // The toolbar, in each size of window that README.md gives.
+import shading { Vec2, vec2 }
 import test_tabs { BoundingBox, BrowserTab, css, open_blank_tab, wait }
+import ./life/heap
+import ./life/world { World }
+import ./scene/camera { Camera }
 
 with test_tabs
 
@@ -35,6 +39,22 @@ test "on a small screen, Take down and Stone choose their tools, and leave the o
   }
 
   expect tab.is_visible("Draw a line in the air, and the walkers will build up to it.")
+}
+
+fn pixel(at: Vec2, width: Int, height: Int) -> (F64, F64) {
+  view = Camera { width: F64(width), height: F64(height) }.view()
+  share = (at - view.top_left) / view.size
+  (F64(share.x) * F64(width), F64(share.y) * F64(height))
+}
+
+test "on a small phone, a press on the middle of the heap takes a stone from it" {
+  set_time_limit(5m)
+  (width, height) = each((568, 320), (480, 320), (620, 400), (320, 490), (375, 553))
+  tab = open_pass(width, height)
+  press_middle(tab, "Stone")
+  (x, y) = pixel(heap.foot + vec2(0, 0.3), width, height)
+  press_at(tab, css("canvas"), x, y)
+  expect tab.texts(css(".heading dd"))[2] == "{World(3).yard.works.heap.size - 1}"
 }
 
 // These are the least sizes, those on each side of a change in the layout, and some between.
