@@ -1,6 +1,8 @@
 // The toolbar, in each size of window that README.md gives.
+import random
 import shading { Vec2, vec2 }
 import test_tabs { BoundingBox, BrowserTab, css, open_blank_tab, wait }
+import ./craft/quarry
 import ./life/heap
 import ./life/world { World }
 import ./scene/camera { Camera }
@@ -91,6 +93,42 @@ test "at every size, each button is on the screen, holds its label, and is clear
       expect panels.any(panel => is_within(button, panel))
       expect button.width >= 24.0 and button.height >= 24.0
       expect buttons[..k].all(other => not other.overlaps(button))
+    }
+  }
+}
+
+// The least box on the screen that has all of those places in it.
+fn box_around(places: [Vec2], width: Int, height: Int) -> BoundingBox {
+  pixels = places.map(at => pixel(at, width, height))
+  (xs, ys) = (pixels.map(at => at.0).sorted(), pixels.map(at => at.1).sorted())
+  BoundingBox {
+    x: xs[0],
+    y: ys[0],
+    width: xs[xs.size - 1] - xs[0],
+    height: ys[ys.size - 1] - ys[0],
+  }
+}
+
+// The corners of 20 stones in each place that the heap can show.
+fn heap_corners() -> List<Vec2> {
+  var rng = random.new(1), corners = List<Vec2>()
+  for stone in 0..20 * heap.most_shown {
+    lying = heap.place(stone % heap.most_shown, stone)
+    corners.append(quarry.any_stone(edit rng).corners.map(corner => lying.locate(corner)))
+  }
+
+  corners
+}
+
+test "at every size, all of the plot and the fullest heap are on the screen, and clear of the toolbar" {
+  set_time_limit(10m)
+  (tab, plot, full_heap) = (open_pass(1120, 700), [vec2(0, 0), vec2(10, 3.6)], heap_corners())
+  for (width, height) in window_sizes() {
+    tab.resize(width, height)
+    window = BoundingBox { x: 0.0, y: 0.0, width: F64(width), height: F64(height) }
+    panels = tab.bounding_boxes(css(".toolbar .panel"))
+    for box in [box_around(plot, width, height), box_around(full_heap, width, height)] {
+      expect is_within(box, window) and panels.all(panel => not panel.overlaps(box))
     }
   }
 }
