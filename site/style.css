@@ -16,8 +16,9 @@ canvas:focus-visible ~ .notices #keys { display: block; }
 
 .panel { color: #f1eee6; background: rgb(20 27 30 / 0.74); border-radius: 12px; }
 
+/* The heap lies left of the middle. Where the toolbar runs below it, scene/camera.stet makes room. */
 .toolbar {
-  position: fixed; inset: auto 12px 12px; display: flex; flex-wrap: wrap; gap: 6px;
+  position: fixed; inset: auto 12px 12px 50%; display: flex; flex-wrap: wrap; gap: 6px;
   justify-content: end; pointer-events: none;
 }
 .toolbar .panel { display: flex; min-width: 0; gap: 2px; padding: 4px; pointer-events: auto; }
@@ -47,19 +48,14 @@ canvas:focus-visible ~ .notices #keys { display: block; }
 .band.poor { color: #ffb59e; }
 .band.good { color: #b9e3a0; }
 
-/* The heap lies left of the middle. */
-@media (min-width: 621px) {
-  .toolbar { left: 50%; }
-}
-
 @media (max-width: 620px) {
   .notices { flex-direction: column; align-items: stretch; }
   .heading, .story { width: auto; }
-  .toolbar { justify-content: center; }
+  .toolbar { left: 12px; justify-content: center; }
 }
 
 /* A phone on its side has little height, and the stonework needs it. */
-@media (max-height: 480px) {
+@media (height < 481px) {
   .notices { top: 6px; flex-direction: row; align-items: start; }
   .heading, .story { width: 240px; padding: 4px 10px; }
   .panel h1, .panel h2, .figures dd { font-size: 14px; }
@@ -71,6 +67,6 @@ canvas:focus-visible ~ .notices #keys { display: block; }
 }
 
 /* A second row would take height from the picture, so there's one wherever the buttons fit. */
-@media (479px < width <= 620px) and (max-height: 480px) {
+@media (479px < width <= 620px) and (height < 481px) {
   .toolbar { flex-wrap: nowrap; }
 }

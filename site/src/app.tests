@@ -21,11 +21,11 @@ with test_tabs
 
 const seed = 7
 
-// The window shows 11.2 by 7 meters, so a meter is 50 pixels.
+// The window is 11.2 meters wide, so a meter is 50 pixels. Its top is where it is at 1120 by 700.
 fn open_pass() -> BrowserTab {
   tab = open_blank_tab()
   tab.add_gpu()
-  tab.resize(560, 350)
+  tab.resize(560, 387)
   tab.set_frame_rate(4)
   tab.set_gpu_drawing(false)
   tab.visit("/?pass={seed}")

@@ -8,10 +8,15 @@ with test_tabs
 const seed = 7
 
 // A meter is 50 pixels. The plot starts at x = 30, and the ground is at y = 242.5.
-fn open_pass() -> BrowserTab {
+const small = (560, 387)
+
+// Here the toolbar is beside the heap, and a meter is 100 pixels.
+const large = (1120, 700)
+
+fn open_pass(size: (Int, Int) = small) -> BrowserTab {
   tab = open_blank_tab()
   tab.add_gpu()
-  tab.resize(560, 350)
+  tab.resize(size.0, size.1)
   tab.set_frame_rate(20)
   tab.set_gpu_drawing(false)
   tab.visit("/?pass={seed}")
@@ -200,15 +205,15 @@ test "a cairn can be placed with only a keyboard" {
   expect advice(tab) == "Draw a line in the air, and the walkers will build up to it."
 }
 
-// The crosshair starts in the middle of the window, at x = 5 m and y = 1.35 m, and an arrow moves
-// it by 140 mm.
+// The crosshair starts in the middle of a large window, at x = 5 m and y = 1.35 m, and an arrow
+// moves it by 140 mm.
 fn press_arrow(tab: BrowserTab, key: Str, times: Int) {
   for _ in 0..times { tab.press(key) }
 }
 
 test "the keys sketch and cut, and a stroke that's broken off changes nothing" {
   set_time_limit(10m)
-  (tab, stroke) = (open_pass(), "up space right right right right")
+  (tab, stroke) = (open_pass(size: large), "up space right right right right")
   press_all(tab, "w tab {stroke} escape")
   expect advice(tab).starts_with("Draw the shape")
   press_all(tab, "{stroke} tab shift+tab space escape")
@@ -224,7 +229,7 @@ test "the keys sketch and cut, and a stroke that's broken off changes nothing" {
 
 test "the keys take a stone, put it on the heap, and set one" {
   set_time_limit(10m)
-  tab = open_pass()
+  tab = open_pass(size: large)
   before = stones_set(tab)
   press_all(tab, "6 tab")
   press_arrow(tab, "left", 6)
@@ -244,11 +249,11 @@ test "the keys take a stone, put it on the heap, and set one" {
 
 test "the keys find the story that the mouse finds, zoom in on it, and pan at the window's edge" {
   set_time_limit(10m)
-  tab = open_pass()
-  tab.point_at(canvas(), 280.0 - 6.0 * 7.0, 175.0 + 8.0 * 7.0)
+  tab = open_pass(size: large)
+  tab.point_at(canvas(), 560.0 - 6.0 * 14.0, 350.0 + 8.0 * 14.0)
   story = tab.texts(css(".story"))
   expect story.size == 1
-  tab.point_at(canvas(), 400.0, 150.0)
+  tab.point_at(canvas(), 800.0, 300.0)
   tab.press("tab")
   press_arrow(tab, "left", 6)
   press_arrow(tab, "down", 8)
@@ -297,7 +302,7 @@ test "a finger marks a stone or a line of them, but not while it moves the view"
 
 test "the keys draw a Take down line, and one that's broken off marks nothing" {
   set_time_limit(10m)
-  tab = open_pass()
+  tab = open_pass(size: large)
   press_all(tab, "7 tab")
   press_arrow(tab, "down", 9)
   for ending in ["escape", "space"] {
@@ -315,12 +320,12 @@ test "the keys draw a Take down line, and one that's broken off marks nothing" {
 test "with only a keyboard, the shelter's lintel is marked, and it all fits a phone held either way" {
   set_time_limit(10m)
   tab = open_blank_tab()
-  tab.resize(560, 350)
+  tab.resize(large.0, large.1)
   tab.set_frame_rate(4)
   tab.visit("/?pass=3")
 
   // Asking about the layout moves the test to Chromium, where the crosshair has its true place.
-  expect tab.bounding_box(canvas()).width == 560.0
+  expect tab.bounding_box(canvas()).width == 1120.0
   press_all(tab, "f f")
   expect becomes_true(60s, () => advice(tab).starts_with("Little more will fit."))
   press_all(tab, "f 7 tab")
@@ -362,10 +367,10 @@ test "with only a keyboard, the shelter's lintel is marked, and it all fits a ph
 // ## Picking a set stone up
 
 // The page's frames are 250 ms apart until the work stops, as in the test above.
-fn open_finished_pass() -> BrowserTab {
+fn open_finished_pass(size: (Int, Int) = small) -> BrowserTab {
   tab = open_blank_tab()
   tab.add_gpu()
-  tab.resize(560, 350)
+  tab.resize(size.0, size.1)
   tab.set_frame_rate(4)
   tab.set_gpu_drawing(false)
   tab.visit("/?pass=3")
@@ -411,7 +416,7 @@ test "a tap picks a set stone up, but a pan, a pinch or a press that's let go el
 
 test "one press of Enter or Space picks up the cairn's top stone, and Sketch puts it on the heap" {
   set_time_limit(10m)
-  tab = open_finished_pass()
+  tab = open_finished_pass(size: large)
   press_all(tab, "w 6 tab")
   press_arrow(tab, "left", 27)
   press_all(tab, "up up up up shift+left shift+up")

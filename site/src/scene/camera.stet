@@ -34,10 +34,19 @@ pub fn Camera.view(self) -> Camera2d {
   }
 }
 
+// How many pixels the toolbar takes below the heap, as style.css lays it out. In a wide window it's
+// beside the heap instead.
+fn Camera.toolbar_height(self) -> F64 {
+  if @width > 620.0 { return 0.0 }
+  if @height > 480.0 { 130.0 } else if @width < 480.0 { 88.0 } else { 44.0 }
+}
+
+// The picture rises to clear the toolbar, and shrinks if it has to. It keeps half of the window,
+// however low that is.
 fn Camera.whole_view(self) -> Camera2d {
-  aspect = F32(@width / @height)
-  height = max(least_height, least_width / aspect)
-  below_ground = 2.01 + (height - least_height) * 0.35
+  (aspect, toolbar_share) = (F32(@width / @height), F32(min(@toolbar_height() / @height, 0.5)))
+  height = max(least_height / (1 - toolbar_share), least_width / aspect)
+  below_ground = 2.01 + max((height - least_height) * 0.35, height * toolbar_share)
   Camera2d {
     top_left: vec2(plot_middle - height * aspect / 2, height - below_ground),
     size: vec2(height * aspect, -height),
