@@ -80,11 +80,15 @@ fn checksum_of(world: World) -> Int {
   sum
 }
 
-// These figures are from before any stone could be taken down.
+// The figures for 3 and 32 are from before any stone could be taken down, and those for 0 from
+// before a covered seat was refused.
 test "with nothing marked, a pass is built stone for stone as it always was" {
   set_time_limit(5m)
-  (seed, ticks, brought, checksum) =
-    each((3, 10_809, 244, 791_627_475), (32, 15_891, 340, 515_503_693))
+  (seed, ticks, brought, checksum) = each(
+    (0, 11_287, 253, 158_379_902),
+    (3, 10_809, 244, 791_627_475),
+    (32, 15_891, 340, 515_503_693),
+  )
   world = finished_pass(seed)
   expect (world.time / tick).round() == F64(ticks)
   expect world.yard.works.stones.size == brought and checksum_of(world) == checksum
@@ -274,4 +278,33 @@ test "a stone on end is marked with its side, and lifted first, and nobody build
   }
 
   expect world.yard.is_old(2) and world.yard.settings[0] == right
+}
+
+// Each stone that has an earlier one above it for more than 100 mm, going by their heights.
+fn set_under_another(yard: Yard) -> List<StoneId> {
+  var found = List<StoneId>()
+  for k, setting in yard.settings {
+    is_under = yard.settings[..k].any(earlier => {
+      left = max(setting.span().left, earlier.span().left)
+      min(setting.span().right, earlier.span().right) - left > 100
+        and contact.top_at(setting.seat.stone.shape, left + 50) is some(mine)
+        and contact.top_at(earlier.seat.stone.shape, left + 50) is some(theirs)
+        and mine.y < theirs.y
+    })
+
+    if is_under { found.push(setting.stone) }
+  }
+
+  found
+}
+
+test "a walker whose seat has been built over uses an open one" {
+  set_time_limit(10m)
+  seed = each(40, 121, 162, 179)
+  yard = finished_pass(seed).yard
+  expect set_under_another(yard) == []
+  if seed == 40 {
+    seat = yard.settings.first_where(setting => setting.stone == 182)?.seat else panic("not set")
+    expect (seat.pose.x, seat.pose.y, seat.merit.score()) == (9110, 1907, 45)
+  }
 }
