@@ -71,6 +71,15 @@ pub spec fn are_flanked(laid: [Laid]) -> Bool {
   }
 }
 
+// Whether no stone lies under one that was set before it.
+pub spec fn are_set_from_above(laid: [Laid]) -> Bool {
+  every k in 0..laid.size {
+    every j in 0..k {
+      not lies_above(laid[j].seat.stone.shape, laid[k].seat.stone.shape)
+    }
+  }
+}
+
 // Whether no stone is left unmarked that the marks spread to.
 pub spec fn have_spread(laid: [Laid]) -> Bool {
   every k in 0..laid.size { laid[k].is_marked or not spread_to(laid[k].seat, laid[..k]) }

@@ -28,6 +28,8 @@ pub type Works {
   claim pieces_of(@laid) == @structure.pieces
   // A stone that's on end has earlier stonework on both sides.
   claim marks.are_flanked(@laid)
+  // No stone was set under an earlier one.
+  claim marks.are_set_from_above(@laid)
   // No unmarked stone needs a marked one, or lies above it.
   claim marks.have_spread(@laid)
   // No move changes a stone's shape, and only `lift` disturbs anything that has been set.
