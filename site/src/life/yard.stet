@@ -138,7 +138,7 @@ pub fn Yard.try_stone(self, stone: StoneId, spans: [Span]) -> Attempt? {
 
   pieces = @works.structure.pieces
   tried = mason.seats_for(@works.stones[stone], spans, pieces, @wanted, @sky)
-  seats = tried.filter(place => not @works.would_mark(place))
+  seats = tried.filter(place => not @works.is_covered(place) and not @works.would_mark(place))
   chosen = try seat.best(seats, @works.stones[stone], pieces)
   Attempt { stone, tried, chosen: seats[chosen] }
 }
@@ -162,9 +162,9 @@ pub fn Yard.reconsider(self, attempt: Attempt) -> Attempt? {
   Attempt { ..attempt, chosen: seats[chosen] }
 }
 
-// Whether a seat is within the outline, and out of the way of what's to come down.
+// Whether a seat is within the outline, open from above, and out of the way of what's to come down.
 fn Yard.is_open(self, place: Seat) -> Bool {
-  @wanted.holds_seat(place) and not @works.would_mark(place)
+  @wanted.holds_seat(place) and not @works.is_covered(place) and not @works.would_mark(place)
 }
 
 // The seats that are still open, scored afresh. The one that was chosen is put first, where it wins
@@ -200,6 +200,7 @@ fn Yard.contenders(self, attempt: Attempt) -> List<Seat> {
 spec fn Yard.admits(self, stone: StoneId, place: Seat) -> Bool {
   stone < @works.stones.size
     and @wanted.holds_seat(place)
+    and not @works.is_covered(place)
     and not @works.would_mark(place)
     and place.is_allowed(@works.stones[stone], @works.structure.pieces)
 }

@@ -100,6 +100,37 @@ test "a stone isn't set on one that was marked after it was tried, until the mar
   expect yard.set(:viewer, attempt, 0.0)
 }
 
+// A walker sets a block in the best seat between those two x's.
+fn Yard.set_block(edit self, width: Int, left: Int, right: Int) {
+  @bring(:walker(-1), block(0, 0, width, 300))
+  attempt = @try_stone(@works.stones.size - 1, [Span { left, right }]) else panic("no seat")
+  expect @set(:walker(-1), attempt, 0.0)
+}
+
+test "a seat that has been roofed over since it was tried won't do, whoever tried it" {
+  var yard = Yard(Outline()), wanted = Outline()
+  wanted.add(block(1000, -400, 3000, 1900).corners)
+  yard.change_outline(wanted)
+  yard.set_block(600, 1000, 1610)
+  yard.set_block(600, 1940, 2550)
+
+  (person, has_other_seats) = (each(Person.viewer, :walker(2)), each(false, true))
+  (hole, far_end) = (Span { left: 1610, right: 1940 }, Span { left: 3300, right: 3700 })
+  yard.bring(person, block(-150, -50, 300, 100))
+  attempt =
+    yard.try_stone(2, if has_other_seats { [hole, far_end] } else { [hole] }) else panic("no seat")
+  expect hole.has(attempt.seat().pose.x)
+
+  yard.set_block(1200, 1170, 2380)
+  expect (yard.reconsider(attempt) is not none) == has_other_seats
+  expect yard.set(person, attempt, 0.0) == has_other_seats
+  if has_other_seats {
+    expect far_end.has(yard.settings[3].seat.pose.x)
+  } else {
+    expect yard.works.held_by(person) == 2
+  }
+}
+
 // The stones that the ticket's words mark, when the chosen ones are. This goes by the checks that a
 // stone is set by, and by heights, where the code asks which pieces touch.
 fn marks_by_the_book(settings: [Setting], chosen: [StoneId]) -> List<StoneId> {

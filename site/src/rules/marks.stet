@@ -1,4 +1,5 @@
-// Which stones have to come down with the ones that are marked, and which may come down first.
+// Which stones lie above others, which have to come down with the ones that are marked, and which
+// may come down first.
 import ./seat { Seat }
 import ./shape { Shape }
 import ./structure { Bearing, Side, flanks, is_on_end }
@@ -69,6 +70,11 @@ pub spec fn are_flanked(laid: [Laid]) -> Bool {
         and (any j in 0..k { is_side_of(laid[k].seat, laid[j].seat, :right) })
     }
   }
+}
+
+// Whether an earlier stone lies above that seat. Stones are set from above, so it then won't do.
+pub fn is_covered(place: Seat, earlier: [Laid]) -> Bool {
+  earlier.any(entry => lies_above(entry.seat.stone.shape, place.stone.shape))
 }
 
 // Whether no stone lies under one that was set before it.

@@ -25,7 +25,7 @@ fn built(seats: [Seat]) -> Works {
   for place in seats {
     bounds = place.stone.shape.bounds()
     site.bring(:viewer, block(0, 0, bounds.width(), bounds.height()))
-    if not site.would_mark(place) { _ = site.set(:viewer, [place]) }
+    if not site.is_covered(place) and not site.would_mark(place) { _ = site.set(:viewer, [place]) }
   }
 
   expect site.laid.size == seats.size
@@ -70,6 +70,11 @@ test "a mark spreads to a later stone that's above it for more than 100 mm, thou
   (low, pier) = (seat_at(0, 0, 300, 100), seat_at(310, 0, 900, 800))
   ledge = seat_on((310, 800), 300 - overhang, 801, 700, 100)
   expect marked_by([0], [low, pier, ledge]) == (if overhang > 100 { [0, 2] } else { [0] })
+
+  // By the same measure, the low stone can't be set after the ledge.
+  expect built([pier, ledge]).is_covered(low) == (overhang > 100)
+  expect not built([low, pier]).is_covered(ledge)
+  if overhang > 100 { return }
 
   // An earlier stone isn't marked for being above, nor a later one for being below.
   expect marked_by([2], [pier, ledge, low]) == [2]

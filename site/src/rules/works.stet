@@ -96,10 +96,12 @@ pub fn Works.take_from_heap(edit self, person: Person, stone: StoneId) -> Bool {
   true
 }
 
+pub fn Works.is_covered(self, place: Seat) -> Bool { marks.is_covered(place, @laid) }
+
 // Sets the stone that a person holds in the best of the seats that were tried, and returns that
 // seat's position. A tie goes to the first. If none is allowed, they keep the stone.
 pub fn Works.set(edit self, person: Person, tried: [Seat]) -> Size? {
-  proved require every place in tried { not @would_mark(place) }
+  proved require every place in tried { not @is_covered(place) and not @would_mark(place) }
   spec before = old @structure.pieces
   claim others_keep_theirs(old self, self, person)
   claim @stones == old @stones and @heap == old @heap
