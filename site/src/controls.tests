@@ -2,6 +2,7 @@
 import random
 import shading { Vec2, vec2 }
 import test_tabs { BoundingBox, BrowserTab, css, open_blank_tab, wait }
+import ./boxes { is_within }
 import ./craft/quarry
 import ./life/heap
 import ./life/world { World }
@@ -66,13 +67,6 @@ fn window_sizes() -> List<(Int, Int)> {
   widths
     .flat_map(width => heights.map(height => (width, height)))
     .filter(((width, height)) => width >= 480 or height >= 400)
-}
-
-fn is_within(inner: BoundingBox, outer: BoundingBox) -> Bool {
-  outer.x <= inner.x
-    and outer.y <= inner.y
-    and inner.x + inner.width <= outer.x + outer.width
-    and inner.y + inner.height <= outer.y + outer.height
 }
 
 test "at every size, each button is on the screen, holds its label, and is clear of the others" {

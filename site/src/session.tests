@@ -1,6 +1,7 @@
 // Moving the view must never use the tool. The tests of that also use the tool on purpose, to show
 // that they would have noticed.
 import test_tabs { BoundingBox, BrowserTab, becomes_true, css, open_blank_tab, role, wait }
+import ./boxes { is_within }
 import ./rules/shape
 
 with test_tabs
@@ -428,11 +429,4 @@ test "one press of Enter or Space picks up the cairn's top stone, and Sketch put
   tab.press("1")
   next_frame()
   expect tab.texts(css(".heading dd"))[2] == "{in_heap + 1}"
-}
-
-fn is_within(inner: BoundingBox, outer: BoundingBox) -> Bool {
-  outer.x <= inner.x
-    and outer.y <= inner.y
-    and inner.x + inner.width <= outer.x + outer.width
-    and inner.y + inner.height <= outer.y + outer.height
 }
