@@ -4,7 +4,7 @@ import ../rules/shape { point }
 import ../rules/works { StoneId }
 import ./placement { Placement }
 import ./report { Report, Tally }
-import ./sample_passes { drag, finished_pass, tick }
+import ./sample_passes { drag, finished_pass, tally_of, tick }
 import ./viewer { Gesture, Viewer }
 import ./world { World }
 
@@ -14,8 +14,6 @@ const top_stone = 180
 fn click(x: Int, y: Int, edit you: Viewer, edit world: World) {
   drag(edit you, :hand, [(x, y)], edit world)
 }
-
-fn tally_of(world: World) -> Tally { Report.of_world(world, Viewer()).tally }
 
 fn held(world: World) -> StoneId? { world.yard.works.held_by(:viewer) }
 

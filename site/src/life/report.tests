@@ -3,7 +3,7 @@ import ../rules/samples { block, brick_seat, resting }
 import ../rules/seat { Seat }
 import ../rules/shape { point }
 import ./heap
-import ./sample_passes { finished_pass }
+import ./sample_passes { finished_pass, tally_of }
 import ./viewer { Gesture }
 
 test "a stone's story says who set it, when, and how it came by its seat" {
@@ -47,8 +47,6 @@ test "work that stops with a breach in it isn't called finished" {
     if is_finished { "Little more will fit." } else { "The walkers can't fill what's left." }
   )
 }
-
-fn tally_of(world: World) -> Tally { Report.of_world(world, Viewer()).tally }
 
 test "after ten minutes, the stones in hands are those of the people on the pass" {
   set_time_limit(5m)

@@ -1,6 +1,6 @@
 // What the viewer's strokes do to the outline and the stones, in the ticket's cases.
 import ../rules/pose { nearest, radians }
-import ./sample_passes { drag, work_until_stopped }
+import ./sample_passes { drag, finished_wall, is_wanted, work_until_stopped }
 import ./viewer { Tool, Viewer }
 import ./world { World }
 
@@ -12,23 +12,14 @@ fn after(tool: Tool, stroke: Stroke, take world: World) -> World {
   world
 }
 
-fn finished_wall() -> World {
-  var world = after(:sketch, [(2500, 2500), (7500, 2500)], World.bare(3))
-  work_until_stopped(edit world)
-  expect world.yard.settings.size == 183
-  world
-}
-
-fn is_wanted(world: World, x: Int, y: Int) -> Bool { world.yard.wanted.depth_at(x, y) > 0.0 }
-
 fn there_and_back(stroke: Stroke) -> Stroke { stroke + stroke.reversed() }
 
 test "a square window marks the same 48 stones, however much farther it's gone round" {
   set_time_limit(5m)
-  wall = finished_wall()
+  wall = finished_wall(3)
   square: Stroke = [(4700, 1700), (5300, 1700), (5300, 1200), (4700, 1200), (4700, 1700)]
   marked = after(:opening, square, wall).yard.works.marked()
-  expect marked.size == 48
+  expect marked.size == 48 and wall.yard.settings.size == 183
   for stroke in [square + [(5050, 1700)], square + square, there_and_back(square)] {
     world = after(:opening, stroke, wall)
     expect world.yard.works.marked() == marked
@@ -45,7 +36,7 @@ fn circle(degrees: Int) -> Stroke {
 
 test "a round window marks the same 45 stones, however much farther it's gone round" {
   set_time_limit(5m)
-  wall = finished_wall()
+  wall = finished_wall(3)
   marked = after(:opening, circle(360), wall).yard.works.marked()
   expect marked.size == 45
   for degrees in [420, 540] {
@@ -69,7 +60,7 @@ test "a cairn that's gone back over is built" {
 
 test "a doorway that's gone back over marks the same 148 stones" {
   set_time_limit(5m)
-  wall = finished_wall()
+  wall = finished_wall(3)
   door: Stroke = [(4600, 0), (4600, 1700), (5400, 1700), (5400, 0)]
   marked = after(:opening, door, wall).yard.works.marked()
   expect marked.size == 148

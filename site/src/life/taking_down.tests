@@ -10,11 +10,11 @@ import ../rules/works { StoneId }
 import ./heap
 import ./placement { Placement }
 import ./report { Report, Tally }
-import ./sample_passes { drag, finished_pass, percent_built, tick, work_until_stopped }
+import ./sample_passes {
+  drag, finished_pass, finished_wall, percent_built, tally_of, tick, work_until_stopped,
+}
 import ./viewer { Viewer }
 import ./world { World }
-
-fn tally_of(world: World) -> Tally { Report.of_world(world, Viewer()).tally }
 
 fn stones_gone_for(world: World) -> List<StoneId> {
   world.walkers.filter_map(passer => if passer.errand is :going_to_lift(target) {
@@ -183,9 +183,7 @@ test "a new cairn is built of the old one's stones, and the new ones don't pile 
 test "a doorway that's drawn over a finished wall is cleared, and roofed, mostly with the old stones" {
   set_time_limit(10m)
   seed = each(0, 1, 2, 3)
-  var world = World.bare(seed), you = Viewer()
-  drag(edit you, :sketch, [(2500, 2500), (7500, 2500)], edit world)
-  work_until_stopped(edit world)
+  var world = finished_wall(seed), you = Viewer()
   expect world.yard.is_finished() and (seed != 3 or world.yard.settings.size == 183)
 
   start = world.time

@@ -2,19 +2,13 @@ import random { Rng }
 import ../rules/seat { Seat }
 import ../rules/shape { point }
 import ../rules/works { Person }
-import ./sample_passes { finished_pass }
-
-fn Viewer.drag(edit self, tool: Tool, places: [(Int, Int)], edit world: World) {
-  sample_passes.drag(edit self, tool, places, edit world)
-}
-
-fn is_wanted(world: World, x: Int, y: Int) -> Bool { world.yard.wanted.depth_at(x, y) > 0.0 }
+import ./sample_passes { drag, finished_pass, is_wanted }
 
 test "a sketch, a doorway and a wipe are undone one at a time, and a stray click isn't a step" {
   var world = World.bare(1), you = Viewer()
-  you.drag(:sketch, [(2000, 1500), (5000, 1500)], edit world)
-  you.drag(:opening, [(3000, 1000), (3600, 1000)], edit world)
-  you.drag(:sketch, [(8000, 500)], edit world)
+  drag(edit you, :sketch, [(2000, 1500), (5000, 1500)], edit world)
+  drag(edit you, :opening, [(3000, 1000), (3600, 1000)], edit world)
+  drag(edit you, :sketch, [(8000, 500)], edit world)
   you.act(:wipe, edit world)
   expect world.yard.wanted.is_empty()
   you.act(:undo, edit world)
@@ -25,7 +19,7 @@ test "a sketch, a doorway and a wipe are undone one at a time, and a stray click
 
 test "a design stands on the ground below the click" {
   var world = World.bare(1), you = Viewer()
-  you.drag(:stamp(:cairn), [(7000, 3000)], edit world)
+  drag(edit you, :stamp(:cairn), [(7000, 3000)], edit world)
   expect is_wanted(world, 7000, 100) and not is_wanted(world, 7000, 3000)
 }
 
@@ -55,20 +49,20 @@ test "a stroke that's interrupted changes nothing" {
 
 test "a stone that's dragged from the turf is set near where it's let go" {
   var world = World.bare(1), you = Viewer()
-  you.drag(:stamp(:wall), [(5000, 0)], edit world)
-  you.drag(:hand, [(8000, -1200), (5200, 600)], edit world)
+  drag(edit you, :stamp(:wall), [(5000, 0)], edit world)
+  drag(edit you, :hand, [(8000, -1200), (5200, 600)], edit world)
   [setting] = world.yard.settings else panic("not set")
   expect setting.setter == :viewer and (setting.seat.pose.x - 5200).abs() < 300
 }
 
 test "a stone can't be set outside the outline, and can be put on the heap and taken again" {
   var world = World.bare(1), you = Viewer()
-  you.drag(:hand, [(8000, -1200)], edit world)
-  you.drag(:hand, [(8000, 200)], edit world)
+  drag(edit you, :hand, [(8000, -1200)], edit world)
+  drag(edit you, :hand, [(8000, 200)], edit world)
   expect world.yard.works.held_by(:viewer) == 0
-  you.drag(:hand, [(8000, -1200)], edit world)
+  drag(edit you, :hand, [(8000, -1200)], edit world)
   expect world.yard.works.heap == [0]
-  you.drag(:hand, [(3300, -1500)], edit world)
+  drag(edit you, :hand, [(3300, -1500)], edit world)
   expect world.yard.works.held_by(:viewer) == 0
 
   you.act(:choose(:sketch), edit world)
@@ -82,15 +76,15 @@ test "a long stone is taken from the heap by its end, though another's middle is
   topmost = world.layout.slots[14] else panic("the heap is low")
   end = placement.millimeters((world.loose.get(topmost) else panic("lost")).locate(point(300, 0)))
   expect world.yard.works.stones[topmost].covers(point(300, 0))
-  you.drag(:hand, [(end.x, end.y)], edit world)
+  drag(edit you, :hand, [(end.x, end.y)], edit world)
   expect world.yard.works.held_by(:viewer) == topmost
 }
 
 test "the viewer can build among the walkers without taking their seats or flooding the heap" {
   var world = World.bare(2), you = Viewer()
-  you.drag(:stamp(:wall), [(5000, 0)], edit world)
+  drag(edit you, :stamp(:wall), [(5000, 0)], edit world)
   for turn in 0..80 {
-    you.drag(:hand, [(8000, -1200), (3600 + turn * 370 % 2800, 600)], edit world)
+    drag(edit you, :hand, [(8000, -1200), (3600 + turn * 370 % 2800, 600)], edit world)
     world.put_back()
     works = world.yard.works
     for passer in world.walkers {
@@ -136,7 +130,7 @@ fn Viewer.fidget(edit self, edit world: World, edit rng: Rng) {
 
   // A press at random would seldom be let go of on the same stone.
   if @tool == :hand and rng.chance(0.5) and rng.choice(world.yard.settings) is some(setting) {
-    @drag(:hand, [(setting.seat.pose.x, setting.seat.pose.y)], edit world)
+    drag(edit self, :hand, [(setting.seat.pose.x, setting.seat.pose.y)], edit world)
   }
 
   @carry(edit world)
@@ -154,7 +148,7 @@ test "whatever the viewer does, a walker's stone goes where it was tried, and no
 ) {
   set_time_limit(10m)
   var world = World.bare(seed), you = Viewer(), rng = random.new(seed)
-  you.drag(:stamp(:cairn), [(5000, 0)], edit world)
+  drag(edit you, :stamp(:cairn), [(5000, 0)], edit world)
   for _ in 0..120 {
     if rng.chance(0.25) { you.fidget(edit world, edit rng) }
     var planned = Map<Person, Seat>()
@@ -195,7 +189,7 @@ test "a click marks what it showed that it would, and one that marks nothing new
   expect you.hover(4150, 650, edit world) == [174, 186, 150, 180]
   expect you.hover(4150, 3000, edit world) == [] and not world.yard.works.has_marks()
 
-  for y in [1050, 650, 3000, 650] { you.drag(:take_down, [(4150, y)], edit world) }
+  for y in [1050, 650, 3000, 650] { drag(edit you, :take_down, [(4150, y)], edit world) }
   expect world.yard.works.marked() == [174, 186, 150, 180] and world.yard.wanted == wanted
   you.act(:undo, edit world)
   expect world.yard.works.marked() == [180]
@@ -208,11 +202,12 @@ test "a line marks the stones that it crosses between its points, and up to its 
   first = world.yard.settings.min_by(setting => setting.span().left) else panic("no stones")
   corner = first.seat.stone.shape.corners.min_by(at => at.x) else panic("no corners")
   for reach in [-1, 0] {
-    you.drag(:take_down, [(corner.x - 60, corner.y), (corner.x + reach, corner.y)], edit world)
+    line: List<(Int, Int)> = [(corner.x - 60, corner.y), (corner.x + reach, corner.y)]
+    drag(edit you, :take_down, line, edit world)
     expect world.yard.works.marked().has(first.stone) == (reach == 0)
   }
 
-  you.drag(:take_down, [(0, 60), (2300, 60)], edit world)
+  drag(edit you, :take_down, [(0, 60), (2300, 60)], edit world)
   expect world.yard.settings.all(
     setting => world.yard.works.marked().has(setting.stone) == (setting.seat.pose.x < 2300)
   )
@@ -220,11 +215,11 @@ test "a line marks the stones that it crosses between its points, and up to its 
 
 test "an opening marks a stone that reaches farther into it than the outline allows, and is undone as one step" {
   var world = World.bare(1), you = Viewer()
-  you.drag(:stamp(:wall), [(5000, 0)], edit world)
-  you.drag(:hand, [(8000, -1200), (5000, 600)], edit world)
+  drag(edit you, :stamp(:wall), [(5000, 0)], edit world)
+  drag(edit you, :hand, [(8000, -1200), (5000, 600)], edit world)
   (wall, reach) = (copy world.yard.wanted, each(24, 25, 26))
   edge = world.yard.settings[0].span().right - reach
-  you.drag(:opening, [(edge, 900), (edge + 600, 900)], edit world)
+  drag(edit you, :opening, [(edge, 900), (edge + 600, 900)], edit world)
   is_marked = world.yard.works.has_marks()
   expect world.yard.wanted != wall
   expect is_marked != world.yard.wanted.holds(world.yard.settings[0].seat.stone.shape)
@@ -289,12 +284,12 @@ test "an opening marks its jambs too, in one step, but not if they're outside th
 test "Wipe clears the marks and leaves the stones, and Undo brings back only the outline" {
   var world = World(3), you = Viewer()
   (wanted, settings) = (copy world.yard.wanted, copy world.yard.settings)
-  you.drag(:take_down, [(0, 60), (2300, 60)], edit world)
+  drag(edit you, :take_down, [(0, 60), (2300, 60)], edit world)
   you.act(:wipe, edit world)
   expect world.yard.wanted.is_empty() and not world.yard.works.has_marks()
 
   // With no outline to change, an opening is still a step, and a wipe isn't.
-  you.drag(:opening, [(3000, 900), (3600, 900)], edit world)
+  drag(edit you, :opening, [(3000, 900), (3600, 900)], edit world)
   expect world.yard.works.has_marks()
   you.act(:wipe, edit world)
   for is_back in [false, true, true] {
@@ -307,10 +302,10 @@ test "Wipe clears the marks and leaves the stones, and Undo brings back only the
 
 test "markings and changes of outline share the same 30 steps" {
   var world = World(3), you = Viewer()
-  you.drag(:take_down, [(0, 60), (2300, 60)], edit world)
+  drag(edit you, :take_down, [(0, 60), (2300, 60)], edit world)
   sketches = each(29, 30)
   for k in 0..sketches {
-    you.drag(:sketch, [(3000, 1500 + k * 50), (4000, 1500 + k * 50)], edit world)
+    drag(edit you, :sketch, [(3000, 1500 + k * 50), (4000, 1500 + k * 50)], edit world)
   }
 
   for _ in 0..40 { you.act(:undo, edit world) }
@@ -321,7 +316,7 @@ test "an old stone can be taken by hand from the far end of the heap, and set ag
   set_time_limit(2m)
   var world = finished_pass(3), you = Viewer()
   you.act(:wipe, edit world)
-  you.drag(:take_down, [(300, 60), (2000, 60)], edit world)
+  drag(edit you, :take_down, [(300, 60), (2000, 60)], edit world)
   world.step(600.0)
   farthest = world.yard.old_in_heap().min_by(
     stone => world.loose.get(stone).map(place => placement.millimeters(place.at).x)
@@ -330,8 +325,8 @@ test "an old stone can be taken by hand from the far end of the heap, and set ag
   at = placement.millimeters(world.loose.get(farthest)?.at else panic("lost"))
   expect at.x < 1200
 
-  you.drag(:stamp(:cairn), [(1150, 0)], edit world)
-  you.drag(:hand, [(at.x, at.y), (1150, 500)], edit world)
+  drag(edit you, :stamp(:cairn), [(1150, 0)], edit world)
+  drag(edit you, :hand, [(at.x, at.y), (1150, 500)], edit world)
   expect world.yard.settings.last() is some(latest)
     and latest.stone == farthest
     and latest.setter == :viewer

@@ -4,6 +4,7 @@ import ../craft/sample_outlines { wall_with_a_door }
 import ../craft/scoring
 import ../craft/spans { free_parts, whole_plot }
 import ../rules/samples { block }
+import ./sample_passes { set_new, try_new }
 import ./yard { Attempt }
 
 // One walker at the wall. `others` has the spans that anyone else has their eye on.
@@ -12,9 +13,8 @@ data Scene { site: Yard, passer: Walker, others: List<Span> = [] }
 // A few stones have been set, and the walker has just chosen a seat for theirs.
 fn Scene.new(seed: Int) -> Scene {
   var site = Yard(wall_with_a_door()), rng = random.new(seed)
-  for stone in 0..6 {
-    site.bring(:viewer, quarry.stone(:block, edit rng))
-    expect site.set(:viewer, site.try_stone(stone, [whole_plot]) else panic("no seat"), 0.0)
+  for _ in 0..6 {
+    set_new(quarry.stone(:block, edit rng), whole_plot, edit site)
   }
 
   lower_standard(edit site)
@@ -44,9 +44,8 @@ fn Scene.is_about_to_let_go(self) -> Bool {
 // The viewer sets a small stone just right of x, if it has a seat there that isn't the walker's.
 fn Scene.with_neighbor(self, x: Int) -> Scene? {
   var scene = copy self
-  scene.site.bring(:viewer, block(-100, -50, 200, 100))
   spans = free_parts(Span { left: x, right: x + 220 }, [@plan().span()])
-  attempt = try scene.site.try_stone(7, spans)
+  attempt = try try_new(:viewer, block(-100, -50, 200, 100), spans, edit scene.site)
   expect scene.site.set(:viewer, attempt, 0.0)
   scene
 }

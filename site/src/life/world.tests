@@ -6,7 +6,7 @@ import ../craft/sample_outlines { wall_with_a_door }
 import ../rules/samples { block }
 import ../rules/shape { Bounds, Shape, point }
 import ../rules/structure { Bearing }
-import ./sample_passes { drag, finished_pass, percent_built, tick }
+import ./sample_passes { drag, finished_pass, percent_built, set_new, sketched_wall, tick, try_new }
 import ./viewer { Viewer }
 
 fn sketched(design: Design, seed: Int) -> World {
@@ -97,8 +97,7 @@ test "with nothing marked, a pass is built stone for stone as it always was" {
 // These figures are from before an opening marked its jambs.
 test "a doorway that's drawn before any stone is set marks nothing, and is built as it always was" {
   set_time_limit(5m)
-  var world = World.bare(3), you = Viewer()
-  drag(edit you, :sketch, [(2500, 2500), (7500, 2500)], edit world)
+  var world = sketched_wall(3), you = Viewer()
   drag(edit you, :opening, [(4600, 1700), (5400, 1700)], edit world)
   while not world.yard.has_stopped() {
     expect not world.yard.works.has_marks()
@@ -208,13 +207,9 @@ fn part_built(spans: [Span]) -> World {
   wanted.cut(block(0, -400, 2600, 3000).corners)
   world.change_outline(wanted)
   for span in spans {
-    for _ in 0..5 {
-      world.yard.bring(:viewer, block(0, 0, span.right - span.left, 289))
-      snug = Span { ..span, right: span.right + 10 }
-      world.set_by_hand(
-        world.yard.try_stone(world.yard.works.stones.size - 1, [snug]) else panic("no seat")
-      )
-    }
+    stone = block(0, 0, span.right - span.left, 289)
+    snug = Span { ..span, right: span.right + 10 }
+    for _ in 0..5 { set_new(stone, snug, edit world.yard) }
 
     top = world.yard.works.structure.pieces.last()?.shape.bounds()
     expect top == Bounds { left: span.left, right: span.right, bottom: 1161, top: 1450 }
@@ -249,26 +244,20 @@ test "walkers and the viewer stand a stone on end in a cleft, but not at the end
     == (if is_cleft { [true] } else { [] })
 }
 
-// The viewer tries a new stone between those two x's, and sets it if they can.
-fn World.build_by_hand(edit self, stone: Shape, left: Int, right: Int) -> Bool {
-  @yard.bring(:viewer, stone)
-  attempt = @yard.try_stone(@yard.works.stones.size - 1, [Span { left, right }]) else return false
-  @yard.set(:viewer, attempt, @time)
-}
-
 test "a stone on end is marked with its side, and lifted first, and nobody builds on either" {
   var world = World.bare(1), wanted = Outline()
   wanted.add(block(2600, -400, 1400, 1400).corners)
   world.change_outline(wanted)
-  expect world.build_by_hand(block(0, 0, 600, 300), 2600, 3210)
-  expect world.build_by_hand(block(0, 0, 650, 300), 3350, 4010)
-  expect world.build_by_hand(block(-150, -55, 300, 110), 3200, 3350)
+  set_new(block(0, 0, 600, 300), Span { left: 2600, right: 3210 }, edit world.yard)
+  set_new(block(0, 0, 650, 300), Span { left: 3350, right: 4010 }, edit world.yard)
+  set_new(block(-150, -55, 300, 110), Span { left: 3200, right: 3350 }, edit world.yard)
   (right, on_end) = (copy world.yard.settings[1], world.yard.settings[2].seat.stone.shape.bounds())
   expect on_end.height() > 290 and on_end.bottom < 5
 
   world.mark([0])
   expect world.yard.works.marked() == [0, 2]
-  expect not world.build_by_hand(block(-150, -50, 300, 100), 2600, 3210)
+  on_marked = Span { left: 2600, right: 3210 }
+  expect try_new(:viewer, block(-150, -50, 300, 100), [on_marked], edit world.yard) is none
   expect world.try_near(2900) is none and world.try_near(3700) is not none
 
   // If anyone did set a stone on them, it would be marked, or the block would never come down.

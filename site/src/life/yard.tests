@@ -5,12 +5,14 @@ import ../craft/sample_outlines { wall_with_a_door }
 import ../rules/samples { block }
 import ../rules/structure { Bearing }
 import ./history
-import ./sample_passes { finished_pass }
+import ./sample_passes { finished_pass, set_new, try_new }
 import ./viewer { Viewer }
+
+const small_block = block(-150, -50, 300, 100)
 
 test "a stone that's set is remembered, and can be found by pointing at it" {
   var yard = Yard(wall_with_a_door())
-  yard.bring(:viewer, block(-150, -50, 300, 100))
+  yard.bring(:viewer, small_block)
   attempt = yard.find_good_seat(0, [whole_plot]) else panic("no seat")
   expect yard.set(:viewer, attempt, 12.0)
 
@@ -21,15 +23,10 @@ test "a stone that's set is remembered, and can be found by pointing at it" {
   expect yard.sky.columns[x / 10].owner == 0
 }
 
-// Hands someone a new stone, and tries it everywhere.
-fn Yard.try_new_block(edit self, person: Person) -> Attempt {
-  @bring(person, block(-150, -50, 300, 100))
-  @try_stone(@works.stones.size - 1, [whole_plot]) else panic("no seat")
-}
-
 test "an attempt is refused for any other stone, even one of the same shape" {
   var yard = Yard(wall_with_a_door())
-  (mine, theirs) = (yard.try_new_block(:viewer), yard.try_new_block(:walker(1)))
+  mine = try_new(:viewer, small_block, [whole_plot], edit yard) else panic("no seat")
+  theirs = try_new(:walker(1), small_block, [whole_plot], edit yard) else panic("no seat")
   expect not yard.set(:viewer, theirs, 0.0) and not yard.set(:walker(2), theirs, 0.0)
   expect yard.set(:viewer, mine, 0.0) and not yard.set(:viewer, mine, 0.0)
   expect yard.settings.map(setting => setting.stone) == [0]
@@ -37,7 +34,7 @@ test "an attempt is refused for any other stone, even one of the same shape" {
 
 test "a stone isn't set if the outline was wiped after it was tried" {
   var yard = Yard(wall_with_a_door())
-  attempt = yard.try_new_block(:viewer)
+  attempt = try_new(:viewer, small_block, [whole_plot], edit yard) else panic("no seat")
   yard.change_outline(Outline())
   expect not yard.set(:viewer, attempt, 0.0)
   expect yard.works.held_by(:viewer) == 0 and yard.works.structure.pieces.is_empty()
@@ -45,7 +42,7 @@ test "a stone isn't set if the outline was wiped after it was tried" {
 
 test "if the best seat has since been cut from the outline, the best that's left is used" {
   var yard = Yard(wall_with_a_door()), smaller = wall_with_a_door()
-  attempt = yard.try_new_block(:viewer)
+  attempt = try_new(:viewer, small_block, [whole_plot], edit yard) else panic("no seat")
   is_left_of_door = attempt.seat().pose.x < 2300
   smaller.cut(block(if is_left_of_door { 0 } else { 2300 }, -400, 2300, 3000).corners)
   yard.change_outline(smaller)
@@ -56,7 +53,8 @@ test "if the best seat has since been cut from the outline, the best that's left
 
 test "of two people who chose one seat, the second gets another, and that's the one remembered" {
   var yard = Yard(wall_with_a_door())
-  (mine, theirs) = (yard.try_new_block(:viewer), yard.try_new_block(:walker(1)))
+  mine = try_new(:viewer, small_block, [whole_plot], edit yard) else panic("no seat")
+  theirs = try_new(:walker(1), small_block, [whole_plot], edit yard) else panic("no seat")
   expect mine.seat() == theirs.seat()
   expect yard.set(:viewer, mine, 0.0) and yard.set(:walker(1), theirs, 0.0)
   expect yard.settings[1].seat != theirs.seat()
@@ -86,10 +84,8 @@ test "the earlier walkers set most of their stones, filled the heap, and carried
 test "a stone isn't set on one that was marked after it was tried, until the mark is rubbed out" {
   var yard = Yard(wall_with_a_door())
   bed = Span { left: 3000, right: 3610 }
-  yard.bring(:viewer, block(0, 0, 600, 300))
-  expect yard.set(:viewer, yard.try_stone(0, [bed]) else panic("no seat"), 0.0)
-  yard.bring(:viewer, block(-150, -50, 300, 100))
-  attempt = yard.try_stone(1, [bed]) else panic("no seat")
+  set_new(block(0, 0, 600, 300), bed, edit yard)
+  attempt = try_new(:viewer, small_block, [bed], edit yard) else panic("no seat")
 
   yard.mark([0])
   expect yard.try_stone(1, [bed]) is none and yard.reconsider(attempt) is none
@@ -100,28 +96,20 @@ test "a stone isn't set on one that was marked after it was tried, until the mar
   expect yard.set(:viewer, attempt, 0.0)
 }
 
-// A walker sets a block in the best seat between those two x's.
-fn Yard.set_block(edit self, width: Int, left: Int, right: Int) {
-  @bring(:walker(-1), block(0, 0, width, 300))
-  attempt = @try_stone(@works.stones.size - 1, [Span { left, right }]) else panic("no seat")
-  expect @set(:walker(-1), attempt, 0.0)
-}
-
 test "a seat that has been roofed over since it was tried won't do, whoever tried it" {
   var yard = Yard(Outline()), wanted = Outline()
   wanted.add(block(1000, -400, 3000, 1900).corners)
   yard.change_outline(wanted)
-  yard.set_block(600, 1000, 1610)
-  yard.set_block(600, 1940, 2550)
+  set_new(block(0, 0, 600, 300), Span { left: 1000, right: 1610 }, edit yard)
+  set_new(block(0, 0, 600, 300), Span { left: 1940, right: 2550 }, edit yard)
 
   (person, has_other_seats) = (each(Person.viewer, :walker(2)), each(false, true))
   (hole, far_end) = (Span { left: 1610, right: 1940 }, Span { left: 3300, right: 3700 })
-  yard.bring(person, block(-150, -50, 300, 100))
-  attempt =
-    yard.try_stone(2, if has_other_seats { [hole, far_end] } else { [hole] }) else panic("no seat")
+  spans: List<Span> = if has_other_seats { [hole, far_end] } else { [hole] }
+  attempt = try_new(person, small_block, spans, edit yard) else panic("no seat")
   expect hole.has(attempt.seat().pose.x)
 
-  yard.set_block(1200, 1170, 2380)
+  set_new(block(0, 0, 1200, 300), Span { left: 1170, right: 2380 }, edit yard)
   expect (yard.reconsider(attempt) is not none) == has_other_seats
   expect yard.set(person, attempt, 0.0) == has_other_seats
   if has_other_seats {
@@ -320,7 +308,7 @@ fn Yard.set_and_lift(edit self, set_at: F64, lifted_at: F64) -> Seat {
 
 test "an old stone remembers only the time that it has spent set, and how it first lay" {
   var yard = Yard(wall_with_a_door())
-  yard.bring(:viewer, block(-150, -50, 300, 100))
+  yard.bring(:viewer, small_block)
   expect not yard.is_old(0)
   (first, second) = (yard.set_and_lift(-100.0, 50.0), yard.set_and_lift(1000.0, 1007.0))
   expect first.pose != second.pose
@@ -332,7 +320,7 @@ test "old stones don't count toward the heap's 16, aren't carried on, and don't 
   for stone in 0..37 {
     expect yard.standard() == 45 - 3 * max(stone - 20, 0)
     yard.relieve_heap(:walker(1))
-    yard.bring(:viewer, block(-150, -50, 300, 100))
+    yard.bring(:viewer, small_block)
     if stone < 20 { _ = yard.set_and_lift(0.0, 1.0) }
     yard.put_on_heap(:viewer)
   }
