@@ -316,8 +316,7 @@ test "the keys draw a Take down line, and one that's broken off marks nothing" {
   }
 }
 
-// The page's frames are 250 ms apart, so at ten times the speed it takes the ticket's steps of 50
-// ms.
+// The page's frames are 250 ms apart, so at ten times the speed it takes steps of 50 ms.
 test "with only a keyboard, the shelter's lintel is marked, and it all fits a phone held either way" {
   set_time_limit(10m)
   tab = open_blank_tab()

@@ -1,4 +1,4 @@
-// The viewer picks set stones up again. Finished pass 3 is the ticket's.
+// The viewer picks set stones up again.
 import random
 import ../rules/shape { point }
 import ../rules/works { StoneId }

@@ -8,7 +8,7 @@ import ./viewer { Tool, Viewer }
 import ./world { World }
 import ./yard { Attempt, Yard }
 
-// The step that the ticket's cases are given in, in seconds.
+// The tests' step, in seconds. A pass is built differently in steps of another length.
 pub const tick = 0.05
 
 pub fn work_until_stopped(edit world: World) {

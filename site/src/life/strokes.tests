@@ -1,4 +1,4 @@
-// What the viewer's strokes do to the outline and the stones, in the ticket's cases.
+// What the viewer's strokes do to the outline and the stones.
 import ../rules/pose { nearest, radians }
 import ./sample_passes { drag, finished_wall, is_wanted, work_until_stopped }
 import ./viewer { Tool, Viewer }

@@ -1,4 +1,4 @@
-// The walkers take down what's marked. Finished pass 3 is the ticket's.
+// The walkers take down what's marked.
 import shading { vec2 }
 import ../craft/contact
 import ../craft/designs { Design }

@@ -56,8 +56,8 @@ fn exposed_on_end(yard: Yard) -> List<Bounds> {
   exposed
 }
 
-// While stones were only laid flat, these ended with a breach in the wall, the cairn or the
-// shelter, and the last had no roof.
+// These passes guard the search in clefts. Each needs a stone that leans or stands on end, or it's
+// left with a breach, and the last with no roof.
 test "left alone, the walkers finish the first outline without a breach" {
   set_time_limit(10m)
   var world = World(each(3, 39, 71))
@@ -80,9 +80,9 @@ fn checksum_of(world: World) -> Int {
   sum
 }
 
-// The figures for 3 and 32 are from before any stone could be taken down, and those for 0 from
-// before a covered seat was refused.
-test "with nothing marked, a pass is built stone for stone as it always was" {
+// These figures guard against a change to the search, the scoring or the walkers that wasn't meant,
+// such as a rule for taking down that reaches work with no marks.
+test "with nothing marked, a pass's number fixes every stone's seat, and when the work stops" {
   set_time_limit(5m)
   (seed, ticks, brought, checksum) = each(
     (0, 11_287, 253, 158_379_902),
@@ -94,8 +94,8 @@ test "with nothing marked, a pass is built stone for stone as it always was" {
   expect world.yard.works.stones.size == brought and checksum_of(world) == checksum
 }
 
-// These figures are from before an opening marked its jambs.
-test "a doorway that's drawn before any stone is set marks nothing, and is built as it always was" {
+// These figures guard against the rule for jambs reaching an opening that has no stones to clear.
+test "a doorway that's drawn before any stone is set marks nothing, and its wall is built to fixed figures" {
   set_time_limit(5m)
   var world = sketched_wall(3), you = Viewer()
   drag(edit you, :opening, [(4600, 1700), (5400, 1700)], edit world)

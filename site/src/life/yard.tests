@@ -119,7 +119,7 @@ test "a seat that has been roofed over since it was tried won't do, whoever trie
   }
 }
 
-// The stones that the ticket's words mark, when the chosen ones are. This goes by the checks that a
+// The stones that README.md's rule marks, when the chosen ones are. This goes by the checks that a
 // stone is set by, and by heights, where the code asks which pieces touch.
 fn marks_by_the_book(settings: [Setting], chosen: [StoneId]) -> List<StoneId> {
   var marked = List<Setting>(), standing = List<Bearing>()
@@ -149,7 +149,7 @@ fn marks_by_the_book(settings: [Setting], chosen: [StoneId]) -> List<StoneId> {
   marked.map(setting => setting.stone)
 }
 
-test "whichever stones of a finished pass are marked or lifted, the marks are those that the ticket gives" {
+test "whichever stones of a finished pass are marked or lifted, the marks are those that README.md gives" {
   set_time_limit(5m)
   var yard = finished_pass(each(3, 32)).yard, rng = random.new(1)
   for round in 0..60 {

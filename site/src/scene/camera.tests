@@ -18,7 +18,7 @@ test "zooming keeps the place under the pointer, and zooming out ends at the who
   expect camera.view() == Camera {}.view()
 }
 
-test "the picture at 1120 by 700 is as it always was" {
+test "at 1120 by 700 a meter is 100 pixels, and no room is left for the toolbar" {
   camera = Camera { width: 1120.0, height: 700.0 }
   expect (camera.place_at(0.0, 0.0) - vec2(-0.6, 4.85)).length() < 0.001
   expect (camera.place_at(1120.0, 700.0) - vec2(10.6, -2.15)).length() < 0.001
