@@ -1,6 +1,6 @@
 // What the viewer's strokes do to the outline and the stones.
 import ../rules/pose { nearest, radians }
-import ./sample_passes { drag, finished_wall, is_wanted, work_until_stopped }
+import ./sample_passes { drag, finished_wall, is_wanted, sketched_wall, work_until_stopped }
 import ./viewer { Tool, Viewer }
 import ./world { World }
 
@@ -80,4 +80,37 @@ test "a hollow arch stays hollow, and a leaning tower leans, drawn once or gone 
   expect is_wanted(hollow, 3300, 700) and not is_wanted(hollow, 4000, 700)
   leaning = after(:sketch, if is_once { tower } else { there_and_back(tower) }, World.bare(3))
   expect is_wanted(leaning, 6500, 3000) and not is_wanted(leaning, 6500, 500)
+}
+
+test "a sketch just above 250 mm is built, and one just below is the ground, and no step" {
+  var world = after(:sketch, [(3000, 260), (7000, 260)], World.bare(3))
+  work_until_stopped(edit world)
+  expect world.yard.settings.size == 13
+
+  low: Stroke = [(3000, 240), (7000, 240)]
+  expect after(:sketch, low, World.bare(3)).yard.wanted.is_empty()
+
+  var walled = World.bare(3), you = Viewer()
+  drag(edit you, :stamp(:wall), [(2000, 0)], edit walled)
+  drag(edit you, :sketch, low, edit walled)
+  expect is_wanted(walled, 2000, 500)
+  you.act(:undo, edit walled)
+  expect walled.yard.wanted.is_empty()
+}
+
+test "an arch whose feet miss the ground is a doorway if it's squat, and a window if it's tall" {
+  (top, is_window) = each((1700, false), (2000, true))
+  world = after(:opening, [(4600, 300), (4600, top), (5400, top), (5400, 300)], sketched_wall(3))
+  expect is_wanted(world, 5000, 100) == is_window and not is_wanted(world, 5000, 1000)
+}
+
+test "only the first loop of a figure eight is cut" {
+  eight: Stroke = [
+    (5000, 1500), (4600, 1900), (4200, 1500), (4600, 1100), (5000, 1500), (5400, 1900),
+    (5800, 1500), (5400, 1100), (5000, 1500),
+  ]
+
+  world = after(:opening, eight, sketched_wall(3))
+  expect not is_wanted(world, 4600, 1500)
+  expect is_wanted(world, 5400, 1500) and is_wanted(world, 4600, 500)
 }

@@ -2,7 +2,7 @@ import random { Rng }
 import ../rules/seat { Seat }
 import ../rules/shape { point }
 import ../rules/works { Person }
-import ./sample_passes { drag, finished_pass, is_wanted }
+import ./sample_passes { drag, finished_pass, is_wanted, tally_of, work_until_stopped }
 
 test "a sketch, a doorway and a wipe are undone one at a time, and a stray click isn't a step" {
   var world = World.bare(1), you = Viewer()
@@ -21,6 +21,30 @@ test "a design stands on the ground below the click" {
   var world = World.bare(1), you = Viewer()
   drag(edit you, :stamp(:cairn), [(7000, 3000)], edit world)
   expect is_wanted(world, 7000, 100) and not is_wanted(world, 7000, 3000)
+}
+
+test "a shelter that's placed on a wall marks nothing, and is built on top of it" {
+  set_time_limit(2m)
+  var world = finished_pass(3), you = Viewer()
+  before = copy world.yard.settings
+  drag(edit you, :stamp(:shelter), [(4150, 0)], edit world)
+  expect not world.yard.works.has_marks()
+  expect is_wanted(world, 4150, 2000) and not is_wanted(world, 4150, 500)
+
+  work_until_stopped(edit world)
+  expect world.yard.settings.size == 244 and world.yard.settings[..179] == before
+  expect world.yard.hearths.size == 1
+}
+
+test "a wall that's placed over a roofed doorway leaves it empty, with its fire lit" {
+  set_time_limit(2m)
+  var world = finished_pass(3), you = Viewer()
+  drag(edit you, :stamp(:wall), [(8000, 0)], edit world)
+  expect is_wanted(world, 8000, 500)
+
+  work_until_stopped(edit world)
+  expect world.yard.settings.size == 180 and world.yard.setting_at(point(8000, 500)) is none
+  expect world.yard.hearths.size == 1
 }
 
 test "each gesture of a late frame is made with the tool that was chosen at the time" {
@@ -68,6 +92,23 @@ test "a stone can't be set outside the outline, and can be put on the heap and t
   you.act(:choose(:sketch), edit world)
   you.carry(edit world)
   expect world.yard.works.heap == [0]
+}
+
+test "a click on the turf gives the heap's oldest stone if the heap has over 16 new ones" {
+  set_time_limit(2m)
+  var world = finished_pass(3), you = Viewer()
+  expect world.yard.new_in_heap().size == 17 and world.yard.works.heap[0] == 225
+  drag(edit you, :hand, [(8000, -1200)], edit world)
+  expect world.yard.works.held_by(:viewer) == 225
+  expect tally_of(world).brought == 244 and tally_of(world).in_heap == 16
+}
+
+test "a click on the turf gives a new stone if the heap has just 16" {
+  var world = World(3), you = Viewer()
+  expect tally_of(world).in_heap == 16
+  drag(edit you, :hand, [(8000, -1200)], edit world)
+  expect world.yard.works.held_by(:viewer) == 78
+  expect tally_of(world).brought == 79 and tally_of(world).in_heap == 16
 }
 
 test "a long stone is taken from the heap by its end, though another's middle is nearer" {
