@@ -1,7 +1,7 @@
 // These open the page on a known pass, and work out what it should show from a world of their own
 // that has the same seed.
 import shading { Rgb, Vec2, vec2 }
-import test_tabs { BrowserTab, TestColor, css, open_blank_tab, open_tab, wait }
+import test_tabs { BrowserTab, TestColor, css, open_tab, wait }
 import ./craft/contact
 import ./craft/sketch
 import ./life/heap
@@ -9,6 +9,10 @@ import ./life/placement { Placement }
 import ./life/world { World }
 import ./life/yard { Setting }
 import ./rules/shape { point }
+import ./sample_tabs {
+  canvas, click_at, few_frames, large, open_pass, pixel, point_to, small, stones_in_heap,
+  stones_set, tally,
+}
 import ./scene/air { Air }
 import ./scene/camera { Camera }
 import ./scene/chalk { chalk_color }
@@ -21,17 +25,6 @@ with test_tabs
 
 const seed = 7
 
-// The window is 11.2 meters wide, so a meter is 50 pixels. Its top is where it is at 1120 by 700.
-fn open_pass() -> BrowserTab {
-  tab = open_blank_tab()
-  tab.add_gpu()
-  tab.resize(560, 387)
-  tab.set_frame_rate(4)
-  tab.set_gpu_drawing(false)
-  tab.visit("/?pass={seed}")
-  tab
-}
-
 // The tests' GPU is slow, so it draws only when a test is about to look.
 fn develop(tab: BrowserTab) {
   tab.set_gpu_drawing(true)
@@ -39,13 +32,16 @@ fn develop(tab: BrowserTab) {
   tab.set_gpu_drawing(false)
 }
 
-fn pixel(at: Vec2) -> (F64, F64) { (F64(at.x + 0.6) * 50.0, F64(4.85 - at.y) * 50.0) }
-
-fn color(tab: BrowserTab, at: Vec2) -> TestColor {
-  tab.color_at(css("canvas"), pixel(at).0, pixel(at).1)
+// Rails and chalk marks are thin, so they're looked for in a large window.
+fn develop_large(tab: BrowserTab) {
+  tab.resize(large.0, large.1)
+  develop(tab)
 }
 
-fn point_at(tab: BrowserTab, at: Vec2) { tab.point_at(css("canvas"), pixel(at).0, pixel(at).1) }
+fn color(tab: BrowserTab, at: Vec2) -> TestColor {
+  (x, y) = pixel(tab, at)
+  tab.color_at(canvas(), x, y)
+}
 
 fn is_green(seen: TestColor) -> Bool { seen.g > seen.r and seen.g > seen.b + 15 }
 
@@ -68,9 +64,26 @@ test "without a GPU, the page says what it needs" {
   expect tab.is_visible("This page needs WebGPU.")
 }
 
+// The other tests find their pixels by the camera's own sums, and would follow it into a mistake.
+// Both of these windows are 11.2 m wide, and have their top left corner at (-0.6, 4.85).
+test "the picture lies at the pixels that were worked out by hand" {
+  set_time_limit(5m)
+  (width, height, per_meter) = each((small.0, small.1, 50.0), (large.0, large.1, 100.0))
+  tab = open_pass(seed, size: (width, height), frame_rate: few_frames)
+  for at in [vec2(0, 0), vec2(10, 3.6), heap.foot] {
+    (x, y) = pixel(tab, at)
+    expect (x - F64(at.x + 0.6) * per_meter).hypot(y - F64(4.85 - at.y) * per_meter) < 0.01
+  }
+
+  // The shelter's outline has its top at (8, 2.58), and there's no chalk a little above that.
+  develop(tab)
+  expect looks_like(tab.color_at(canvas(), 8.6 * per_meter, 2.27 * per_meter), chalk_color)
+  expect not looks_like(tab.color_at(canvas(), 8.6 * per_meter, 2.2 * per_meter), chalk_color)
+}
+
 test "there's sky above, and a path and a sheep on the turf below" {
   set_time_limit(5m)
-  tab = open_pass()
+  tab = open_pass(seed, frame_rate: few_frames)
   develop(tab)
   (sky, path) = (color(tab, vec2(8, 4.6)), color(tab, vec2(6, -0.6)))
   expect sky.b > sky.r and sky.b > 150
@@ -81,7 +94,7 @@ test "there's sky above, and a path and a sheep on the turf below" {
 
 test "each stone is drawn in its seat in its own color, and only the older ones are mossy" {
   set_time_limit(5m)
-  (tab, settings) = (open_pass(), World(seed).yard.settings)
+  (tab, settings) = (open_pass(seed, frame_rate: few_frames), World(seed).yard.settings)
   develop(tab)
   var mossy_tops = List<Int>()
   for k, setting in settings {
@@ -100,7 +113,7 @@ test "each stone is drawn in its seat in its own color, and only the older ones 
 
 test "the walkers, the stones in their hands and the heap are drawn where they are" {
   set_time_limit(5m)
-  tab = open_pass()
+  tab = open_pass(seed, frame_rate: few_frames)
   wait(7500ms)
   develop(tab)
   world = world_after(8s)
@@ -124,10 +137,10 @@ test "the walkers, the stones in their hands and the heap are drawn where they a
 
 test "a sketch shows while it's drawn, joins the outline, and can be undone" {
   set_time_limit(5m)
-  (tab, on_line) = (open_pass(), vec2(4.2, 2))
-  point_at(tab, vec2(3, 2))
+  (tab, on_line) = (open_pass(seed, frame_rate: few_frames), vec2(4.2, 2))
+  point_to(tab, vec2(3, 2))
   tab.pointer_down()
-  point_at(tab, vec2(5.4, 2))
+  point_to(tab, vec2(5.4, 2))
   develop(tab)
   expect looks_like(color(tab, on_line), chalk_color)
 
@@ -143,11 +156,11 @@ test "a sketch shows while it's drawn, joins the outline, and can be undone" {
 
 test "a stone in the viewer's hand shows, and so do the supports of its seat" {
   set_time_limit(5m)
-  (tab, on_turf, aloft) = (open_pass(), vec2(8, -0.6), vec2(4.2, 4))
+  (tab, on_turf, aloft) = (open_pass(seed, frame_rate: few_frames), vec2(8, -0.6), vec2(4.2, 4))
   tab.click("Stone")
-  point_at(tab, on_turf)
+  point_to(tab, on_turf)
   tab.pointer_down()
-  point_at(tab, aloft)
+  point_to(tab, aloft)
   develop(tab)
 
   var world = World(seed)
@@ -161,7 +174,7 @@ test "a stone in the viewer's hand shows, and so do the supports of its seat" {
 
 test "the tally says where the stones are, and the advice follows the tool" {
   set_time_limit(5m)
-  tab = open_pass()
+  tab = open_pass(seed, frame_rate: few_frames)
   wait(20s)
   world = world_after(20s)
   works = world.yard.works
@@ -183,9 +196,9 @@ test "the tally says where the stones are, and the advice follows the tool" {
 
 test "pointing at a stone tells its story, and marks its center of weight" {
   set_time_limit(5m)
-  (tab, first) = (open_pass(), World(seed).yard.settings[0])
+  (tab, first) = (open_pass(seed, frame_rate: few_frames), World(seed).yard.settings[0])
   center = vec2(F32(first.seat.stone.shape.center_x()), F32(first.seat.pose.y)) / 1000
-  point_at(tab, center)
+  point_to(tab, center)
   develop(tab)
   merit = first.seat.merit
   points = [merit.score(), merit.firmness, merit.closeness, merit.bond, merit.coursing]
@@ -201,15 +214,13 @@ test "pointing at a stone tells its story, and marks its center of weight" {
 
 test "on a new pass, a cairn that's placed gets built, and outlasts the loss of the GPU" {
   set_time_limit(5m)
-  (tab, in_cairn) = (open_pass(), vec2(6, 0.45))
+  (tab, in_cairn) = (open_pass(seed, frame_rate: few_frames), vec2(6, 0.45))
   tab.click("New")
   tab.click("Walk on")
   tab.press("3")
-  point_at(tab, in_cairn)
-  tab.pointer_down()
-  tab.pointer_up()
+  click_at(tab, in_cairn)
   wait(250ms)
-  expect tab.texts(css(".heading dd")) == ["0", "0", "0", "0", "0"]
+  expect tally(tab) == [0, 0, 0, 0, 0]
 
   tab.click("1×")
   tab.click("3×")
@@ -217,25 +228,25 @@ test "on a new pass, a cairn that's placed gets built, and outlasts the loss of 
   tab.lose_gpu(missing_for: 1s)
   wait(5s)
   develop(tab)
-  expect (tab.texts(css(".heading dd"))[1].to_int() else panic("not a count")) >= 8
+  expect stones_set(tab) >= 8
   expect is_green(color(tab, vec2(9, -1.1))) and not is_green(color(tab, vec2(6, 0.12)))
 }
 
 test "the wheel zooms in, and back out" {
   set_time_limit(5m)
-  tab = open_pass()
+  tab = open_pass(seed, frame_rate: few_frames)
   wait(250ms)
-  tab.scroll_by(css("canvas"), 0.0, -300.0)
+  tab.scroll_by(canvas(), 0.0, -300.0)
   develop(tab)
   expect not looks_like(color(tab, vec2(8, 2.58)), chalk_color)
-  tab.scroll_by(css("canvas"), 0.0, 3000.0)
+  tab.scroll_by(canvas(), 0.0, 3000.0)
   develop(tab)
   expect looks_like(color(tab, vec2(8, 2.58)), chalk_color)
 }
 
 test "on the second night the sky is dark, lanterns are lit, and a fire burns in the shelter" {
   set_time_limit(5m)
-  tab = open_pass()
+  tab = open_pass(seed, frame_rate: few_frames)
   tab.press("f")
   tab.press("f")
   wait(51500ms)
@@ -255,19 +266,6 @@ test "on the second night the sky is dark, lanterns are lit, and a fire burns in
   expect lanterns.any(at => 0 < at.x < 10 and looks_like(color(tab, at), flames.flame_color))
 }
 
-// Rails and chalk marks are thin, so these tests double the window's size.
-fn develop_large(time: Duration) -> BrowserTab {
-  tab = open_pass()
-  wait(time - 500ms)
-  tab.resize(1120, 700)
-  develop(tab)
-  tab
-}
-
-fn large_color(tab: BrowserTab, at: Vec2) -> TestColor {
-  tab.color_at(css("canvas"), pixel(at).0 * 2.0, pixel(at).1 * 2.0)
-}
-
 test "a high seat is tried from a ladder, with chalk marks" {
   set_time_limit(10m)
   var world = World(seed), time = 0s
@@ -276,24 +274,26 @@ test "a high seat is tried from a ladder, with chalk marks" {
     time += 250ms
   }
 
-  tab = develop_large(time)
+  tab = open_pass(seed, frame_rate: few_frames)
+  wait(time - 500ms)
+  develop_large(tab)
   climber = world.walkers.first_where(passer => passer.climb > 0.4 and passer.offer() is not none)
     else panic("nobody is up")
-  expect looks_like(large_color(tab, climber.at + vec2(0.17, 0.3)), figures.wood * 0.9)
+  expect looks_like(color(tab, climber.at + vec2(0.17, 0.3)), figures.wood * 0.9)
   offer = climber.offer() else panic("no offer")
-  mark = large_color(tab, placement.meters(offer.stone.left))
+  mark = color(tab, placement.meters(offer.stone.left))
   expect mark.g > mark.r + 40
 }
 
 // One finger stays on the place while the other zooms in, and then back out.
 fn close_up_color(tab: BrowserTab, at: Vec2) -> TestColor {
-  (x, y) = pixel(at)
-  tab.finger_down(css("canvas"), x, y)
-  tab.finger_down(css("canvas"), x + 20.0, y, finger: 2)
-  tab.finger_move(css("canvas"), x + 110.0, y, finger: 2)
+  (x, y) = pixel(tab, at)
+  tab.finger_down(canvas(), x, y)
+  tab.finger_down(canvas(), x + 20.0, y, finger: 2)
+  tab.finger_move(canvas(), x + 110.0, y, finger: 2)
   develop(tab)
   seen = color(tab, at)
-  tab.finger_move(css("canvas"), x + 10.0, y, finger: 2)
+  tab.finger_move(canvas(), x + 10.0, y, finger: 2)
   tab.cancel_touch()
   seen
 }
@@ -302,7 +302,7 @@ fn close_up_color(tab: BrowserTab, at: Vec2) -> TestColor {
 // looks at the upper half, which catches all of the sun.
 test "wedges show under their stones" {
   set_time_limit(10m)
-  tab = open_pass()
+  tab = open_pass(seed, frame_rate: few_frames)
   wait(250ms)
   wedged = World(seed).yard.settings.filter(setting => setting.seat.wedge is not none)
   seen = wedged.count(setting => {
@@ -324,7 +324,10 @@ test "a large red stone shows in a walker's hands" {
     time += 250ms
   }
 
-  seen = large_color(develop_large(time), carried_sandstone(world) else panic("it was dropped"))
+  tab = open_pass(seed, frame_rate: few_frames)
+  wait(time - 500ms)
+  develop_large(tab)
+  seen = color(tab, carried_sandstone(world) else panic("it was dropped"))
   expect seen.r > seen.g + 15 and looks_like(seen, stones.Rock.sandstone.color * 0.8)
 }
 
@@ -346,17 +349,17 @@ fn carried_sandstone(world: World) -> Vec2? {
 
 test "on a phone on its side, a stone can be taken from the middle of the heap" {
   set_time_limit(5m)
-  tab = open_pass()
+  tab = open_pass(seed, frame_rate: few_frames)
   tab.resize(640, 320)
   tab.click("Stone")
-  tab.finger_down(css("canvas"), 238.0, 293.0)
+  tab.finger_down(canvas(), 238.0, 293.0)
   wait(250ms)
-  expect tab.texts(css(".heading dd"))[2] == "{World(seed).yard.works.heap.size - 1}"
+  expect stones_in_heap(tab) == World(seed).yard.works.heap.size - 1
 }
 
 test "the toolbar covers neither the plot nor the heap, on a phone, a tablet or a desk" {
   set_time_limit(5m)
-  tab = open_pass()
+  tab = open_pass(seed, frame_rate: few_frames)
   places = List.filled_by(heap.most_shown, slot => heap.place(slot, 0).at)
     + List.filled_by(21, k => vec2(F32(k) / 2, 0))
   for (short, long) in [(320, 640), (331, 667), (390, 844), (500, 800), (768, 1024), (900, 1440)] {
@@ -377,9 +380,7 @@ test "the toolbar covers neither the plot nor the heap, on a phone, a tablet or 
 
 test "after ten minutes, all five figures can be read on a phone, held either way" {
   set_time_limit(10m)
-  tab = open_blank_tab()
-  tab.set_frame_rate(4)
-  tab.visit("/?pass=3")
+  tab = open_pass(3, frame_rate: few_frames)
   tab.press("f")
   tab.press("f")
   wait(60s)
@@ -406,19 +407,18 @@ fn middle_of(setting: Setting) -> Vec2 { Placement.of_pose(setting.seat.pose).at
 // No walker has yet come as far as the wall, to stand in front of it.
 test "the stones that a line would mark are edged in red, and then each carries a cross" {
   set_time_limit(10m)
-  (tab, settings) = (open_pass(), World(seed).yard.settings)
+  (tab, settings) = (open_pass(seed, frame_rate: few_frames), World(seed).yard.settings)
   tab.click("Wipe")
   tab.click("Take down")
-  point_at(tab, vec2(2.4, 0.06))
+  point_to(tab, vec2(2.4, 0.06))
   tab.pointer_down()
-  point_at(tab, vec2(5.9, 0.06))
-  tab.resize(1120, 700)
-  develop(tab)
+  point_to(tab, vec2(5.9, 0.06))
+  develop_large(tab)
   expect tab.is_visible("This would mark {settings.count(is_in_wall)} stones.")
   for setting in settings {
     corner = setting.seat.stone.shape.corners.max_by(at => at.y) else panic("no corners")
     if corner.y < 100 { continue }
-    is_edged = looks_like(large_color(tab, placement.meters(corner)), chalk.cut_color)
+    is_edged = looks_like(color(tab, placement.meters(corner)), chalk.cut_color)
     expect is_edged == is_in_wall(setting)
   }
 
@@ -426,13 +426,13 @@ test "the stones that a line would mark are edged in red, and then each carries 
   develop(tab)
   expect tab.has_text(css(".heading p"), "{settings.count(is_in_wall)} stones are to come down.")
   for setting in settings {
-    expect looks_like(large_color(tab, middle_of(setting)), chalk.mark_color) == is_in_wall(setting)
+    expect looks_like(color(tab, middle_of(setting)), chalk.mark_color) == is_in_wall(setting)
   }
 }
 
 test "an opening's preview and its count include the jambs, and each of those stones gets a cross" {
   set_time_limit(10m)
-  (tab, site) = (open_pass(), World(seed).yard)
+  (tab, site) = (open_pass(seed, frame_rate: few_frames), World(seed).yard)
   door = sketch.area_to_open([point(3900, 900), point(4400, 900)])
   doomed = site.works.would_add(site.stones_in_way_of(door))
   jambs = site.settings.filter(
@@ -442,23 +442,21 @@ test "an opening's preview and its count include the jambs, and each of those st
   expect jambs.any(setting => setting.seat.stone.shape.bounds().bottom < 20)
 
   tab.click("Opening")
-  point_at(tab, vec2(3.9, 0.9))
+  point_to(tab, vec2(3.9, 0.9))
   tab.pointer_down()
-  point_at(tab, vec2(4.4, 0.9))
-  tab.resize(1120, 700)
-  develop(tab)
+  point_to(tab, vec2(4.4, 0.9))
+  develop_large(tab)
   expect tab.is_visible("This would mark {doomed.size} stones.")
   for setting in jambs {
     corner = setting.seat.stone.shape.corners.max_by(at => at.y) else panic("no corners")
-    expect looks_like(large_color(tab, placement.meters(corner)), chalk.cut_color)
+    expect looks_like(color(tab, placement.meters(corner)), chalk.cut_color)
   }
 
   tab.pointer_up()
   develop(tab)
   expect tab.has_text(css(".heading p"), "{doomed.size} stones are to come down.")
   for setting in site.settings.filter(is_in_wall) {
-    expect looks_like(large_color(tab, middle_of(setting)), chalk.mark_color)
-      == doomed.has(setting.stone)
+    expect looks_like(color(tab, middle_of(setting)), chalk.mark_color) == doomed.has(setting.stone)
   }
 }
 
@@ -471,7 +469,7 @@ fn is_brown(seen: TestColor) -> Bool { seen.r > seen.g and seen.r > seen.b + 15 
 // This stone is at the top of the wall, with mist behind it.
 test "a stone that's picked up leaves its seat, and follows the pointer" {
   set_time_limit(5m)
-  (tab, site, aloft) = (open_pass(), World(seed).yard, vec2(6.2, 3))
+  (tab, site, aloft) = (open_pass(seed, frame_rate: few_frames), World(seed).yard, vec2(6.2, 3))
   setting = site.setting_at(point(5480, 584)) else panic("no stone")
   expect stones.rock_of(setting.stone) == :gritstone
   tab.click("Wipe")
@@ -479,11 +477,9 @@ test "a stone that's picked up leaves its seat, and follows the pointer" {
   develop(tab)
   expect is_brown(color(tab, middle_of(setting))) and not is_brown(color(tab, aloft))
 
-  point_at(tab, middle_of(setting))
-  tab.pointer_down()
-  tab.pointer_up()
-  point_at(tab, aloft)
+  click_at(tab, middle_of(setting))
+  point_to(tab, aloft)
   develop(tab)
   expect is_brown(color(tab, aloft)) and not is_brown(color(tab, middle_of(setting)))
-  expect tab.texts(css(".heading dd"))[1] == "{site.settings.size - 1}"
+  expect stones_set(tab) == site.settings.size - 1
 }

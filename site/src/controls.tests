@@ -1,41 +1,28 @@
 // The toolbar, in each size of window that README.md gives.
 import random
 import shading { Vec2, vec2 }
-import test_tabs { BoundingBox, BrowserTab, css, open_blank_tab, wait }
+import test_tabs { BoundingBox, BrowserTab, css }
 import ./boxes { is_within }
 import ./craft/quarry
 import ./life/heap
 import ./life/world { World }
-import ./scene/camera { Camera }
+import ./sample_tabs { WindowSize, click_at, next_frame, open_pass, pixel_in, stones_in_heap }
 
 with test_tabs
 
-fn open_pass(width: Int, height: Int) -> BrowserTab {
-  tab = open_blank_tab()
-  tab.resize(width, height)
-  tab.set_frame_rate(20)
-  tab.visit("/?pass=3")
-  wait(50ms)
-  tab
-}
-
 // This fails if anything else is at that place on the screen.
-fn press_at(tab: BrowserTab, target: Str, x: F64, y: F64) {
-  tab.point_at(target, x, y)
-  tab.pointer_down()
-  tab.pointer_up()
-  wait(50ms)
-}
-
 fn press_middle(tab: BrowserTab, label: Str) {
   box = tab.bounding_box(label)
-  press_at(tab, label, box.width / 2.0, box.height / 2.0)
+  tab.point_at(label, box.width / 2.0, box.height / 2.0)
+  tab.pointer_down()
+  tab.pointer_up()
+  next_frame()
 }
 
 test "on a small screen, Take down and Stone choose their tools, and leave the outline" {
   set_time_limit(5m)
   (width, height) = each((320, 454), (360, 400), (412, 420), (320, 400))
-  tab = open_pass(width, height)
+  tab = open_pass(3, size: (width, height))
   for label in ["Take down", "Stone", "Sketch"] {
     press_middle(tab, label)
     expect tab.attribute(label, "aria-pressed") == "true"
@@ -44,24 +31,18 @@ test "on a small screen, Take down and Stone choose their tools, and leave the o
   expect tab.is_visible("Draw a line in the air, and the walkers will build up to it.")
 }
 
-fn pixel(at: Vec2, width: Int, height: Int) -> (F64, F64) {
-  view = Camera { width: F64(width), height: F64(height) }.view()
-  share = (at - view.top_left) / view.size
-  (F64(share.x) * F64(width), F64(share.y) * F64(height))
-}
-
 test "on a small phone, a press on the middle of the heap takes a stone from it" {
   set_time_limit(5m)
   (width, height) = each((568, 320), (480, 320), (620, 400), (320, 490), (375, 553))
-  tab = open_pass(width, height)
+  tab = open_pass(3, size: (width, height))
   press_middle(tab, "Stone")
-  (x, y) = pixel(heap.foot + vec2(0, 0.3), width, height)
-  press_at(tab, css("canvas"), x, y)
-  expect tab.texts(css(".heading dd"))[2] == "{World(3).yard.works.heap.size - 1}"
+  click_at(tab, heap.foot + vec2(0, 0.3))
+  next_frame()
+  expect stones_in_heap(tab) == World(3).yard.works.heap.size - 1
 }
 
 // These are the least sizes, those on each side of a change in the layout, and some between.
-fn window_sizes() -> List<(Int, Int)> {
+fn window_sizes() -> List<WindowSize> {
   widths = [320, 360, 412, 479, 480, 568, 620, 621, 700, 890, 1120, 2400]
   heights = [320, 360, 400, 454, 480, 481, 553, 700, 1400]
   widths
@@ -71,7 +52,7 @@ fn window_sizes() -> List<(Int, Int)> {
 
 test "at every size, each button is on the screen, holds its label, and is clear of the others" {
   set_time_limit(10m)
-  tab = open_pass(1120, 700)
+  tab = open_pass(3)
 
   // The speed's label is widest at 10×.
   tab.click("1×")
@@ -93,7 +74,7 @@ test "at every size, each button is on the screen, holds its label, and is clear
 
 // The least box on the screen that has all of those places in it.
 fn box_around(places: [Vec2], width: Int, height: Int) -> BoundingBox {
-  pixels = places.map(at => pixel(at, width, height))
+  pixels = places.map(at => pixel_in((width, height), at))
   (xs, ys) = (pixels.map(at => at.0).sorted(), pixels.map(at => at.1).sorted())
   BoundingBox {
     x: xs[0],
@@ -116,7 +97,7 @@ fn heap_corners() -> List<Vec2> {
 
 test "at every size, all of the plot and the fullest heap are on the screen, and clear of the toolbar" {
   set_time_limit(10m)
-  (tab, plot, full_heap) = (open_pass(1120, 700), [vec2(0, 0), vec2(10, 3.6)], heap_corners())
+  (tab, plot, full_heap) = (open_pass(3), [vec2(0, 0), vec2(10, 3.6)], heap_corners())
   for (width, height) in window_sizes() {
     tab.resize(width, height)
     window = BoundingBox { x: 0.0, y: 0.0, width: F64(width), height: F64(height) }

@@ -1,45 +1,28 @@
 // Moving the view must never use the tool. The tests of that also use the tool on purpose, to show
 // that they would have noticed.
-import test_tabs { BoundingBox, BrowserTab, becomes_true, css, open_blank_tab, role, wait }
+import shading { Vec2, vec2 }
+import test_tabs { BoundingBox, BrowserTab, css, role, wait }
 import ./boxes { is_within }
+import ./life/placement { meters }
 import ./rules/shape
+import ./sample_tabs {
+  advice, canvas, large, next_frame, open_finished_pass, open_pass, pixel, point_to, press_all,
+  press_arrow, stones_in_heap, stones_set,
+}
 
 with test_tabs
 
 const seed = 7
 
-// A meter is 50 pixels. The plot starts at x = 30, and the ground is at y = 242.5.
-const small = (560, 387)
-
-// Here the toolbar is beside the heap, and a meter is 100 pixels.
-const large = (1120, 700)
-
-fn open_pass(size: (Int, Int) = small) -> BrowserTab {
-  tab = open_blank_tab()
-  tab.add_gpu()
-  tab.resize(size.0, size.1)
-  tab.set_frame_rate(20)
-  tab.set_gpu_drawing(false)
-  tab.visit("/?pass={seed}")
-  next_frame()
-  tab
-}
-
-fn next_frame() { wait(50ms) }
-
-fn canvas() -> Text { css("canvas") }
-
-fn advice(tab: BrowserTab) -> Text {
-  next_frame()
-  tab.texts(css(".heading p")).join("")
-}
-
-fn stones_set(tab: BrowserTab) -> Text { tab.texts(css(".heading dd"))[1] }
+// The wall's outline is 1.15 m high.
+const above_wall = vec2(4.2, 1.25)
+const on_turf = vec2(4.2, -0.25)
 
 // One finger can stay down, and go on moving, after the other has lifted.
 type ViewMove = pan | pinch | first_finger_stays | second_finger_stays | interrupted | right_button
 
-fn move_view(tab: BrowserTab, how: ViewMove, x: F64, y: F64) {
+fn move_view(tab: BrowserTab, how: ViewMove, at: Vec2) {
+  (x, y) = pixel(tab, at)
   if how == :right_button {
     tab.point_at(canvas(), x, y)
     return tab.right_click(canvas())
@@ -64,9 +47,11 @@ fn move_view(tab: BrowserTab, how: ViewMove, x: F64, y: F64) {
   tab.finger_up(finger: late)
 }
 
-fn drag_one_finger(tab: BrowserTab, from: (F64, F64), to: (F64, F64)) {
-  tab.finger_down(canvas(), from.0, from.1)
-  tab.finger_move(canvas(), to.0, to.1)
+// The finger ends `slip` pixels to the right of its goal, and below it.
+fn drag_one_finger(tab: BrowserTab, from: Vec2, to: Vec2, slip: (F64, F64) = (0.0, 0.0)) {
+  (start, end) = (pixel(tab, from), pixel(tab, to))
+  tab.finger_down(canvas(), start.0, start.1)
+  tab.finger_move(canvas(), end.0 + slip.0, end.1 + slip.1)
   tab.finger_up()
 }
 
@@ -76,18 +61,18 @@ fn zoom_out(tab: BrowserTab) {
 
 test "moving the view doesn't sketch, or place a design" {
   set_time_limit(10m)
-  tab = open_pass()
+  tab = open_pass(seed)
   for label in ["Sketch", "Wall"] {
     for how in ViewMove.all {
       tab.click("Wipe")
       tab.click(label)
-      move_view(tab, how, 400.0, 180.0)
+      move_view(tab, how, vec2(7.4, 1.25))
       next_frame()
       tab.click("Sketch")
       expect advice(tab) == "Draw the shape that you'd like to see built."
 
       tab.click(label)
-      drag_one_finger(tab, (380.0, 180.0), (480.0, 180.0))
+      drag_one_finger(tab, vec2(7, 1.25), vec2(9, 1.25))
       next_frame()
       tab.click("Sketch")
       expect advice(tab) == "Draw a line in the air, and the walkers will build up to it."
@@ -98,47 +83,47 @@ test "moving the view doesn't sketch, or place a design" {
 
 test "moving the view doesn't set the stone in hand, or drop it" {
   set_time_limit(10m)
-  tab = open_pass()
+  tab = open_pass(seed)
   before = stones_set(tab)
   tab.click("Stone")
-  drag_one_finger(tab, (430.0, 255.0), (440.0, 255.0))
-  for y in [180.0, 255.0] {
+  drag_one_finger(tab, vec2(8, -0.25), vec2(8.2, -0.25))
+  for at in [above_wall, on_turf] {
     for how in ViewMove.all {
-      move_view(tab, how, 240.0, y)
+      move_view(tab, how, at)
       zoom_out(tab)
-      tab.point_at(canvas(), 240.0, 180.0)
+      point_to(tab, above_wall)
       expect advice(tab).starts_with("This seat will hold.") and stones_set(tab) == before
     }
   }
 
-  drag_one_finger(tab, (230.0, 180.0), (240.0, 180.0))
+  drag_one_finger(tab, above_wall - vec2(0.2, 0), above_wall)
   expect advice(tab).starts_with("Take a stone") and stones_set(tab) != before
 }
 
 test "moving the view from the turf leaves the viewer's hands empty" {
   set_time_limit(10m)
-  tab = open_pass()
+  tab = open_pass(seed)
   tab.click("Stone")
   for how in ViewMove.all {
-    move_view(tab, how, 240.0, 255.0)
+    move_view(tab, how, on_turf)
     expect advice(tab).starts_with("Take a stone")
     zoom_out(tab)
   }
 
   // A drag isn't interrupted by passing over the toolbar.
   button = tab.bounding_box("Undo")
-  tab.point_at(canvas(), 240.0, 255.0)
+  point_to(tab, on_turf)
   tab.pointer_down()
-  tab.point_at(canvas(), 260.0, 255.0)
+  point_to(tab, on_turf + vec2(0.4, 0))
   tab.point_at(canvas(), button.x + 10.0, button.y + 10.0)
   expect advice(tab).starts_with("Find it a seat")
 }
 
 test "a stone stays under the fingers that zoom and pan, and can still be pointed at" {
   set_time_limit(5m)
-  (tab, settings) = (open_pass(), World(seed).yard.settings)
+  (tab, settings) = (open_pass(seed), World(seed).yard.settings)
   setting = settings.first_where(other => 3500 < other.seat.pose.x < 5000) else panic("no wall")
-  (x, y) = (30.0 + F64(setting.seat.pose.x) / 20.0, 242.5 - F64(setting.seat.pose.y) / 20.0)
+  (x, y) = pixel(tab, meters(shape.point(setting.seat.pose.x, setting.seat.pose.y)))
   tab.point_at(canvas(), x, y)
   next_frame()
   story = tab.texts(css(".story"))
@@ -161,25 +146,26 @@ test "a stone stays under the fingers that zoom and pan, and can still be pointe
 
 test "a tap that slips by a few pixels isn't a sketch" {
   set_time_limit(5m)
-  tab = open_pass()
+  tab = open_pass(seed)
   tab.click("Wipe")
-  drag_one_finger(tab, (400.0, 180.0), (403.0, 181.0))
+  drag_one_finger(tab, vec2(7.4, 1.25), vec2(7.4, 1.25), slip: (3.0, 1.0))
   expect advice(tab) == "Draw the shape that you'd like to see built."
 }
 
 // If a press had changed the outline, Undo would take that back and leave the wall.
 test "whichever way a finger or the mouse slips, only a real stroke changes the outline" {
   set_time_limit(10m)
-  (tab, label, is_finger) = (open_pass(), each("Sketch", "Opening"), each(true, false))
+  (tab, label, is_finger) = (open_pass(seed), each("Sketch", "Opening"), each(true, false))
   slip = if is_finger { 5.0 } else { 2.0 }
-  (x, y) = (398.0, if label == "Sketch" { 150.0 } else { 210.0 })
+  at = vec2(7.36, if label == "Sketch" { 1.85 } else { 0.65 })
+  (x, y) = pixel(tab, at)
   tab.click("Wipe")
   for (across, down) in [(slip, slip), (-slip, slip), (slip, -slip), (-slip, 0.0), (20.0, 0.0)] {
     tab.click("Wall")
-    drag_one_finger(tab, (x, y), (x, y))
+    drag_one_finger(tab, at, at)
     tab.click(label)
     if is_finger {
-      drag_one_finger(tab, (x, y), (x + across, y + down))
+      drag_one_finger(tab, at, at, slip: (across, down))
     } else {
       tab.point_at(canvas(), x, y)
       tab.pointer_down()
@@ -195,26 +181,16 @@ test "whichever way a finger or the mouse slips, only a real stroke changes the 
 
 // ## With only a keyboard
 
-fn press_all(tab: BrowserTab, keys: Str) {
-  for key in keys.split(' ') { tab.press(key) }
-}
-
 test "a cairn can be placed with only a keyboard" {
   set_time_limit(5m)
-  tab = open_pass()
+  tab = open_pass(seed)
   press_all(tab, "w 3 tab right enter 1")
   expect advice(tab) == "Draw a line in the air, and the walkers will build up to it."
 }
 
-// The crosshair starts in the middle of a large window, at x = 5 m and y = 1.35 m, and an arrow
-// moves it by 140 mm.
-fn press_arrow(tab: BrowserTab, key: Str, times: Int) {
-  for _ in 0..times { tab.press(key) }
-}
-
 test "the keys sketch and cut, and a stroke that's broken off changes nothing" {
   set_time_limit(10m)
-  (tab, stroke) = (open_pass(size: large), "up space right right right right")
+  (tab, stroke) = (open_pass(seed, size: large), "up space right right right right")
   press_all(tab, "w tab {stroke} escape")
   expect advice(tab).starts_with("Draw the shape")
   press_all(tab, "{stroke} tab shift+tab space escape")
@@ -230,7 +206,7 @@ test "the keys sketch and cut, and a stroke that's broken off changes nothing" {
 
 test "the keys take a stone, put it on the heap, and set one" {
   set_time_limit(10m)
-  tab = open_pass(size: large)
+  tab = open_pass(seed, size: large)
   before = stones_set(tab)
   press_all(tab, "6 tab")
   press_arrow(tab, "left", 6)
@@ -250,11 +226,11 @@ test "the keys take a stone, put it on the heap, and set one" {
 
 test "the keys find the story that the mouse finds, zoom in on it, and pan at the window's edge" {
   set_time_limit(10m)
-  tab = open_pass(size: large)
-  tab.point_at(canvas(), 560.0 - 6.0 * 14.0, 350.0 + 8.0 * 14.0)
+  tab = open_pass(seed, size: large)
+  point_to(tab, vec2(5 - 6 * 0.14, 1.35 - 8 * 0.14))
   story = tab.texts(css(".story"))
   expect story.size == 1
-  tab.point_at(canvas(), 800.0, 300.0)
+  point_to(tab, vec2(7.4, 1.85))
   tab.press("tab")
   press_arrow(tab, "left", 6)
   press_arrow(tab, "down", 8)
@@ -271,7 +247,7 @@ test "the keys find the story that the mouse finds, zoom in on it, and pan at th
 
 test "the keys reach the note on the tally" {
   set_time_limit(5m)
-  tab = open_pass()
+  tab = open_pass(seed)
   press_all(tab, "tab tab")
   wait(1s)
   expect tab.is_focused(css(".heading dl div", showing: "carried on"))
@@ -282,19 +258,18 @@ test "the keys reach the note on the tally" {
 
 test "a finger marks a stone or a line of them, but not while it moves the view" {
   set_time_limit(10m)
-  tab = open_pass()
+  (tab, from) = (open_pass(seed), shape.point(4200, 90))
   tab.click("Take down")
   for how in ViewMove.all {
-    move_view(tab, how, 240.0, 238.0)
+    move_view(tab, how, meters(from))
     expect not advice(tab).contains("to come down")
     zoom_out(tab)
   }
 
-  for to in [240.0, 300.0] {
+  for to in [from, shape.point(5400, 90)] {
     site = World(seed).yard
-    line = [shape.point(4200, 90), shape.point((to * 20.0).to_int_clamped() - 600, 90)]
-    drag_one_finger(tab, (240.0, 238.0), (to, 238.0))
-    count = site.works.would_add(site.stones_touched_by(line)).size
+    drag_one_finger(tab, meters(from), meters(to))
+    count = site.works.would_add(site.stones_touched_by([from, to])).size
     expect advice(tab).starts_with("{count} stones are to come down.")
     tab.click("Undo")
     expect not advice(tab).contains("to come down")
@@ -303,7 +278,7 @@ test "a finger marks a stone or a line of them, but not while it moves the view"
 
 test "the keys draw a Take down line, and one that's broken off marks nothing" {
   set_time_limit(10m)
-  tab = open_pass(size: large)
+  tab = open_pass(seed, size: large)
   press_all(tab, "7 tab")
   press_arrow(tab, "down", 9)
   for ending in ["escape", "space"] {
@@ -316,19 +291,10 @@ test "the keys draw a Take down line, and one that's broken off marks nothing" {
   }
 }
 
-// The page's frames are 250 ms apart, so at ten times the speed it takes steps of 50 ms.
 test "with only a keyboard, the shelter's lintel is marked, and it all fits a phone held either way" {
   set_time_limit(10m)
-  tab = open_blank_tab()
-  tab.resize(large.0, large.1)
-  tab.set_frame_rate(4)
-  tab.visit("/?pass=3")
-
-  // Asking about the layout moves the test to Chromium, where the crosshair has its true place.
-  expect tab.bounding_box(canvas()).width == 1120.0
-  press_all(tab, "f f")
-  expect becomes_true(60s, () => advice(tab).starts_with("Little more will fit."))
-  press_all(tab, "f 7 tab")
+  tab = open_finished_pass(size: large)
+  press_all(tab, "7 tab")
   press_arrow(tab, "right", 21)
   press_all(tab, "shift+right shift+right shift+up")
   wait(250ms)
@@ -366,52 +332,37 @@ test "with only a keyboard, the shelter's lintel is marked, and it all fits a ph
 
 // ## Picking a set stone up
 
-// The page's frames are 250 ms apart until the work stops, as in the test above.
-fn open_finished_pass(size: (Int, Int) = small) -> BrowserTab {
-  tab = open_blank_tab()
-  tab.add_gpu()
-  tab.resize(size.0, size.1)
-  tab.set_frame_rate(4)
-  tab.set_gpu_drawing(false)
-  tab.visit("/?pass=3")
-  press_all(tab, "f f")
-  expect becomes_true(60s, () => advice(tab).starts_with("Little more will fit."))
-  tab.press("f")
-  tab.set_frame_rate(20)
-  wait(250ms)
-  tab
-}
-
 fn is_holding(tab: BrowserTab) -> Bool {
-  tab.point_at(canvas(), 280.0, 255.0)
+  point_to(tab, vec2(5, -0.25))
   advice(tab).starts_with("Find it a seat")
 }
 
 test "a tap picks a set stone up, but a pan, a pinch or a press that's let go elsewhere doesn't" {
   set_time_limit(10m)
-  (tab, x, y) = (open_finished_pass(), 237.5, 190.0)
+  (tab, top_stone, in_doorway) = (open_finished_pass(), vec2(4.15, 1.05), vec2(8, 0.5))
   tab.click("Stone")
   for how in ViewMove.all {
-    move_view(tab, how, x, y)
+    move_view(tab, how, top_stone)
     zoom_out(tab)
-    expect not is_holding(tab) and stones_set(tab) == "179"
+    expect not is_holding(tab) and stones_set(tab) == 179
   }
 
   // This pinch begins and ends with the first finger on the stone.
+  (x, y) = pixel(tab, top_stone)
   tab.finger_down(canvas(), x, y)
   tab.finger_down(canvas(), x + 40.0, y, finger: 2)
   tab.finger_move(canvas(), x + 70.0, y, finger: 2)
   tab.finger_up(finger: 2)
   tab.finger_up()
   zoom_out(tab)
-  drag_one_finger(tab, (x, y), (x, 142.5))
-  drag_one_finger(tab, (430.0, 217.5), (430.0, 217.5))
-  expect not is_holding(tab) and stones_set(tab) == "179"
+  drag_one_finger(tab, top_stone, vec2(4.15, 2))
+  drag_one_finger(tab, in_doorway, in_doorway)
+  expect not is_holding(tab) and stones_set(tab) == 179
 
-  tab.point_at(canvas(), x, y)
+  point_to(tab, top_stone)
   expect advice(tab) == "Click to pick this stone up." and tab.count(css(".story")) == 1
-  drag_one_finger(tab, (x, y), (x + 2.0, y))
-  expect is_holding(tab) and stones_set(tab) == "178"
+  drag_one_finger(tab, top_stone, top_stone, slip: (2.0, 0.0))
+  expect is_holding(tab) and stones_set(tab) == 178
 }
 
 test "one press of Enter or Space picks up the cairn's top stone, and Sketch puts it on the heap" {
@@ -422,10 +373,10 @@ test "one press of Enter or Space picks up the cairn's top stone, and Sketch put
   press_all(tab, "up up up up shift+left shift+up")
   expect advice(tab) == "Click to pick this stone up."
   tab.press(each("enter", "space"))
-  expect advice(tab).starts_with("Find it a seat") and stones_set(tab) == "178"
+  expect advice(tab).starts_with("Find it a seat") and stones_set(tab) == 178
 
-  in_heap = tab.texts(css(".heading dd"))[2].to_int() else panic("not a count")
+  in_heap = stones_in_heap(tab)
   tab.press("1")
   next_frame()
-  expect tab.texts(css(".heading dd"))[2] == "{in_heap + 1}"
+  expect stones_in_heap(tab) == in_heap + 1
 }
