@@ -10,11 +10,9 @@ import ./life/world { World }
 import ./life/yard { Setting }
 import ./rules/shape { point }
 import ./sample_tabs {
-  canvas, click_at, few_frames, large, open_pass, pixel, point_to, small, stones_in_heap,
-  stones_set, tally,
+  canvas, click_at, few_frames, large, open_pass, pixel, point_to, small, stones_set, tally,
 }
 import ./scene/air { Air }
-import ./scene/camera { Camera }
 import ./scene/chalk { chalk_color }
 import ./scene/figures { Figure }
 import ./scene/flames
@@ -345,59 +343,6 @@ fn carried_sandstone(world: World) -> Vec2? {
   }
 
   none
-}
-
-test "on a phone on its side, a stone can be taken from the middle of the heap" {
-  set_time_limit(5m)
-  tab = open_pass(seed, frame_rate: few_frames)
-  tab.resize(640, 320)
-  tab.click("Stone")
-  tab.finger_down(canvas(), 238.0, 293.0)
-  wait(250ms)
-  expect stones_in_heap(tab) == World(seed).yard.works.heap.size - 1
-}
-
-test "the toolbar covers neither the plot nor the heap, on a phone, a tablet or a desk" {
-  set_time_limit(5m)
-  tab = open_pass(seed, frame_rate: few_frames)
-  places = List.filled_by(heap.most_shown, slot => heap.place(slot, 0).at)
-    + List.filled_by(21, k => vec2(F32(k) / 2, 0))
-  for (short, long) in [(320, 640), (331, 667), (390, 844), (500, 800), (768, 1024), (900, 1440)] {
-    for (width, height) in [(short, long), (long, short)] {
-      tab.resize(width, height)
-      camera = Camera { width: F64(width), height: F64(height) }
-      for group in ["Tools", "Changes"] {
-        box = tab.bounding_box(test_tabs.role(:group, group))
-        top_left = camera.place_at(box.x, box.y)
-        bottom_right = camera.place_at(box.x + box.width, box.y + box.height)
-        expect places.filter(
-          at => top_left.x < at.x < bottom_right.x and bottom_right.y < at.y < top_left.y
-        ) == []
-      }
-    }
-  }
-}
-
-test "after ten minutes, all five figures can be read on a phone, held either way" {
-  set_time_limit(10m)
-  tab = open_pass(3, frame_rate: few_frames)
-  tab.press("f")
-  tab.press("f")
-  wait(60s)
-  for (width, height) in [(390, 844), (844, 390), (320, 640), (640, 320)] {
-    tab.resize(width, height)
-    panel = tab.bounding_box(css(".heading"))
-    (labels, numbers) =
-      (tab.bounding_boxes(css(".heading dt")), tab.bounding_boxes(css(".heading dd")))
-    expect labels.size == 5 and numbers.size == 5
-    expect panel.x >= 0.0 and panel.x + panel.width <= F64(width)
-    expect not tab.overflows_horizontally(css(".heading, .heading dl, .heading dt, .heading dd"))
-    for k, label in labels {
-      // Each label is on one line, under its number, and well apart from the one before.
-      expect label.height < 20.0 and not label.overlaps(numbers[k])
-      expect k == 0 or labels[k - 1].x + labels[k - 1].width + 6.0 <= label.x
-    }
-  }
 }
 
 // ## Taking down

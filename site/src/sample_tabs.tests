@@ -20,21 +20,32 @@ const many_frames = 20
 
 pub fn next_frame() { wait(50ms) }
 
-// The GPU draws nothing until a test asks it to.
-pub fn open_pass(seed: Int, size: WindowSize = small, frame_rate: Int = many_frames) -> BrowserTab {
+// The GPU draws nothing until a test asks it to, and a test is much quicker without one.
+pub fn open_pass(
+  seed: Int,
+  size: WindowSize = small,
+  frame_rate: Int = many_frames,
+  has_gpu: Bool = true,
+) -> BrowserTab {
   tab = open_blank_tab()
-  tab.add_gpu()
+  if has_gpu {
+    tab.add_gpu()
+    tab.set_gpu_drawing(false)
+  }
+
   tab.resize(size.0, size.1)
   tab.set_frame_rate(frame_rate)
-  tab.set_gpu_drawing(false)
   tab.visit("/?pass={seed}")
+
+  // Asking about the layout moves a test to Chromium, where the picture has its true size.
+  expect tab.bounding_box(canvas()).width == F64(size.0)
   next_frame()
   tab
 }
 
 // Pass 3, left alone until its work stops with 179 stones.
-pub fn open_finished_pass(size: WindowSize = small) -> BrowserTab {
-  tab = open_pass(3, size: size, frame_rate: few_frames)
+pub fn open_finished_pass(size: WindowSize = small, has_gpu: Bool = true) -> BrowserTab {
+  tab = open_pass(3, size: size, frame_rate: few_frames, has_gpu: has_gpu)
   press_all(tab, "f f")
   expect becomes_true(60s, () => advice(tab).starts_with("Little more will fit."))
   tab.press("f")
@@ -47,8 +58,8 @@ pub fn open_finished_pass(size: WindowSize = small) -> BrowserTab {
 
 pub fn canvas() -> Text { css("canvas") }
 
-// Where a place is drawn before any zooming. This goes by the camera's own sums, so app.tests checks
-// it against pixels that were worked out by hand.
+// Where a place is drawn before any zooming. This goes by the camera's own sums, so app.tests
+// checks it against pixels that were worked out by hand.
 pub fn pixel_in(size: WindowSize, at: Vec2) -> (F64, F64) {
   (width, height) = (F64(size.0), F64(size.1))
   view = Camera { width, height }.view()
@@ -84,6 +95,13 @@ pub fn press_all(tab: BrowserTab, keys: Str) {
 // moves it by 140 mm.
 pub fn press_arrow(tab: BrowserTab, key: Str, times: Int) {
   for _ in 0..times { tab.press(key) }
+}
+
+// Chooses Take down, and moves the crosshair to the shelter's lintel in a large, finished pass.
+pub fn aim_at_lintel(tab: BrowserTab) {
+  press_all(tab, "7 tab")
+  press_arrow(tab, "right", 21)
+  press_all(tab, "shift+right shift+right shift+up")
 }
 
 // ## Reading the page

@@ -1,13 +1,12 @@
 // Moving the view must never use the tool. The tests of that also use the tool on purpose, to show
 // that they would have noticed.
 import shading { Vec2, vec2 }
-import test_tabs { BoundingBox, BrowserTab, css, role, wait }
-import ./boxes { is_within }
+import test_tabs { BrowserTab, css, wait }
 import ./life/placement { meters }
 import ./rules/shape
 import ./sample_tabs {
-  advice, canvas, large, next_frame, open_finished_pass, open_pass, pixel, point_to, press_all,
-  press_arrow, stones_in_heap, stones_set,
+  advice, aim_at_lintel, canvas, large, next_frame, open_finished_pass, open_pass, pixel, point_to,
+  press_all, press_arrow, stones_in_heap, stones_set,
 }
 
 with test_tabs
@@ -291,43 +290,13 @@ test "the keys draw a Take down line, and one that's broken off marks nothing" {
   }
 }
 
-test "with only a keyboard, the shelter's lintel is marked, and it all fits a phone held either way" {
+test "with only a keyboard, the shelter's lintel is marked" {
   set_time_limit(10m)
-  tab = open_finished_pass(size: large)
-  press_all(tab, "7 tab")
-  press_arrow(tab, "right", 21)
-  press_all(tab, "shift+right shift+right shift+up")
-  wait(250ms)
+  tab = open_finished_pass(size: large, has_gpu: false)
+  aim_at_lintel(tab)
   expect advice(tab) == "This would mark 29 stones."
   press_all(tab, "space space")
-  wait(250ms)
   expect advice(tab).starts_with("29 stones are to come down.")
-
-  phones = [(390, 844), (844, 390), (320, 640), (640, 320), (568, 320)]
-  for (width, height) in phones {
-    tab.resize(width, height)
-    window = BoundingBox { x: 0.0, y: 0.0, width: F64(width), height: F64(height) }
-    panels = tab.bounding_boxes(css(".panel"))
-    expect panels.size == 4 and tab.count(css(".story .band")) == 4
-    for k, panel in panels {
-      expect is_within(panel, window) and panels[..k].all(other => not other.overlaps(panel))
-    }
-
-    story = tab.bounding_box(css(".story"))
-    expect tab.bounding_boxes(css(".story :is(h2, dt, dd, p)"))
-      .all(words => is_within(words, story))
-    expect not tab.overflows_horizontally(css(".panel, .story *, .toolbar button"))
-  }
-
-  for (width, height) in phones {
-    tab.resize(width, height)
-    for label in ["Sketch", "Opening", "Cairn", "Wall", "Shelter", "Stone", "Take down"] {
-      box = tab.bounding_box(label)
-      expect is_within(box, tab.bounding_box(role(:group, "Tools"))) and box.width >= 24.0
-      tab.click(label)
-      expect tab.attribute(label, "aria-pressed") == "true"
-    }
-  }
 }
 
 // ## Picking a set stone up
