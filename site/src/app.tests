@@ -6,6 +6,7 @@ import ./craft/contact
 import ./craft/sketch
 import ./life/heap
 import ./life/placement { Placement }
+import ./life/targets
 import ./life/world { World }
 import ./life/yard { Setting }
 import ./rules/shape { point }
@@ -379,7 +380,7 @@ test "an opening's preview and its count include the jambs, and each of those st
   set_time_limit(10m)
   (tab, site) = (open_pass(seed, frame_rate: few_frames), World(seed).yard)
   door = sketch.area_to_open([point(3900, 900), point(4400, 900)])
-  doomed = site.works.would_add(site.stones_in_way_of(door))
+  doomed = site.works.would_add(targets.stones_in_way_of(door, site))
   jambs = site.settings.filter(
     setting => doomed.has(setting.stone)
       and (setting.span().right < 3900 or setting.span().left > 4400)

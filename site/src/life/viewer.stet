@@ -6,6 +6,7 @@ import ../craft/sketch
 import ../rules/shape { Point }
 import ../rules/works { StoneId }
 import ./placement { Placement, meters }
+import ./targets
 import ./world { World, is_lifted_by_hand }
 import ./yard { Attempt, Setting, Yard }
 
@@ -115,9 +116,9 @@ pub fn Viewer.chalk_line(self) -> List<Point> {
 fn Viewer.would_mark(self, site: Yard) -> List<StoneId> {
   site.works.would_add(
     if @tool == :opening {
-      site.stones_in_way_of(@draft().opening)
+      targets.stones_in_way_of(@draft().opening, site)
     } else {
-      site.stones_touched_by(@chalk_line())
+      targets.stones_touched_by(@chalk_line(), site)
     }
   )
 }

@@ -180,41 +180,3 @@ pub fn Yard.lift(edit self, person: Person, stone: StoneId, time: F64) -> Bool {
   @take_stock()
   true
 }
-
-pub fn Yard.stones_touched_by(self, line: [Point]) -> List<StoneId> {
-  @works.laid.filter(entry => entry.seat.stone.shape.is_touched_by(line)).map(entry => entry.stone)
-}
-
-// The stones that reach into an opening by more than an outline allows.
-fn Yard.stones_in(self, opening: [Point]) -> List<StoneId> {
-  if opening.is_empty() { return [] }
-  rest = Outline.around(Shape { corners: opening })
-  @works.laid.filter(entry => not rest.holds(entry.seat.stone.shape)).map(entry => entry.stone)
-}
-
-// An opening clears this many millimeters to each side, which is room to lay an ordinary block. On
-// a narrower ledge, a jamb steps back as it rises, until no lintel can reach it.
-const jamb_width = 400
-
-// The stones that reach into an opening, and if there are any, those of its jambs. A stone that's
-// outside the outline is no jamb, since nothing would be built in its place.
-pub fn Yard.stones_in_way_of(self, opening: [Point]) -> List<StoneId> {
-  spec reached = @stones_in(opening)
-  claim result.is_empty() == reached.is_empty()
-  claim every stone in reached { result.has(stone) }
-  claim every stone in result {
-    reached.has(stone) or any entry in @works.laid {
-      entry.stone == stone and @wanted.holds(entry.seat.stone.shape)
-    }
-  }
-
-  inside = @stones_in(opening)
-  if inside.is_empty() { return [] }
-  edge = opening + [opening[0]]
-  inside
-    + @works.laid
-      .filter(entry => not inside.has(entry.stone))
-      .filter(entry => entry.seat.stone.shape.widened(jamb_width).is_touched_by(edge))
-      .filter(entry => @wanted.holds(entry.seat.stone.shape))
-      .map(entry => entry.stone)
-}
