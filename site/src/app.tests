@@ -163,7 +163,7 @@ test "a stone in the viewer's hand shows, and so do the supports of its seat" {
   develop(tab)
 
   var world = World(seed)
-  world.pick_up(on_turf)
+  world.take_from_heap_or_turf(on_turf)
   attempt = world.try_near(4200) else panic("no seat")
   expect looks_like(color(tab, aloft), stones.rock_of(attempt.stone).color * 0.8)
   for support in [attempt.seat().stone.left, attempt.seat().stone.right] {
@@ -380,9 +380,9 @@ test "an opening's preview and its count include the jambs, and each of those st
   set_time_limit(10m)
   (tab, site) = (open_pass(seed, frame_rate: few_frames), World(seed).yard)
   door = sketch.area_to_open([point(3900, 900), point(4400, 900)])
-  doomed = site.works.would_add(targets.stones_in_way_of(door, site))
+  new_marks = site.works.new_marks_from(targets.stones_in_way_of(door, site))
   jambs = site.settings.filter(
-    setting => doomed.has(setting.stone)
+    setting => new_marks.has(setting.stone)
       and (setting.span().right < 3900 or setting.span().left > 4400)
   )
   expect jambs.any(setting => setting.seat.stone.shape.bounds().bottom < 20)
@@ -392,7 +392,7 @@ test "an opening's preview and its count include the jambs, and each of those st
   tab.pointer_down()
   point_to(tab, vec2(4.4, 0.9))
   develop_large(tab)
-  expect tab.is_visible("This would mark {doomed.size} stones.")
+  expect tab.is_visible("This would mark {new_marks.size} stones.")
   for setting in jambs {
     corner = setting.seat.stone.shape.corners.max_by(at => at.y) else panic("no corners")
     expect looks_like(color(tab, placement.meters(corner)), chalk.cut_color)
@@ -400,9 +400,10 @@ test "an opening's preview and its count include the jambs, and each of those st
 
   tab.pointer_up()
   develop(tab)
-  expect tab.has_text(css(".heading p"), "{doomed.size} stones are to come down.")
+  expect tab.has_text(css(".heading p"), "{new_marks.size} stones are to come down.")
   for setting in site.settings.filter(is_in_wall) {
-    expect looks_like(color(tab, middle_of(setting)), chalk.mark_color) == doomed.has(setting.stone)
+    expect looks_like(color(tab, middle_of(setting)), chalk.mark_color)
+      == new_marks.has(setting.stone)
   }
 }
 

@@ -75,7 +75,7 @@ spec fn has_left(person: Person, world: World) -> Bool {
 
 // `standing` is that of the set stone that's in the viewer's reach, if one is.
 fn advice(site: Yard, you: Viewer, standing: Standing? = none) -> Text {
-  (marked, more) = (site.works.marked().size, you.doomed.size)
+  (marked, more) = (site.works.marked().size, you.new_marks.size)
   left = if marked == 0 {
     ""
   } else {

@@ -56,7 +56,7 @@ test "after ten minutes, the stones in hands are those of the people on the pass
   before = tally_of(world)
   expect before.in_hands == holders and before.carried_on > holders
 
-  world.pick_up(heap.place(0, 0).at)
+  world.take_from_heap_or_turf(heap.place(0, 0).at)
   expect tally_of(world) == Tally { ..before, in_heap: before.in_heap - 1, in_hands: holders + 1 }
 }
 

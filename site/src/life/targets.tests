@@ -68,7 +68,7 @@ test "whatever opening is drawn, it shows and then marks the stones that README.
 
     you.look_ahead(world.yard)
     you.act(:release, edit world)
-    expect you.doomed == expected and world.yard.works.marked() == expected
+    expect you.new_marks == expected and world.yard.works.marked() == expected
 
     if expected != marks_by_the_book(world.yard.settings, inside) { with_jambs += 1 }
     if not inside.is_empty() and beside.any(setting => not expected.has(setting.stone)) {

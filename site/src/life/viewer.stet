@@ -20,15 +20,15 @@ data Wishes { wanted: Outline, marked: List<StoneId> }
 
 fn wishes_in(site: Yard) -> Wishes { Wishes { wanted: site.wanted, marked: site.works.marked() } }
 
-// `stroke` is empty unless the pointer is down. `offer` is what would become of the stone in
-// the viewer's hand, and `doomed` has the stones that they would mark. `grasped` is the set stone
-// that was in reach at the latest press.
+// `stroke` is empty unless the pointer is down. `offer` is what would become of the stone in the
+// viewer's hand, and `new_marks` has the stones that they would mark. The latest press either took
+// a stone from the heap or the turf, or `grasped` the set stone that was in reach, or did neither.
 pub type Viewer {
   pub readonly tool: Tool = :sketch,
   pub readonly pointer: Point? = none,
   pub readonly offer: Attempt? = none,
-  pub readonly doomed: List<StoneId> = [],
-  has_just_picked_up: Bool = false,
+  pub readonly new_marks: List<StoneId> = [],
+  took_stone_on_press: Bool = false,
   grasped: StoneId? = none,
   stroke: List<Point> = [],
   steps: History<Wishes> = History<Wishes>.new(max_steps: 30),
@@ -55,8 +55,8 @@ pub fn Viewer.act(edit self, gesture: Gesture, edit world: World) {
     :press => @press(edit world)
     :release => @release(edit world)
     :leave => {
-      // A press that turns into a pinch wasn't meant to pick anything up.
-      if @has_just_picked_up and not @stroke.is_empty() { world.put_back() }
+      // A press that turns into a pinch wasn't meant to take a stone.
+      if @took_stone_on_press and not @stroke.is_empty() { world.put_back() }
       @pointer = none
       @stroke = []
     }
@@ -113,8 +113,8 @@ pub fn Viewer.chalk_line(self) -> List<Point> {
 }
 
 // The stones that would be newly marked if the pointer were let go now.
-fn Viewer.would_mark(self, site: Yard) -> List<StoneId> {
-  site.works.would_add(
+fn Viewer.find_new_marks(self, site: Yard) -> List<StoneId> {
+  site.works.new_marks_from(
     if @tool == :opening {
       targets.stones_in_way_of(@draft().opening, site)
     } else {
@@ -124,15 +124,15 @@ fn Viewer.would_mark(self, site: Yard) -> List<StoneId> {
 }
 
 // This is slow on a full plot, so it's done once a frame, for both the advice and the picture.
-pub fn Viewer.look_ahead(edit self, site: Yard) { @doomed = @would_mark(site) }
+pub fn Viewer.look_ahead(edit self, site: Yard) { @new_marks = @find_new_marks(site) }
 
 fn Viewer.press(edit self, edit world: World) {
   at = @pointer else return
   @stroke = [at]
   @grasped = @in_reach(world.yard)?.stone
-  @has_just_picked_up =
+  @took_stone_on_press =
     @tool == :hand and is_on_turf(at) and world.yard.works.held_by(:viewer) is none
-  if @has_just_picked_up { world.pick_up(meters(at)) }
+  if @took_stone_on_press { world.take_from_heap_or_turf(meters(at)) }
 }
 
 fn Viewer.release(edit self, edit world: World) {
@@ -144,18 +144,18 @@ fn Viewer.release(edit self, edit world: World) {
   } else {
     var wanted = copy world.yard.wanted
     @draft().add_to(edit wanted)
-    @ask_for(wanted, @would_mark(world.yard), edit world)
+    @ask_for(wanted, @find_new_marks(world.yard), edit world)
   }
 
   @stroke = []
 }
 
-// Changes the outline and adds the marks as one step, unless that changes nothing.
-fn Viewer.ask_for(edit self, wanted: Outline, new_marks: [StoneId], edit world: World) {
+// Changes the outline and marks the stones as one step, unless that changes nothing.
+fn Viewer.ask_for(edit self, wanted: Outline, stones: [StoneId], edit world: World) {
   is_new_outline = wanted != world.yard.wanted
-  if is_new_outline or not new_marks.is_empty() { @steps.record(wishes_in(world.yard)) }
+  if is_new_outline or not stones.is_empty() { @steps.record(wishes_in(world.yard)) }
   if is_new_outline { world.change_outline(wanted) }
-  if not new_marks.is_empty() { world.mark(new_marks) }
+  if not stones.is_empty() { world.mark(stones) }
 }
 
 // ## Carrying a stone
@@ -179,7 +179,7 @@ pub fn Viewer.carry(edit self, edit world: World) {
   world.hold_at(Placement { ..turned, at: meters(at) })
 }
 
-// A stone can be dragged to its seat, or picked up by one click and set by another.
+// A stone can be dragged to its seat, or taken by one click and set by another.
 fn Viewer.let_go(edit self, edit world: World) {
   proved require @tool == :hand
   claim keeps_every_stone(old world.yard, world.yard) or picks_up(old self, old world, world)
@@ -189,7 +189,7 @@ fn Viewer.let_go(edit self, edit world: World) {
     world.set_by_hand(attempt)
   } else if @in_reach(world.yard) is some(setting) and @grasped == setting.stone {
     world.lift_by_hand(setting)
-  } else if @pointer is some(at) and is_on_turf(at) and not @has_just_picked_up {
+  } else if @pointer is some(at) and is_on_turf(at) and not @took_stone_on_press {
     world.put_back()
   }
 }

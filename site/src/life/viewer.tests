@@ -219,7 +219,7 @@ test "whatever the viewer does, a walker's stone goes where it was tried, and no
 fn Viewer.hover(edit self, x: Int, y: Int, edit world: World) -> List<StoneId> {
   @act(:choose(:take_down), edit world)
   @act(:point(point(x, y)), edit world)
-  @would_mark(world.yard)
+  @find_new_marks(world.yard)
 }
 
 test "a click marks what it showed that it would, and one that marks nothing new is no step" {
@@ -280,9 +280,9 @@ test "while an opening is drawn, it shows the stones that it will mark" {
   }
 
   you.look_ahead(world.yard)
-  expect you.doomed.size > 3 and not world.yard.works.has_marks()
+  expect you.new_marks.size > 3 and not world.yard.works.has_marks()
   you.act(:release, edit world)
-  expect world.yard.works.marked() == you.doomed
+  expect world.yard.works.marked() == you.new_marks
 }
 
 // Draws an opening, expects it to mark just what it showed, and returns the stones that are marked.
@@ -293,8 +293,8 @@ fn Viewer.cut(edit self, from: Point, to: Point, edit world: World) -> List<Ston
 
   @look_ahead(world.yard)
   @act(:release, edit world)
-  expect world.yard.works.marked() == @doomed
-  @doomed
+  expect world.yard.works.marked() == @new_marks
+  @new_marks
 }
 
 test "an opening that reaches into no stone marks nothing, though there are jambs beside it" {

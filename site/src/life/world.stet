@@ -88,7 +88,7 @@ fn World.heap_stone_at(self, at: Vec2) -> StoneId? {
 
 // Takes a stone from the heap, or pries a new one out of the turf. The viewer is no different from
 // a walker, and gets the heap's oldest stone if it's too full.
-pub fn World.pick_up(edit self, at: Vec2) {
+pub fn World.take_from_heap_or_turf(edit self, at: Vec2) {
   if @heap_stone_at(at) is some(stone) {
     _ = @yard.take_from_heap(:viewer, stone)
   } else {

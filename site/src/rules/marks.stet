@@ -137,7 +137,7 @@ fn can_spare_side(laid: [Laid], later: Size, gone: Size, side: Side) -> Bool {
 }
 
 // Whether stone k is marked, and no other stone needs it or lies above it.
-pub fn can_lift(laid: [Laid], k: Size) -> Bool {
+pub fn walker_can_lift(laid: [Laid], k: Size) -> Bool {
   require k < laid.size
 
   laid[k].is_marked and can_spare(laid, k) and every later in k + 1..laid.size {
@@ -149,7 +149,7 @@ pub fn can_lift(laid: [Laid], k: Size) -> Bool {
 pub proof fn the_last_marked_stone_can_be_lifted(laid: [Laid], k: Size) {
   require have_spread(laid) and k < laid.size and laid[k].is_marked
   require every later in laid[k + 1..] { not later.is_marked }
-  claim can_lift(laid, k)
+  claim walker_can_lift(laid, k)
 }
 
 // ## Lemmas

@@ -25,7 +25,9 @@ fn built(seats: [Seat]) -> Works {
   for place in seats {
     bounds = place.stone.shape.bounds()
     site.bring(:viewer, block(0, 0, bounds.width(), bounds.height()))
-    if not site.is_covered(place) and not site.would_mark(place) { _ = site.set(:viewer, [place]) }
+    if not site.is_covered(place) and not site.would_be_marked(place) {
+      _ = site.set(:viewer, [place])
+    }
   }
 
   expect site.laid.size == seats.size

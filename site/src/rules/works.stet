@@ -101,7 +101,7 @@ pub fn Works.is_covered(self, place: Seat) -> Bool { marks.is_covered(place, @la
 // Sets the stone that a person holds in the best of the seats that were tried, and returns that
 // seat's position. A tie goes to the first. If none is allowed, they keep the stone.
 pub fn Works.set(edit self, person: Person, tried: [Seat]) -> Size? {
-  proved require every place in tried { not @is_covered(place) and not @would_mark(place) }
+  proved require every place in tried { not @is_covered(place) and not @would_be_marked(place) }
   spec before = old @structure.pieces
   claim others_keep_theirs(old self, self, person)
   claim @stones == old @stones and @heap == old @heap
@@ -144,7 +144,7 @@ pub fn Works.marked(self) -> List<StoneId> { marked_stones(@laid) }
 pub fn Works.has_marks(self) -> Bool { @laid.any(entry => entry.is_marked) }
 
 // Whether a stone that was set in that seat would at once be marked.
-pub fn Works.would_mark(self, place: Seat) -> Bool { marks.spread_to(place, @laid) }
+pub fn Works.would_be_marked(self, place: Seat) -> Bool { marks.spread_to(place, @laid) }
 
 // Marks those stones too, and the ones that their marks spread to.
 pub fn Works.mark(edit self, chosen: [StoneId]) {
@@ -161,7 +161,7 @@ pub fn Works.mark(edit self, chosen: [StoneId]) {
 }
 
 // The stones that `mark` would add to the marked ones.
-pub fn Works.would_add(self, chosen: [StoneId]) -> List<StoneId> {
+pub fn Works.new_marks_from(self, chosen: [StoneId]) -> List<StoneId> {
   if chosen.is_empty() { return [] }
   already = @marked()
   marked_stones(marks.with_marks(@laid, already + chosen)).filter(stone => not already.has(stone))
@@ -184,15 +184,16 @@ pub fn Works.keep_marks(edit self, kept: [StoneId]) {
   proof marks.respreading_marks_nothing(old @laid, @laid, @laid.size)
 }
 
-// The viewer needs no mark, and can draw a stone out from under one that doesn't rest on it.
-fn may_lift(person: Person, laid: [Laid], k: Size) -> Bool {
+// Whether that person can lift stone k. The viewer needs no mark, and can draw a stone out from
+// under one that doesn't rest on it.
+fn can_lift_at(person: Person, laid: [Laid], k: Size) -> Bool {
   require k < laid.size
 
-  if person == :viewer { marks.can_spare(laid, k) } else { marks.can_lift(laid, k) }
+  if person == :viewer { marks.can_spare(laid, k) } else { marks.walker_can_lift(laid, k) }
 }
 
 pub fn Works.can_lift(self, person: Person, stone: StoneId) -> Bool {
-  @laid.find_where(entry => entry.stone == stone) is some(k) and may_lift(person, @laid, k)
+  @laid.find_where(entry => entry.stone == stone) is some(k) and can_lift_at(person, @laid, k)
 }
 
 // Takes a stone out of the structure, into a person's hands, and returns its position among those
@@ -203,7 +204,7 @@ pub fn Works.lift(edit self, person: Person, stone: StoneId) -> Size? {
   claim @stones == was.stones and @heap == was.heap
   claim (result is not none)
     == (not was.hands.has(person) and any k in 0..was.laid.size {
-      was.laid[k].stone == stone and may_lift(person, was.laid, k)
+      was.laid[k].stone == stone and can_lift_at(person, was.laid, k)
     })
 
   claim match result {
@@ -217,7 +218,7 @@ pub fn Works.lift(edit self, person: Person, stone: StoneId) -> Size? {
 
   if @hands.has(person) { return none }
   k = try @laid.find_where(entry => entry.stone == stone)
-  if not may_lift(person, @laid, k) { return none }
+  if not can_lift_at(person, @laid, k) { return none }
 
   // Its pieces lie together, no later piece rests on them, and the others keep their sides and
   // marks.

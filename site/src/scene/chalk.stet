@@ -52,7 +52,7 @@ pub fn traced(corners: [Point], radius: F32, color: Rgb) -> List<Stroke> {
 }
 
 // The line that Take down is drawing, and an edge round each stone that it would mark.
-pub fn would_mark(stroke: [Point], stones: [StoneId], laid: [Laid], air: Air) -> List<Stroke> {
+pub fn marking_preview(stroke: [Point], stones: [StoneId], laid: [Laid], air: Air) -> List<Stroke> {
   radius = air.pixel * 1.3
   var parts = List<Stroke>()
   for entry in laid {

@@ -109,12 +109,12 @@ fn draw_viewer(edit pass: RenderPass, you: Viewer, world: World, air: Air) {
   draw_strokes(edit pass, chalk.draft(you.draft(), air), air)
   draw_strokes(
     edit pass,
-    chalk.would_mark(you.chalk_line(), you.doomed, world.yard.works.laid, air),
+    chalk.marking_preview(you.chalk_line(), you.new_marks, world.yard.works.laid, air),
     air,
   )
   if you.offer is some(attempt) {
     draw_strokes(edit pass, chalk.workings(attempt.seat(), air), air)
-  } else if you.doomed.is_empty()
+  } else if you.new_marks.is_empty()
       and you.pointer is some(at)
       and world.yard.setting_at(at) is some(setting) {
     draw_strokes(edit pass, chalk.workings(setting.seat, air), air)

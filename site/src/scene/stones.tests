@@ -31,7 +31,7 @@ test "wherever a stone of the heap is drawn, that's the one that a press takes" 
     under = world.yard.works.heap.filter(stone => distance_from(world, stone, at) < -0.002)
     if under.is_empty() { continue }
     var after = copy world
-    after.pick_up(at)
+    after.take_from_heap_or_turf(at)
     taken = after.yard.works.held_by(:viewer) else panic("nothing was taken")
     expect world.yard.works.heap.has(taken) and distance_from(world, taken, at) < 0.002
 

@@ -52,7 +52,7 @@ pub fn Yard.reconsider(self, attempt: Attempt) -> Attempt? {
 
 // Whether no stone lies above a seat, and it's out of the way of what's to come down.
 fn Yard.is_clear(self, place: Seat) -> Bool {
-  not @works.is_covered(place) and not @works.would_mark(place)
+  not @works.is_covered(place) and not @works.would_be_marked(place)
 }
 
 // Whether it's within the outline too, which may have changed since the seat was tried.
@@ -93,7 +93,7 @@ spec fn Yard.admits(self, stone: StoneId, place: Seat) -> Bool {
   stone < @works.stones.size
     and @wanted.holds_seat(place)
     and not @works.is_covered(place)
-    and not @works.would_mark(place)
+    and not @works.would_be_marked(place)
     and place.is_allowed(@works.stones[stone], @works.structure.pieces)
 }
 
