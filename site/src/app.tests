@@ -378,10 +378,10 @@ test "the stones that a line would mark are edged in red, and then each carries 
 
 test "an opening's preview and its count include the jambs, and each of those stones gets a cross" {
   set_time_limit(10m)
-  (tab, site) = (open_pass(seed, frame_rate: few_frames), World(seed).yard)
+  (tab, yard) = (open_pass(seed, frame_rate: few_frames), World(seed).yard)
   door = sketch.area_to_open([point(3900, 900), point(4400, 900)])
-  new_marks = site.works.new_marks_from(targets.stones_in_way_of(door, site))
-  jambs = site.settings.filter(
+  new_marks = yard.works.new_marks_from(targets.stones_in_way_of(door, yard))
+  jambs = yard.settings.filter(
     setting => new_marks.has(setting.stone)
       and (setting.span().right < 3900 or setting.span().left > 4400)
   )
@@ -401,7 +401,7 @@ test "an opening's preview and its count include the jambs, and each of those st
   tab.pointer_up()
   develop(tab)
   expect tab.has_text(css(".heading p"), "{new_marks.size} stones are to come down.")
-  for setting in site.settings.filter(is_in_wall) {
+  for setting in yard.settings.filter(is_in_wall) {
     expect looks_like(color(tab, middle_of(setting)), chalk.mark_color)
       == new_marks.has(setting.stone)
   }
@@ -416,8 +416,8 @@ fn is_brown(seen: TestColor) -> Bool { seen.r > seen.g and seen.r > seen.b + 15 
 // This stone is at the top of the wall, with mist behind it.
 test "a stone that's picked up leaves its seat, and follows the pointer" {
   set_time_limit(5m)
-  (tab, site, aloft) = (open_pass(seed, frame_rate: few_frames), World(seed).yard, vec2(6.2, 3))
-  setting = site.setting_at(point(5480, 584)) else panic("no stone")
+  (tab, yard, aloft) = (open_pass(seed, frame_rate: few_frames), World(seed).yard, vec2(6.2, 3))
+  setting = yard.setting_at(point(5480, 584)) else panic("no stone")
   expect stones.rock_of(setting.stone) == :gritstone
   tab.click("Wipe")
   tab.click("Stone")
@@ -428,5 +428,5 @@ test "a stone that's picked up leaves its seat, and follows the pointer" {
   point_to(tab, aloft)
   develop(tab)
   expect is_brown(color(tab, aloft)) and not is_brown(color(tab, middle_of(setting)))
-  expect stones_set(tab) == site.settings.size - 1
+  expect stones_set(tab) == yard.settings.size - 1
 }

@@ -267,9 +267,9 @@ test "a finger marks a stone or a line of them, but not while it moves the view"
   }
 
   for to in [from, shape.point(5400, 90)] {
-    site = World(seed).yard
+    yard = World(seed).yard
     drag_one_finger(tab, meters(from), meters(to))
-    count = site.works.new_marks_from(targets.stones_touched_by([from, to], site)).size
+    count = yard.works.new_marks_from(targets.stones_touched_by([from, to], yard)).size
     expect advice(tab).starts_with("{count} stones are to come down.")
     tab.click("Undo")
     expect not advice(tab).contains("to come down")

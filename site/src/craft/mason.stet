@@ -25,7 +25,7 @@ const shortlist_size = 40
 const most_from_one_bay = 8
 
 // All that a mason can see.
-data Site { pieces: [Bearing], wanted: read Outline, sky: read Skyline }
+data Workface { pieces: [Bearing], wanted: read Outline, sky: read Skyline }
 
 // The columns from `first` up to `end`.
 data Stretch { first: Int, end: Int }
@@ -47,12 +47,12 @@ export fn seats_for(
   claim every found in result { found.merit == scoring.merit(found, sky) }
   claim every found in result { wanted.holds_seat(found) }
 
-  site = Site { pieces, wanted, sky }
+  workface = Workface { pieces, wanted, sky }
   stretches = spans.flat_map(span => parts_where(span, k => sky.columns[k].room > 0))
   clefts = spans.flat_map(span => parts_where(span, k => sky.is_cleft(k)))
-  prospects = turns(stone).flat_map(turn => site.slide(stone, turn, stretches))
-    + cleft_turns().flat_map(turn => site.slide(stone, turn, clefts))
-  shortlist(prospects).flat_map(prospect => site.fit(stone, site.snugged(stone, prospect)))
+  prospects = turns(stone).flat_map(turn => workface.slide(stone, turn, stretches))
+    + cleft_turns().flat_map(turn => workface.slide(stone, turn, clefts))
+  shortlist(prospects).flat_map(prospect => workface.fit(stone, workface.snugged(stone, prospect)))
 }
 
 // The ways to lay a stone flat, with a broad face roughly downward.
@@ -100,7 +100,7 @@ fn parts_where(span: Span, needs_stone: fn(Int) -> Bool) -> List<Stretch> {
 }
 
 // Slides a stone along the skyline at one angle, and returns where it looks best in each bay.
-fn Site.slide(self, stone: Shape, turn: Pose, stretches: [Stretch]) -> List<Prospect> {
+fn Workface.slide(self, stone: Shape, turn: Pose, stretches: [Stretch]) -> List<Prospect> {
   if stretches.is_empty() { return [] }
   turned = turn.applied_to(stone)
   lie = Lie(turned)
@@ -131,7 +131,7 @@ fn shortlist(prospects: [Prospect]) -> List<Prospect> {
 }
 
 // Looks again at a prospect, column by column.
-fn Site.snugged(self, stone: Shape, prospect: Prospect) -> Pose {
+fn Workface.snugged(self, stone: Shape, prospect: Prospect) -> Pose {
   turned = prospect.turn.applied_to(stone)
   lie = Lie(turned)
   nearby = Stretch {
@@ -143,7 +143,7 @@ fn Site.snugged(self, stone: Shape, prospect: Prospect) -> Pose {
   Pose { ..prospect.turn, x: stop.x, y: stop.rise }
 }
 
-fn Site.best_stop(self, turned: Shape, lie: Lie, within: Stretch, step: Int) -> Stop? {
+fn Workface.best_stop(self, turned: Shape, lie: Lie, within: Stretch, step: Int) -> Stop? {
   is_upright = is_on_end(turned)
   var best: Stop? = none
   for first in within.first..=within.end - lie.width() by step {
@@ -159,13 +159,13 @@ fn Site.best_stop(self, turned: Shape, lie: Lie, within: Stretch, step: Int) -> 
 }
 
 // A rough form of the rule for stones on end, which keeps hopeless places off the shortlist.
-fn Site.can_stand_on_end(self, lie: Lie, first: Int, rise: Int) -> Bool {
+fn Workface.can_stand_on_end(self, lie: Lie, first: Int, rise: Int) -> Bool {
   @sky.hems_in(first, first + lie.width(), rise + lie.top - top_reach, side_reach / column_width)
 }
 
 // How far a stone has to rise to clear the skyline, or none if one half of it would then hang too
 // high to rock down or to wedge.
-fn Site.clearance(self, lie: Lie, first: Int) -> Int? {
+fn Workface.clearance(self, lie: Lie, first: Int) -> Int? {
   half = lie.width() / 2
   left = @rise_over(lie, first, 0, half - 1)
   right = @rise_over(lie, first, half + 1, lie.width())
@@ -173,7 +173,7 @@ fn Site.clearance(self, lie: Lie, first: Int) -> Int? {
   max(max(left, right), @rise_over(lie, first, half - 1, half + 1))
 }
 
-fn Site.rise_over(self, lie: Lie, first: Int, from: Int, to: Int) -> Int {
+fn Workface.rise_over(self, lie: Lie, first: Int, from: Int, to: Int) -> Int {
   var rise = -lie.top
   for k in from..to {
     rise = max(rise, @sky.columns[first + k].top - lie.profile.bottoms[k])
@@ -182,7 +182,7 @@ fn Site.rise_over(self, lie: Lie, first: Int, from: Int, to: Int) -> Int {
   rise
 }
 
-fn Site.fit(self, stone: Shape, start: Pose) -> List<Seat> {
+fn Workface.fit(self, stone: Shape, start: Pose) -> List<Seat> {
   bounds = start.applied_to(stone).bounds()
   bed = @sky.exposed(@pieces, bounds.left - 40, bounds.right + 40)
   [fitting.rocked(stone, start, bed), fitting.wedged(stone, start, bed)]

@@ -53,16 +53,16 @@ pub fn Report.of_world(world: World, you: Viewer) -> Report {
   claim result.tally.in_hands == holders.count(person => not has_left(person, world))
   claim result.tally.carried_on == holders.count(person => has_left(person, world))
 
-  ledger = world.yard.works
+  works = world.yard.works
   standing = you.in_reach(world.yard).map(setting => world.standing_of(setting.stone))
-  in_hands = ledger.hands.keys().count(person => world.is_on_the_pass(person))
+  in_hands = works.hands.keys().count(person => world.is_on_the_pass(person))
   Report {
     tally: Tally {
-      brought: ledger.stones.size,
-      set: ledger.laid.size,
-      in_heap: ledger.heap.size,
+      brought: works.stones.size,
+      set: works.laid.size,
+      in_heap: works.heap.size,
       in_hands,
-      carried_on: ledger.hands.size - in_hands,
+      carried_on: works.hands.size - in_hands,
     },
     advice: advice(world.yard, you, standing: standing),
     story: story(world, you),
@@ -74,8 +74,8 @@ spec fn has_left(person: Person, world: World) -> Bool {
 }
 
 // `standing` is that of the set stone that's in the viewer's reach, if one is.
-fn advice(site: Yard, you: Viewer, standing: Standing? = none) -> Text {
-  (marked, more) = (site.works.marked().size, you.new_marks.size)
+fn advice(yard: Yard, you: Viewer, standing: Standing? = none) -> Text {
+  (marked, more) = (yard.works.marked().size, you.new_marks.size)
   left = if marked == 0 {
     ""
   } else {
@@ -83,7 +83,7 @@ fn advice(site: Yard, you: Viewer, standing: Standing? = none) -> Text {
   }
 
   if standing is some(found) { return left + hint_on_stone(found) }
-  if more == 0 { return left + hint(site, you) }
+  if more == 0 { return left + hint(yard, you) }
   if marked == 0 {
     "This would mark {more.with_noun("stone", "stones")}."
   } else {
@@ -91,13 +91,13 @@ fn advice(site: Yard, you: Viewer, standing: Standing? = none) -> Text {
   }
 }
 
-fn hint(site: Yard, you: Viewer) -> Text {
-  is_holding = site.works.held_by(:viewer) is not none
+fn hint(yard: Yard, you: Viewer) -> Text {
+  is_holding = yard.works.held_by(:viewer) is not none
   match you.tool {
-    :sketch if site.wanted.is_empty() => "Draw the shape that you'd like to see built."
-    :sketch if site.is_finished() =>
+    :sketch if yard.wanted.is_empty() => "Draw the shape that you'd like to see built."
+    :sketch if yard.is_finished() =>
       "Little more will fit. Sketch something higher, or something new."
-    :sketch | :opening | :take_down if site.has_stopped() and not site.is_finished() =>
+    :sketch | :opening | :take_down if yard.has_stopped() and not yard.is_finished() =>
       "The walkers can't fill what's left. Take some stones down there, and they'll try again."
     :sketch => "Draw a line in the air, and the walkers will build up to it."
     :opening => "Draw an arch for a doorway, or a loop for a window. Stones in its way come down."

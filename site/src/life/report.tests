@@ -39,11 +39,11 @@ test "work that stops with a breach in it isn't called finished" {
   (width, height, is_finished) = each((2000, 300, true), (20, 900, true), (200, 900, false))
   var unbuilt = Outline()
   unbuilt.add(block(990, -400, width, 400 + height).corners)
-  var site = Yard(unbuilt)
-  expect advice(site, Viewer()).starts_with("Draw ")
-  while not site.has_stopped() { site.note_miss([]) }
-  expect site.is_finished() == is_finished
-  expect advice(site, Viewer()).starts_with(
+  var yard = Yard(unbuilt)
+  expect advice(yard, Viewer()).starts_with("Draw ")
+  while not yard.has_stopped() { yard.note_miss([]) }
+  expect yard.is_finished() == is_finished
+  expect advice(yard, Viewer()).starts_with(
     if is_finished { "Little more will fit." } else { "The walkers can't fill what's left." }
   )
 }

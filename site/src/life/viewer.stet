@@ -18,7 +18,7 @@ pub type Gesture = choose(Tool) | point(Point) | press | release | leave | undo 
 // marking a stone.
 data Wishes { wanted: Outline, marked: List<StoneId> }
 
-fn wishes_in(site: Yard) -> Wishes { Wishes { wanted: site.wanted, marked: site.works.marked() } }
+fn wishes_in(yard: Yard) -> Wishes { Wishes { wanted: yard.wanted, marked: yard.works.marked() } }
 
 // `stroke` is empty unless the pointer is down. `offer` is what would become of the stone in the
 // viewer's hand, and `new_marks` has the stones that they would mark. The latest press either took
@@ -113,18 +113,18 @@ pub fn Viewer.chalk_line(self) -> List<Point> {
 }
 
 // The stones that would be newly marked if the pointer were let go now.
-fn Viewer.find_new_marks(self, site: Yard) -> List<StoneId> {
-  site.works.new_marks_from(
+fn Viewer.find_new_marks(self, yard: Yard) -> List<StoneId> {
+  yard.works.new_marks_from(
     if @tool == :opening {
-      targets.stones_in_way_of(@draft().opening, site)
+      targets.stones_in_way_of(@draft().opening, yard)
     } else {
-      targets.stones_touched_by(@chalk_line(), site)
+      targets.stones_touched_by(@chalk_line(), yard)
     }
   )
 }
 
 // This is slow on a full plot, so it's done once a frame, for both the advice and the picture.
-pub fn Viewer.look_ahead(edit self, site: Yard) { @new_marks = @find_new_marks(site) }
+pub fn Viewer.look_ahead(edit self, yard: Yard) { @new_marks = @find_new_marks(yard) }
 
 fn Viewer.press(edit self, edit world: World) {
   at = @pointer else return
@@ -163,9 +163,9 @@ fn Viewer.ask_for(edit self, wanted: Outline, stones: [StoneId], edit world: Wor
 fn is_on_turf(at: Point) -> Bool { at.y < -150 }
 
 // The set stone that they're pointing at, if they have the Stone tool and an empty hand.
-pub fn Viewer.in_reach(self, site: Yard) -> Setting? {
-  if @tool != :hand or site.works.held_by(:viewer) is not none { return none }
-  site.setting_at(try @pointer)
+pub fn Viewer.in_reach(self, yard: Yard) -> Setting? {
+  if @tool != :hand or yard.works.held_by(:viewer) is not none { return none }
+  yard.setting_at(try @pointer)
 }
 
 // The walkers change the work under a pointer that's still, so this is called on every frame.

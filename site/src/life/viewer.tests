@@ -206,10 +206,10 @@ test "whatever the viewer does, a walker's stone goes where it was tried, and no
       expect is_fairly_wedged(setting.seat)
     }
 
-    ledger = world.yard.works
+    works = world.yard.works
     present = world.walkers.map(passer => passer.person()) + [Person.viewer]
-    held = present.filter_map(person => ledger.held_by(person))
-    expect world.loose.keys().sorted() == (ledger.heap + held).sorted()
+    held = present.filter_map(person => works.held_by(person))
+    expect world.loose.keys().sorted() == (works.heap + held).sorted()
   }
 }
 

@@ -21,23 +21,23 @@ fn seat_at(x: Int, y: Int, width: Int, height: Int) -> Seat {
 
 // The stones are numbered in the order of their seats.
 fn built(seats: [Seat]) -> Works {
-  var site = Works()
+  var works = Works()
   for place in seats {
     bounds = place.stone.shape.bounds()
-    site.bring(:viewer, block(0, 0, bounds.width(), bounds.height()))
-    if not site.is_covered(place) and not site.would_be_marked(place) {
-      _ = site.set(:viewer, [place])
+    works.bring(:viewer, block(0, 0, bounds.width(), bounds.height()))
+    if not works.is_covered(place) and not works.would_be_marked(place) {
+      _ = works.set(:viewer, [place])
     }
   }
 
-  expect site.laid.size == seats.size
-  site
+  expect works.laid.size == seats.size
+  works
 }
 
 fn marked_by(chosen: [StoneId], seats: [Seat]) -> List<StoneId> {
-  var site = built(seats)
-  site.mark(chosen)
-  site.marked()
+  var works = built(seats)
+  works.mark(chosen)
+  works.marked()
 }
 
 test "a mark spreads up through the stones that rest on it, however little, and never down" {
@@ -95,57 +95,57 @@ test "a stone on end is marked with either of its sides, but not with one that i
 }
 
 test "rubbing out a mark frees the stones that it spread to, unless a kept mark spreads to them" {
-  var site =
+  var works =
     built([seat_at(0, 0, 300, 100), seat_at(310, 0, 300, 100), seat_at(150, 101, 300, 100)])
-  site.mark([0])
-  site.mark([1])
-  expect site.marked() == [0, 1, 2]
-  site.keep_marks([1])
-  expect site.marked() == [1, 2]
-  site.keep_marks([0])
-  expect site.marked() == []
+  works.mark([0])
+  works.mark([1])
+  expect works.marked() == [0, 1, 2]
+  works.keep_marks([1])
+  expect works.marked() == [1, 2]
+  works.keep_marks([0])
+  expect works.marked() == []
 }
 
 test "a walker lifts only a marked stone, into empty hands, from the top down, and its wedge goes too" {
   wedged = Seat { ..seat_at(0, 141, 400, 100), wedge: resting(370, 101, 90, 39) }
   seats = [seat_at(0, 0, 300, 140), seat_at(350, 0, 130, 100), wedged, seat_at(900, 0, 300, 100)]
-  var site = built(seats)
-  expect site.lift(:walker(6), 2) is none
-  site.mark([1])
-  expect site.lift(:walker(6), 1) is none and site.lift(:walker(6), 2) == 2
-  expect site.lift(:walker(6), 1) is none and site.lift(:walker(7), 2) is none
-  expect site.lift(:walker(7), 1) == 1 and not site.has_marks()
-  expect site.structure.pieces == [seats[0].stone, seats[3].stone]
-  expect site.held_by(:walker(6)) == 2 and site.held_by(:walker(7)) == 1
+  var works = built(seats)
+  expect works.lift(:walker(6), 2) is none
+  works.mark([1])
+  expect works.lift(:walker(6), 1) is none and works.lift(:walker(6), 2) == 2
+  expect works.lift(:walker(6), 1) is none and works.lift(:walker(7), 2) is none
+  expect works.lift(:walker(7), 1) == 1 and not works.has_marks()
+  expect works.structure.pieces == [seats[0].stone, seats[3].stone]
+  expect works.held_by(:walker(6)) == 2 and works.held_by(:walker(7)) == 1
 }
 
 test "a stone on end can spare one of two sides, and then keeps its mark while the other has one" {
   // Two small blocks stand in a row on its left, and both come within 100 mm of it.
-  var site = built([
+  var works = built([
     seat_at(400, 0, 110, 100),
     seat_at(520, 0, 70, 70),
     seat_at(700, 0, 300, 100),
     seat_at(600, 0, 90, 100),
   ])
 
-  site.mark([0])
-  expect site.marked() == [0]
-  site.mark([1])
-  expect site.marked() == [0, 1, 3]
-  expect site.lift(:walker(1), 1) == 1 and site.lift(:walker(2), 0) is none
-  site.keep_marks([0])
-  expect site.marked() == [0, 3]
+  works.mark([0])
+  expect works.marked() == [0]
+  works.mark([1])
+  expect works.marked() == [0, 1, 3]
+  expect works.lift(:walker(1), 1) == 1 and works.lift(:walker(2), 0) is none
+  works.keep_marks([0])
+  expect works.marked() == [0, 3]
 }
 
 // ## The viewer's own hand
 
 // The stones that the viewer could take, each from the works as they are.
-fn takeable(site: Works) -> List<StoneId> {
-  site.laid.map(entry => entry.stone).filter(stone => {
-    var trial = copy site
+fn takeable(works: Works) -> List<StoneId> {
+  works.laid.map(entry => entry.stone).filter(stone => {
+    var trial = copy works
     is_taken = trial.lift(:viewer, stone) is not none
-    expect is_taken == site.can_lift(:viewer, stone)
-    expect trial.marked() == site.marked().filter(other => not is_taken or other != stone)
+    expect is_taken == works.can_lift(:viewer, stone)
+    expect trial.marked() == works.marked().filter(other => not is_taken or other != stone)
     is_taken
   })
 }
@@ -153,15 +153,15 @@ fn takeable(site: Works) -> List<StoneId> {
 test "the viewer takes an unmarked stone, into an empty hand, and its wedge goes too" {
   wedged = Seat { ..seat_at(0, 141, 400, 100), wedge: resting(370, 101, 90, 39) }
   seats = [seat_at(0, 0, 300, 140), seat_at(350, 0, 130, 100), wedged, seat_at(900, 0, 300, 100)]
-  var site = built(seats)
-  expect site.lift(:viewer, 9) is none and site.lift(:viewer, 2) == 2
-  expect site.lift(:viewer, 3) is none and site.held_by(:viewer) == 2
-  expect site.structure.pieces == [seats[0].stone, seats[1].stone, seats[3].stone]
+  var works = built(seats)
+  expect works.lift(:viewer, 9) is none and works.lift(:viewer, 2) == 2
+  expect works.lift(:viewer, 3) is none and works.held_by(:viewer) == 2
+  expect works.structure.pieces == [seats[0].stone, seats[1].stone, seats[3].stone]
 }
 
 test "the viewer can't take a stone that bears a stone or a wedge, or whose wedge does, even if it's marked" {
   wedged = Seat { ..seat_at(0, 141, 400, 100), wedge: resting(370, 101, 90, 39) }
-  var site = built([
+  var works = built([
     seat_at(0, 0, 300, 140),
     seat_at(350, 0, 130, 100),
     seat_at(500, 0, 300, 140),
@@ -169,36 +169,36 @@ test "the viewer can't take a stone that bears a stone or a wedge, or whose wedg
     seat_at(450, 141, 300, 100),
   ])
 
-  expect takeable(site) == [4]
-  site.mark([0, 1, 2])
-  expect takeable(site) == [4]
+  expect takeable(works) == [4]
+  works.mark([0, 1, 2])
+  expect takeable(works) == [4]
 }
 
 test "the viewer can take a stone from under one that doesn't rest on it, though a walker can't" {
-  var site = built([
+  var works = built([
     seat_at(0, 0, 300, 100),
     seat_at(310, 0, 900, 800),
     seat_on((310, 800), 100, 801, 700, 100),
   ])
 
-  expect takeable(site) == [0, 2]
-  site.mark([0])
-  expect takeable(site) == [0, 2] and not site.can_lift(:walker(1), 0)
+  expect takeable(works) == [0, 2]
+  works.mark([0])
+  expect takeable(works) == [0, 2] and not works.can_lift(:walker(1), 0)
 }
 
 test "the viewer can't take the last side of a stone on end, or leave an unmarked one only a marked side" {
   // Two small blocks stand in a row on its left, and both come within 100 mm of it.
-  var site = built([
+  var works = built([
     seat_at(400, 0, 110, 100),
     seat_at(520, 0, 70, 70),
     seat_at(700, 0, 300, 100),
     seat_at(600, 0, 90, 100),
   ])
 
-  expect takeable(site) == [0, 1, 3]
-  site.mark([0])
-  expect takeable(site) == [0, 3]
-  site.mark([3])
-  expect takeable(site) == [0, 1, 3]
-  expect site.lift(:walker(1), 0) == 0 and takeable(site) == [3]
+  expect takeable(works) == [0, 1, 3]
+  works.mark([0])
+  expect takeable(works) == [0, 3]
+  works.mark([3])
+  expect takeable(works) == [0, 1, 3]
+  expect works.lift(:walker(1), 0) == 0 and takeable(works) == [3]
 }
