@@ -13,7 +13,7 @@ import ../rules/seat { Seat }
 import ../rules/shape { Point, point }
 import ../rules/works { StoneId }
 import ./air { Air }
-import ./strokes { Stroke, dot, line, taper }
+import ./dabs { Dab, dot, line, taper }
 
 pub const chalk_color = rgb(1, 0.9, 0.62)
 pub const cut_color = rgb(1, 0.3, 0.15)
@@ -40,21 +40,21 @@ pub fn outline_at(at: Vec2, grid: Grid<F32>, nearness: F32, air: Air) -> Rgba {
     * smoothstep(0.35, 0, nearness)
 }
 
-pub fn draft(plan: Plan, air: Air) -> List<Stroke> {
+pub fn draft(plan: Plan, air: Air) -> List<Dab> {
   traced(plan.solid, air.pixel * 1.5, chalk_color)
     + traced(plan.opening, air.pixel * 1.5, cut_color)
 }
 
 // The edges of a polygon, as far down as the ground.
-pub fn traced(corners: [Point], radius: F32, color: Rgb) -> List<Stroke> {
+pub fn traced(corners: [Point], radius: F32, color: Rgb) -> List<Dab> {
   places = corners.map(corner => meters(Point { ..corner, y: max(corner.y, 0) }))
   List.filled_by(places.size, k => line(places[k], places[(k + 1) % places.size], radius, color))
 }
 
 // The line that Take down is drawing, and an edge round each stone that it would mark.
-pub fn marking_preview(stroke: [Point], stones: [StoneId], laid: [Laid], air: Air) -> List<Stroke> {
+pub fn marking_preview(stroke: [Point], stones: [StoneId], laid: [Laid], air: Air) -> List<Dab> {
   radius = air.pixel * 1.3
-  var parts = List<Stroke>()
+  var parts = List<Dab>()
   for entry in laid {
     if not stones.has(entry.stone) { continue }
     parts.append(traced(entry.seat.stone.shape.corners, radius, cut_color))
@@ -68,9 +68,9 @@ pub fn marking_preview(stroke: [Point], stones: [StoneId], laid: [Laid], air: Ai
 }
 
 // A cross on each marked stone. A dark fringe lets it show on pale rock.
-pub fn crosses(laid: [Laid], air: Air) -> List<Stroke> {
+pub fn crosses(laid: [Laid], air: Air) -> List<Dab> {
   radius = max(air.pixel * 0.9, 0.011)
-  var parts = List<Stroke>()
+  var parts = List<Dab>()
   for entry in laid {
     if not entry.is_marked { continue }
     at = meters(point(entry.seat.pose.x, entry.seat.pose.y))
@@ -83,7 +83,7 @@ pub fn crosses(laid: [Laid], air: Air) -> List<Stroke> {
 }
 
 // Shows a seat's two supports, and a plumb line that falls between them from the center of weight.
-pub fn workings(seat: Seat, air: Air) -> List<Stroke> {
+pub fn workings(seat: Seat, air: Air) -> List<Dab> {
   (left, right) = (meters(seat.stone.left), meters(seat.stone.right))
   center = meters(point(seat.stone.shape.center_x(), seat.pose.y))
   foot = left.mix(right, (center.x - left.x) / (right.x - left.x))

@@ -3,12 +3,12 @@ import shading { random, rgb, sqrt, vec2 }
 import ../life/placement { meters }
 import ../life/yard { Setting }
 import ./air { Air }
-import ./strokes { Stroke, dot }
+import ./dabs { Dab, dot }
 
 const lasting_seconds = 1.1
 
-pub fn puffs(settings: [Setting], now: F64, air: Air) -> List<Stroke> {
-  var motes = List<Stroke>()
+pub fn puffs(settings: [Setting], now: F64, air: Air) -> List<Dab> {
+  var motes = List<Dab>()
   for setting in reverse settings {
     age = F32((now - setting.time) / lasting_seconds)
     if age >= 1 { break }

@@ -2,7 +2,7 @@
 import shading { Rgb, Vec2, black, cos, rgb, sin, smoothstep, sqrt, vec2 }
 import ../life/walker { Walker, quirk }
 import ./air { Air }
-import ./strokes { Stroke, dot, line, taper }
+import ./dabs { Dab, dot, line, taper }
 
 const coats = [
   rgb(0.55, 0.07, 0.04), rgb(0.7, 0.4, 0.03), rgb(0.03, 0.22, 0.27), rgb(0.05, 0.12, 0.38),
@@ -74,16 +74,16 @@ fn Figure.lit(self, color: Rgb, side: F32) -> Rgb {
 }
 
 // Everything but the near arm, which goes in front of the stone that they may hold.
-pub fn Figure.body(self, stone: Vec2?) -> List<Stroke> {
+pub fn Figure.body(self, stone: Vec2?) -> List<Dab> {
   girth = 0.115 + quirk(@number, 12) * 0.03
   torso =
     taper(@hip + vec2(0, 0.04), @neck.mix(@hip, 0.17), girth, 0.115, @lit(coat_of(@number), 0))
   @in_mist(@arm(-1, stone) + @leg(-1) + @leg(1) + @pack() + [torso] + @head())
 }
 
-pub fn Figure.near_arm(self, stone: Vec2?) -> List<Stroke> { @in_mist(@arm(1, stone)) }
+pub fn Figure.near_arm(self, stone: Vec2?) -> List<Dab> { @in_mist(@arm(1, stone)) }
 
-fn Figure.in_mist(self, parts: [Stroke]) -> List<Stroke> {
+fn Figure.in_mist(self, parts: [Dab]) -> List<Dab> {
   parts.map(part => part.faded(presence(@feet.x)))
 }
 
@@ -93,7 +93,7 @@ fn joint(from: Vec2, to: Vec2, half: F32, bend: F32) -> Vec2 {
   from.mix(to, 0.5) + (to - from).normalize_or_zero().perpendicular() * (slack * bend)
 }
 
-fn Figure.leg(self, side: F32) -> List<Stroke> {
+fn Figure.leg(self, side: F32) -> List<Dab> {
   ankle = @feet + @ahead(
     side * (sin(@phase) * 0.26 * @pace + 0.1 * (1 - @pace)),
     0.06 + max(cos(@phase) * side, 0) * 0.1 * @pace,
@@ -107,7 +107,7 @@ fn Figure.leg(self, side: F32) -> List<Stroke> {
   ]
 }
 
-fn Figure.arm(self, side: F32, stone: Vec2?) -> List<Stroke> {
+fn Figure.arm(self, side: F32, stone: Vec2?) -> List<Dab> {
   shoulder = @neck.mix(@hip, 0.15)
   swinging = shoulder + @ahead(0.05 - sin(@phase) * side * 0.18 * @pace, -0.49)
   reach = (stone.map(held => held + @ahead(-0.05, -0.04 * side)) else swinging) - shoulder
@@ -121,13 +121,13 @@ fn Figure.arm(self, side: F32, stone: Vec2?) -> List<Stroke> {
   ]
 }
 
-fn Figure.pack(self) -> List<Stroke> {
+fn Figure.pack(self) -> List<Dab> {
   spine = (@neck - @hip).normalize_or_zero()
   back = spine.perpendicular() * (0.18 * @facing)
   (top, bottom) =
     (@neck + back - spine * (0.05 + quirk(@number, 15) * 0.1), @hip + back + spine * 0.17)
   canvas = pick(canvases, @number, 16) * 1.6
-  var parts: List<Stroke> = [
+  var parts: List<Dab> = [
     line(bottom + back * 0.5, bottom.mix(top, 0.4) + back * 0.5, 0.06, @lit(canvas, -1)),
     taper(bottom, top, 0.115, 0.1, @lit(canvas, 1)),
   ]
@@ -141,7 +141,7 @@ fn Figure.pack(self) -> List<Stroke> {
   parts
 }
 
-fn Figure.head(self) -> List<Stroke> {
+fn Figure.head(self) -> List<Dab> {
   at = @neck + (@neck - @hip).normalize_or_zero() * 0.14 + @ahead(0.015, 0)
   (skin, hair) = (@lit(pick(skins, @number, 14), 1), @lit(pick(hairs, @number, 19), 1))
   hair_end = at + @ahead(-0.08, -quirk(@number, 20).powi(3) * 0.2)
@@ -154,7 +154,7 @@ fn Figure.head(self) -> List<Stroke> {
 }
 
 // A brimmed hat, a bobble hat or none.
-fn Figure.hat(self, head: Vec2) -> List<Stroke> {
+fn Figure.hat(self, head: Vec2) -> List<Dab> {
   style = quirk(@number, 21)
   if style < 0.35 {
     felt = @lit(pick(canvases, @number, 22), 1)
@@ -175,9 +175,9 @@ fn Figure.hat(self, head: Vec2) -> List<Stroke> {
 }
 
 // A walker's shadow, and the ladder that they're on.
-pub fn footing(passer: Walker, air: Air) -> List<Stroke> {
+pub fn footing(passer: Walker, air: Air) -> List<Dab> {
   (at, half) = (passer.at, vec2(0.17, 0))
-  var parts: List<Stroke> = [
+  var parts: List<Dab> = [
     line(at - half, at + half, 0.13, black).blurred().faded(0.4 * presence(at.x)),
   ]
   if passer.climb <= 0 { return parts }

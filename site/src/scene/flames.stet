@@ -3,8 +3,8 @@ import shading { Vec2, fract, noise, rgb, sin, smoothstep, vec2 }
 import ../life/walker { Walker }
 import ../life/world { World }
 import ./air { Air, Lamp }
+import ./dabs { Dab, dot, line, taper }
 import ./figures { Figure }
-import ./strokes { Stroke, dot, line, taper }
 
 pub const flame_color = rgb(1, 0.72, 0.2)
 const ember_color = rgb(1, 0.22, 0.02)
@@ -27,7 +27,7 @@ pub fn lamps(world: World, air: Air) -> List<Lamp> {
   })
 }
 
-pub fn lantern(passer: Walker, air: Air) -> List<Stroke> {
+pub fn lantern(passer: Walker, air: Air) -> List<Dab> {
   at = lantern_place(passer, air)
   [
     dot(at, 0.4, flame_color).blurred().faded(0.12),
@@ -36,11 +36,11 @@ pub fn lantern(passer: Walker, air: Air) -> List<Stroke> {
   ].map(part => part.faded(smoothstep(0.1, 0.5, air.night) * figures.presence(passer.at.x)))
 }
 
-pub fn fires(world: World, air: Air) -> List<Stroke> {
+pub fn fires(world: World, air: Air) -> List<Dab> {
   hearths(world).flat_map(at => smoke(at, air) + tongues(at, air) + logs(at, air))
 }
 
-fn smoke(at: Vec2, air: Air) -> List<Stroke> {
+fn smoke(at: Vec2, air: Air) -> List<Dab> {
   List.filled_by(7, k => {
     age = fract(air.time * 0.2 + F32(k) / 7)
     drift = vec2(sin(age * 5 + F32(k)) * 0.1 * age, 0.25 + age * 0.9)
@@ -49,8 +49,8 @@ fn smoke(at: Vec2, air: Air) -> List<Stroke> {
 }
 
 // The outer flames are red and tall, and the inner ones are yellow.
-fn tongues(at: Vec2, air: Air) -> List<Stroke> {
-  var parts: List<Stroke> = [
+fn tongues(at: Vec2, air: Air) -> List<Dab> {
+  var parts: List<Dab> = [
     dot(at + vec2(0, 0.15), 0.7, ember_color).blurred().faded(0.1 + air.night * 0.15),
   ]
   for color in [ember_color, flame_color] {
@@ -67,7 +67,7 @@ fn tongues(at: Vec2, air: Air) -> List<Stroke> {
   parts
 }
 
-fn logs(at: Vec2, air: Air) -> List<Stroke> {
+fn logs(at: Vec2, air: Air) -> List<Dab> {
   bark = air.light(rgb(0.05, 0.025, 0.012), 0.3)
   [
     line(at + vec2(-0.18, -0.02), at + vec2(0.1, 0.03), 0.026, bark),

@@ -10,6 +10,7 @@ import ../rules/works { StoneId }
 import ./air { Air }
 import ./camera { Camera }
 import ./chalk
+import ./dabs { Dab }
 import ./dust
 import ./figures { Figure }
 import ./flames
@@ -17,7 +18,6 @@ import ./land
 import ./scree
 import ./shadows
 import ./stones { Sprite }
-import ./strokes { Stroke }
 import ./wildlife
 
 pub fn draw(world: World, you: Viewer, camera: Camera, canvas: HTMLCanvasElement) {
@@ -30,14 +30,14 @@ pub fn draw(world: World, you: Viewer, camera: Camera, canvas: HTMLCanvasElement
   frame.render_to_screen(black, (edit pass) => {
     pass.camera = camera.view()
     pass.fill(pixel => land.color_at(pixel.position_2d(), air))
-    draw_strokes(edit pass, wildlife.beyond(air), air)
+    draw_dabs(edit pass, wildlife.beyond(air), air)
     draw_stonework(edit pass, world, laid, shade, air)
     for passer in world.walkers.sorted_by(passer => (passer.at.y * -1000).to_int_clamped()) {
       draw_walker(edit pass, passer, world, air)
     }
 
     draw_heap(edit pass, world, air)
-    draw_strokes(edit pass, wildlife.meadow(world.layout.spread(), air), air)
+    draw_dabs(edit pass, wildlife.meadow(world.layout.spread(), air), air)
     pass.fill_with_alpha(:alpha, pixel => land.veil(pixel.position_2d(), air))
     draw_viewer(edit pass, you, world, air)
   })
@@ -72,9 +72,9 @@ fn draw_stonework(
     :alpha,
     pixel => shadows.color_at(pixel.position_2d(), pixel.sample(shade, pixel.uv), tops, air),
   )
-  draw_strokes(edit pass, flames.fires(world, air), air)
+  draw_dabs(edit pass, flames.fires(world, air), air)
   draw_stones(edit pass, laid, air)
-  draw_strokes(
+  draw_dabs(
     edit pass,
     chalk.crosses(world.yard.works.laid, air)
       + wildlife.verge(air)
@@ -86,11 +86,11 @@ fn draw_stonework(
 fn draw_walker(edit pass: RenderPass, passer: Walker, world: World, air: Air) {
   figure = Figure(passer, air)
   held = loose_sprite(world, world.yard.works.held_by(passer.person()))
-  draw_strokes(edit pass, figures.footing(passer, air) + figure.body(held?.place.at), air)
+  draw_dabs(edit pass, figures.footing(passer, air) + figure.body(held?.place.at), air)
   if held is some(sprite) { draw_stones(edit pass, gpu.Buffer.of([sprite]), air) }
-  draw_strokes(edit pass, figure.near_arm(held?.place.at) + flames.lantern(passer, air), air)
+  draw_dabs(edit pass, figure.near_arm(held?.place.at) + flames.lantern(passer, air), air)
   if passer.offer() is some(seat) {
-    draw_strokes(edit pass, chalk.workings(seat, air).map(part => part.faded(0.6)), air)
+    draw_dabs(edit pass, chalk.workings(seat, air).map(part => part.faded(0.6)), air)
   }
 }
 
@@ -106,18 +106,18 @@ fn draw_viewer(edit pass: RenderPass, you: Viewer, world: World, air: Air) {
     draw_stones(edit pass, gpu.Buffer.of([held]), air)
   }
 
-  draw_strokes(edit pass, chalk.draft(you.draft(), air), air)
-  draw_strokes(
+  draw_dabs(edit pass, chalk.draft(you.draft(), air), air)
+  draw_dabs(
     edit pass,
     chalk.marking_preview(you.chalk_line(), you.new_marks, world.yard.works.laid, air),
     air,
   )
   if you.offer is some(attempt) {
-    draw_strokes(edit pass, chalk.workings(attempt.seat(), air), air)
+    draw_dabs(edit pass, chalk.workings(attempt.seat(), air), air)
   } else if you.new_marks.is_empty()
       and you.pointer is some(at)
       and world.yard.setting_at(at) is some(setting) {
-    draw_strokes(edit pass, chalk.workings(setting.seat, air), air)
+    draw_dabs(edit pass, chalk.workings(setting.seat, air), air)
   }
 }
 
@@ -135,7 +135,7 @@ fn draw_stones(edit pass: RenderPass, sprites: gpu.Buffer<Sprite>, air: Air) {
   )
 }
 
-fn draw_strokes(edit pass: RenderPass, parts: [Stroke], air: Air) {
+fn draw_dabs(edit pass: RenderPass, parts: [Dab], air: Air) {
   pass.draw_quads(
     gpu.Buffer.of(parts),
     :alpha,

@@ -2,12 +2,12 @@
 import shading { Rgb, Vec2, black, mix, modulo, noise, random, rgb, sin, smoothstep, vec2 }
 import ../life/heap
 import ./air { Air }
+import ./dabs { Dab, dot, line, taper }
 import ./land
-import ./strokes { Stroke, dot, line, taper }
 
 // All that's beyond the stonework.
-pub fn beyond(air: Air) -> List<Stroke> {
-  var parts = List<Stroke>()
+pub fn beyond(air: Air) -> List<Dab> {
+  var parts = List<Dab>()
   for k in 0..3 { parts.append(raven(k, air)) }
   for k in 0..60 {
     x = random(k + 100) * 16 - 3
@@ -18,8 +18,8 @@ pub fn beyond(air: Air) -> List<Stroke> {
 }
 
 // The grass at the foot of the stonework.
-pub fn verge(air: Air) -> List<Stroke> {
-  var parts = List<Stroke>()
+pub fn verge(air: Air) -> List<Dab> {
+  var parts = List<Dab>()
   for k in 200..270 {
     parts.append(
       tuft(vec2(random(k) * 14 - 2, -0.02 - random(k + 100).powi(2) * 0.2), 0.11, k, air)
@@ -30,8 +30,8 @@ pub fn verge(air: Air) -> List<Stroke> {
 }
 
 // All that's in front of the path. The lamb keeps off the heap's bank, however far that has spread.
-pub fn meadow(spread: F32, air: Air) -> List<Stroke> {
-  var parts = List<Stroke>()
+pub fn meadow(spread: F32, air: Air) -> List<Dab> {
+  var parts = List<Dab>()
   for k in 400..540 {
     nearness = F32(k - 400) / 140
     root = vec2(random(k) * 14 - 2, -0.95 - nearness * 1.3 - nearness.powi(8) * 5)
@@ -47,7 +47,7 @@ pub const ewe_place = vec2(9.75, -1.42)
 pub const fleece = rgb(0.68, 0.64, 0.55)
 const petals = [rgb(0.85, 0.85, 0.8), rgb(0.8, 0.6, 0.05), rgb(0.3, 0.25, 0.7)]
 
-fn tuft(root: Vec2, height: F32, seed: Int, air: Air) -> List<Stroke> {
+fn tuft(root: Vec2, height: F32, seed: Int, air: Air) -> List<Dab> {
   gust = noise(vec2(root.x * 0.5 - air.time * 0.8, root.y)) * 0.6
   green =
     air.light_at(root, rgb(0.08, 0.14, 0.035).mix(rgb(0.26, 0.25, 0.09), random(seed + 900)), 0.5)
@@ -70,11 +70,11 @@ fn tuft(root: Vec2, height: F32, seed: Int, air: Air) -> List<Stroke> {
 }
 
 // A negative size faces left. Now and then a sheep looks up from its grazing.
-fn sheep(at: Vec2, size: F32, air: Air) -> List<Stroke> {
+fn sheep(at: Vec2, size: F32, air: Air) -> List<Dab> {
   (wool, dark) = (air.light_at(at, fleece, 0.5), air.light_at(at, rgb(0.025, 0.022, 0.02), 0.5))
   alert = smoothstep(0.55, 0.65, noise(vec2(air.time * 0.15, at.x)))
   head = vec2(0.36, mix(0.19, 0.5, alert) + sin(air.time * 7) * 0.004)
-  var parts: List<Stroke> = [line(vec2(-0.2, 0), vec2(0.25, 0), 0.12, black).blurred().faded(0.4)]
+  var parts: List<Dab> = [line(vec2(-0.2, 0), vec2(0.25, 0), 0.12, black).blurred().faded(0.4)]
   for x in [F32(-0.22), -0.14, 0.11, 0.18] {
     parts.push(taper(vec2(x, 0.25), vec2(x, 0.01), 0.03, 0.017, dark))
   }
@@ -103,7 +103,7 @@ fn sheep(at: Vec2, size: F32, air: Air) -> List<Stroke> {
   parts
 }
 
-fn raven(number: Int, air: Air) -> List<Stroke> {
+fn raven(number: Int, air: Air) -> List<Dab> {
   time = air.time + F32(number) * 2.3
   at = vec2(modulo(time * 0.3 + 16, 34) - 12, 3.7 + sin(time * 0.31 + F32(number)) * 0.35)
   flap = sin(time * 7) * smoothstep(0, 0.6, sin(time * 0.7)) * 0.05
