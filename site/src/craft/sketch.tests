@@ -1,6 +1,5 @@
 import random { Rng }
 import ../rules/pose { nearest, radians }
-import ../rules/shape { side }
 import ./outline { Outline }
 
 fn is_inside(area: [Point], x: Int, y: Int) -> Bool {
@@ -199,7 +198,7 @@ fn are_alike(area: [Point], once: [Point], edit rng: Rng) -> Bool {
   edge = slowly(once + [once.first() else return area.is_empty()], 50)
   places = List.filled_by(60, _ => point(rng.between(500, 8000), rng.between(0, 2800)))
   places.all(
-    at => takes_in(area, at) == takes_in(once, at) or edge.any(near => distance(near, at) < 150)
+    at => takes_in(area, at) == takes_in(once, at) or edge.any(near => longer_side(near, at) < 150)
   )
 }
 
