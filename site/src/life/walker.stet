@@ -25,8 +25,24 @@ pub type Errand =
   | rummaging(tries_left: Int)
   | leaving
 
+// Someone who finds no seat while the work is crowded pauses and looks again, since others will
+// soon have moved on. After this many pauses they give up, and go to the heap.
+const most_waits = 3
+const seconds_to_wait: F32 = 2
+const first_look = Errand.looking(most_waits)
+
+// The heap may have no stone that fits, so someone who rummages goes on their way after this many
+// tries. Each try takes in only a few of the old stones, since there can be hundreds.
+const most_tries = 3
+const old_stones_per_try = 3
+const first_rummage = Errand.rummaging(most_tries)
+
+// A heap that has more stones than this is worth a stop on the way past.
+const small_heap = 3
+
 // `at` is on the ground, and `climb` is how far they are up a ladder. `heading` is 1 for someone
-// who's crossing to the right, and otherwise -1. `clock` is the time spent on the errand.
+// who's crossing to the right, and otherwise -1. `clock` is the time spent on the errand, and
+// counts up to 0 during a pause before it.
 pub type Walker {
   pub readonly number: Int,
   pub readonly at: Vec2,
@@ -71,7 +87,7 @@ pub fn Walker.is_gone(self) -> Bool { @errand is :leaving and (@at.x - middle).a
 
 // The outline has changed, so the seat that they had in mind may be outside it.
 pub fn Walker.think_again(edit self) {
-  if @trial() is not none { @begin(:looking(3)) }
+  if @trial() is not none { @begin(first_look) }
 }
 
 // The seat that they're trying at this moment.
@@ -118,13 +134,13 @@ pub fn Walker.step(
   if not @move(seconds) { return }
   @clock += seconds
   match @errand {
-    :arriving => @begin(:looking(3))
+    :arriving => @begin(first_look)
     :looking(waits_left) if @clock > 0.3 => @look(edit yard, taken, waits_left, edit rng)
     :going_to_seat(plan) => @begin(change_of_plan(plan, yard, taken) else :seating(plan))
     :seating(plan) if @clock > plan.seconds() => {
       if change_of_plan(plan, yard, taken) is some(errand) { return @begin(errand) }
       is_set = yard.set(@person(), plan.attempt, time)
-      @begin(if is_set { :admiring(plan.attempt.stone) } else { :looking(3) })
+      @begin(if is_set { :admiring(plan.attempt.stone) } else { first_look })
     }
     :admiring(stone) if @clock > 0.6 => @begin(@lift_or(@errand_after(stone, yard), yard, taken))
     :going_to_lift(target) if @clock > 0.5 => @begin(
@@ -135,7 +151,7 @@ pub fn Walker.step(
       // One trip is their share of the taking down, so that building goes on meanwhile.
       has_done_a_share = yard.works.held_by(@person()) is some(stone) and yard.is_old(stone)
       yard.put_on_heap(@person())
-      @begin(if has_done_a_share { :rummaging(3) } else { @lift_or(:rummaging(3), yard, taken) })
+      @begin(if has_done_a_share { first_rummage } else { @lift_or(first_rummage, yard, taken) })
     }
     :rummaging(tries_left) if @clock > 0.35 => @rummage(edit yard, taken, tries_left, edit rng)
     else => {}
@@ -143,6 +159,10 @@ pub fn Walker.step(
 }
 
 fn Walker.begin(edit self, take errand: Errand) { (@errand, @clock) = (errand, 0) }
+
+fn Walker.begin_after_pause(edit self, take errand: Errand) {
+  (@errand, @clock) = (errand, -seconds_to_wait)
+}
 
 // ## Deciding
 
@@ -154,8 +174,7 @@ fn Walker.look(edit self, edit yard: Yard, taken: [Span], waits_left: Int, edit 
   } else if yard.find_good_seat(stone, yard.free_spans(taken)) is some(attempt) {
     @begin(:going_to_seat(Trial(attempt)))
   } else if waits_left > 0 and yard.is_crowded(taken) {
-    @begin(:looking(waits_left - 1))
-    @clock = -2
+    @begin_after_pause(:looking(waits_left - 1))
   } else {
     if not yard.is_old(stone) { yard.note_miss(taken) }
     @begin(:going_to_heap)
@@ -164,19 +183,19 @@ fn Walker.look(edit self, edit yard: Yard, taken: [Span], waits_left: Int, edit 
 
 // What to do instead, if a stone that has been set meanwhile has made another seat the best.
 fn change_of_plan(plan: Trial, yard: Yard, taken: [Span]) -> Errand? {
-  attempt = yard.reconsider(plan.attempt) else return :looking(3)
+  attempt = yard.reconsider(plan.attempt) else return first_look
   if attempt.seat().is_same_as(plan.attempt.seat()) { return none }
   better = attempt.seat().stone.shape.bounds()
   is_free =
     taken.all(span => span == plan.span() or span.right <= better.left or better.right <= span.left)
-  if is_free { :going_to_seat(Trial(attempt)) } else { :looking(3) }
+  if is_free { :going_to_seat(Trial(attempt)) } else { first_look }
 }
 
 // Someone who has set an old stone left their own on the heap, so they always go back. There may
 // be another old one to set, or one too many new ones.
 fn Walker.errand_after(self, just_set: StoneId, yard: Yard) -> Errand {
   is_on_the_way = (heap.foot.x - @at.x) * @heading > -1
-  if yard.is_old(just_set) or (is_on_the_way and yard.works.heap.size > 3) {
+  if yard.is_old(just_set) or (is_on_the_way and yard.works.heap.size > small_heap) {
     :going_to_heap
   } else {
     :leaving
@@ -216,7 +235,7 @@ fn Walker.rummage(edit self, edit yard: Yard, taken: [Span], tries_left: Int, ed
 // Looks over a few of the old stones in the heap. One that has no good seat isn't a miss.
 fn try_old_stones(yard: Yard, taken: [Span], edit rng: Rng) -> Attempt? {
   waiting = yard.old_in_heap()
-  for stone in rng.sample(waiting, min(waiting.size, 3)) {
+  for stone in rng.sample(waiting, min(waiting.size, old_stones_per_try)) {
     if yard.find_good_seat(stone, yard.free_spans(taken)) is some(attempt) { return attempt }
   }
 

@@ -6,7 +6,7 @@ import shading {
 import ../craft/quarry { most_corners }
 import ../life/placement { Placement, meters }
 import ../life/world { World, day_seconds }
-import ../life/yard { Past, Yard }
+import ../life/yard { Past, Setting, Yard }
 import ../rules/shape { Shape }
 import ../rules/works { StoneId }
 import ./air { Air, clouds }
@@ -65,17 +65,19 @@ fn with_past(stone: StoneId, shape: Shape, place: Placement, past: Past?) -> Spr
   }
 }
 
+// A wedge has no number to take its rock and grain from. With its own stone's, it would look like
+// part of that stone, so it borrows the next one's. Its shape is already in place, and it gets half
+// the moss.
+fn wedge_sprite(shape: Shape, setting: Setting, time: F64) -> Sprite {
+  lookalike = setting.stone + 1
+  Sprite(lookalike, shape, Placement { at: Vec2.zero() }, moss_after(time - setting.time) * 0.5)
+}
+
 // The stones and wedges of the structure.
 pub fn laid(yard: Yard, time: F64) -> List<Sprite> {
   var sprites = List<Sprite>()
   for setting in yard.settings {
-    if setting.seat.wedge is some(wedge) {
-      moss = moss_after(time - setting.time)
-      sprites.push(
-        Sprite(setting.stone + 1, wedge.shape, Placement { at: Vec2.zero() }, moss * 0.5)
-      )
-    }
-
+    if setting.seat.wedge is some(wedge) { sprites.push(wedge_sprite(wedge.shape, setting, time)) }
     sprites.push(
       with_past(
         setting.stone,
