@@ -16,7 +16,8 @@ canvas:focus-visible ~ .notices #keys { display: block; }
 
 .panel { color: #f1eee6; background: rgb(20 27 30 / 0.74); border-radius: 12px; }
 
-/* The heap lies left of the middle. Where the toolbar runs below it, scene/camera.stet makes room. */
+/* The heap lies left of the middle. Where the toolbar runs below it, src/scene/camera.stet makes room.
+   That file repeats the toolbar's bottom, gap, padding and button height, and the breakpoints below. */
 .toolbar {
   position: fixed; inset: auto 12px 12px 50%; display: flex; flex-wrap: wrap; gap: 6px;
   justify-content: end; pointer-events: none;
@@ -48,7 +49,7 @@ canvas:focus-visible ~ .notices #keys { display: block; }
 .band.poor { color: #ffb59e; }
 .band.good { color: #b9e3a0; }
 
-@media (max-width: 620px) {
+@media (width <= 620px) {
   .notices { flex-direction: column; align-items: stretch; }
   .heading, .story { width: auto; }
   .toolbar { left: 12px; justify-content: center; }

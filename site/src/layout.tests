@@ -9,6 +9,7 @@ import ./sample_tabs {
   WindowSize, advice, aim_at_lintel, canvas, click_at, few_frames, large, next_frame,
   open_finished_pass, open_pass, pixel, pixel_in, press_all, stones_in_heap,
 }
+import ./scene/camera { Camera }
 
 with test_tabs
 
@@ -59,6 +60,17 @@ test "at every size, each button is on the screen, holds its label, and is clear
       expect button.width >= 24.0 and button.height >= 24.0
       expect buttons[..k].all(other => not other.overlaps(button))
     }
+  }
+}
+
+test "in a narrow window, the camera leaves just the room that the toolbar takes" {
+  set_time_limit(10m)
+  tab = open_pass(3, has_gpu: false)
+  for size in window_sizes() {
+    window = resize(tab, size)
+    taken = window.height - tab.bounding_box(css(".toolbar")).y
+    left = Camera { width: window.width, height: window.height }.toolbar_height()
+    expect left == (if size.0 <= 620 { taken } else { 0.0 })
   }
 }
 

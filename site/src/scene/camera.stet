@@ -34,13 +34,6 @@ pub fn Camera.view(self) -> Camera2d {
   }
 }
 
-// How many pixels the toolbar takes below the heap, as style.css lays it out. In a wide window it's
-// beside the heap instead.
-fn Camera.toolbar_height(self) -> F64 {
-  if @width > 620.0 { return 0.0 }
-  if @height > 480.0 { 130.0 } else if @width < 480.0 { 88.0 } else { 44.0 }
-}
-
 // The picture rises to clear the toolbar, and shrinks if it has to. It keeps half of the window,
 // however low that is.
 fn Camera.whole_view(self) -> Camera2d {
@@ -56,4 +49,30 @@ fn Camera.whole_view(self) -> Camera2d {
 // The place that's drawn at a pixel.
 pub fn Camera.place_at(self, x: F64, y: F64) -> Vec2 {
   @view().top_left + vec2(F32(x / @width), F32(y / @height)) * @view().size
+}
+
+// ## Room for the toolbar
+// These are in pixels, and come from site/style.css. layout.tests checks that the two agree.
+
+// The breakpoints of its three @media rules.
+const narrow_up_to = 620.0
+const low_below = 481.0
+const one_row_above = 479.0
+
+// .toolbar's gap, and its panels' padding.
+const row_gap = 6.0
+const panel_padding = 4.0
+
+// Its buttons' height, and how far it is from the bottom of the window.
+table ToolbarSize | button_height: F64 | bottom: F64 {
+  full            | 48.0               | 12.0
+  low             | 30.0               | 6.0
+}
+
+// How many pixels the toolbar takes below the heap. In a wide window it's beside the heap instead.
+pub fn Camera.toolbar_height(self) -> F64 {
+  if @width > narrow_up_to { return 0.0 }
+  size: ToolbarSize = if @height < low_below { :low } else { :full }
+  rows = if size == :low and @width > one_row_above { 1.0 } else { 2.0 }
+  size.bottom + rows * (size.button_height + 2.0 * panel_padding) + (rows - 1.0) * row_gap
 }
