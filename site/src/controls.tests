@@ -1,6 +1,9 @@
 // What the toolbar's buttons do. layout.tests checks where they are.
-import test_tabs { BrowserTab }
-import ./sample_tabs { advice, next_frame, open_pass, stones_set, tally }
+import shading { vec2 }
+import test_tabs { BrowserTab, wait }
+import ./sample_tabs {
+  advice, click_at, few_frames, large, next_frame, open_pass, point_to, stones_set, tally,
+}
 
 with test_tabs
 
@@ -31,4 +34,25 @@ test "walking on keeps the speed, and leaves the stones, the tool and Undo's ste
 
   tab.click("Undo")
   expect advice(tab) == "Draw the shape that you'd like to see built."
+}
+
+test "README.md's example builds a cairn, and then a wall" {
+  set_time_limit(10m)
+  tab = open_pass(3, size: large, frame_rate: few_frames)
+  expect stones_set(tab) == 58
+  click_all(tab, ["New", "Walk on", "Cairn"])
+  click_at(tab, vec2(5, 1.35))
+  click_all(tab, ["1×", "3×"])
+  wait(60s)
+  tab.click("Sketch")
+  wait(250ms)
+  in_cairn = stones_set(tab)
+  expect advice(tab).starts_with("Little more will fit.") and in_cairn > 30
+
+  point_to(tab, vec2(6.5, 1))
+  tab.pointer_down()
+  point_to(tab, vec2(9, 1))
+  tab.pointer_up()
+  wait(20s)
+  expect stones_set(tab) > in_cairn + 15
 }
