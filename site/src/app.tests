@@ -298,7 +298,8 @@ fn close_up_color(tab: BrowserTab, at: Vec2) -> TestColor {
 }
 
 // A wedge is too thin to have a flat face. Its lower half is as dark as an empty joint, so this
-// looks at the upper half, which catches all of the sun. It has the rock of the next stone by number.
+// looks at the upper half, which catches all of the sun. It has the rock of the next stone by
+// number.
 test "wedges show under their stones" {
   set_time_limit(10m)
   tab = open_pass(seed, frame_rate: few_frames)
